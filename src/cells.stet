@@ -1,0 +1,40 @@
+// Cells, which are the feature combinations that a word has forms for.
+
+// One value of a feature, such as "pl". Features are numbered in the order they were declared.
+pub data Value { feature: Size, name: Text }
+
+// Some values of one feature, any of which will do.
+pub type Alternatives = List<Value>
+
+// The values are kept in their features' order, so that "pl gen" and "gen pl" are the same cell.
+pub type Cell { pub readonly values: List<Value> }
+
+pub fn Cell.new(values: [Value]) -> Cell {
+  Cell { values: values.sorted_by(value => value.feature) }
+}
+
+pub Cell is Shown {
+  fn text(self) -> Text { @values.map(value => value.name).join(" ") }
+}
+
+pub fn Cell.has_one_of(self, alternatives: [Value]) -> Bool {
+  alternatives.any(value => @values.has(value))
+}
+
+// The cells that take one value from each axis. Each axis is about a different feature. A word may
+// have several grids, since an infinitive, for example, has no person or number.
+pub data Grid { axes: List<Alternatives> }
+
+pub fn Grid.has(self, cell: Cell) -> Bool {
+  cell.values.size == @axes.size and @axes.all(axis => cell.has_one_of(axis))
+}
+
+// Lists the cells, with the last axis changing fastest.
+pub fn Grid.cells(self) -> List<Cell> {
+  var rows: List<List<Value>> = [[]]
+  for axis in @axes {
+    rows = rows.flat_map(row => axis.map(value => row + [value]))
+  }
+
+  rows.map(row => Cell(row))
+}
