@@ -39,6 +39,50 @@ pub proof fn narrower_matches_less(narrow: Conditions, wide: Conditions, situati
   claim wide.matches(situation)
 }
 
-pub proof fn entailment_is_transitive(a: Conditions, b: Conditions, c: Conditions) {
+proof fn entailment_is_transitive(a: Conditions, b: Conditions, c: Conditions) {
   claim if a.entails(b) and b.entails(c) { a.entails(c) }
+}
+
+// Each item of a list is entailed by a leader, which is an item that nothing there is narrower
+// than.
+pub proof fn has_a_leader(items: [Conditions], start: Int) {
+  require 0 <= start < items.size
+  claim any leader in items {
+    leader.entails(items[start]) and every rival in items { not rival.is_narrower_than(leader) }
+  }
+
+  leader_is_unbeaten(items, start, items.size)
+}
+
+// Goes through the first `count` items, and moves to each that's narrower than the one it's at.
+spec fn leader_of(items: [Conditions], start: Int, count: Int) -> Int {
+  require 0 <= start < items.size, 0 <= count <= items.size
+  claim 0 <= result < items.size
+
+  if count == 0 { return start }
+  best = leader_of(items, start, count - 1)
+  if items[count - 1].is_narrower_than(items[best]) { count - 1 } else { best }
+}
+
+proof fn leader_is_unbeaten(items: [Conditions], start: Int, count: Int) {
+  require 0 <= start < items.size, 0 <= count <= items.size
+  claim items[leader_of(items, start, count)].entails(items[start])
+  claim every i in 0..count {
+    not items[i].is_narrower_than(items[leader_of(items, start, count)])
+  }
+
+  if count > 0 {
+    leader_is_unbeaten(items, start, count - 1)
+    best = items[leader_of(items, start, count - 1)]
+    next = items[count - 1]
+    entailment_is_transitive(next, best, items[start])
+    prove every i in 0..count {
+      if items[i].is_narrower_than(next) and next.is_narrower_than(best) {
+        items[i].is_narrower_than(best)
+      }
+    } by {
+      entailment_is_transitive(items[i], next, best)
+      entailment_is_transitive(best, items[i], next)
+    }
+  }
 }

@@ -1,0 +1,134 @@
+// The competition that the narrowest match wins. The rules of a block compete in this way, and so
+// do a word's stems and its listed forms.
+import ./conditions { Conditions, Situation, has_a_leader }
+
+// The label names the entry in derivations and ties.
+pub data Entry<Effect: Owned> { label: Text, conditions: Conditions, effect: Effect }
+
+// The entries are private, so no other module can come to depend on their order.
+pub type Contest<Effect: Owned> { entries: List<Frozen<Entry<Effect>>> }
+
+// A tie holds its entries' labels, sorted.
+pub type Verdict<Effect: Owned> = no_match | winner(Frozen<Entry<Effect>>) | tie(List<Text>)
+
+pub fn Contest.new() -> Contest<Effect> { Contest { entries: [] } }
+
+// An entry that's added twice counts once, so that it doesn't tie with itself.
+pub fn Contest.add<Effect: Owned + Equal>(edit self, take entry: Entry<Effect>) {
+  @entries.push_unique(Frozen.of(entry))
+}
+
+pub fn Contest.decide(self, situation: Situation) -> Verdict<Effect> {
+  claim (result is :no_match) == not @has_match(situation)
+  claim if result is :winner(winner) { @is_narrowest(winner, situation) }
+  claim if result is :tie(labels) { labels.size >= 2 and lacks_a_narrowest(@rivals(situation)) }
+
+  judge(@rivals(situation))
+}
+
+fn Contest.rivals(self, situation: Situation) -> List<Frozen<Entry<Effect>>> {
+  @entries.filter(entry => entry.conditions.matches(situation))
+}
+
+fn judge<Effect: Owned>(rivals: [Frozen<Entry<Effect>>]) -> Verdict<Effect> {
+  claim (result is :no_match) == rivals.is_empty()
+  claim if result is :winner(winner) {
+    any rival in rivals { identical(rival, winner) }
+  }
+
+  claim if result is :winner(winner) {
+    every rival in rivals { identical(rival, winner) or winner.beats(rival) }
+  }
+
+  claim if result is :tie(labels) { labels.size >= 2 and lacks_a_narrowest(rivals) }
+
+  leaders = unbeaten(rivals)
+
+  // So an entry that's the only one unbeaten is narrower than all the rest.
+  prove every at in 0..rivals.size {
+    any leader in leaders { leader.conditions.entails(rivals[at].conditions) }
+  } by {
+    has_a_leader(rivals.map(entry => entry.conditions), at)
+  }
+
+  prove every at in 0..rivals.size {
+    if beats_the_rest(rivals, at) { leaders.size <= 1 }
+  } by {
+    narrowest_leads_alone(rivals, at)
+  }
+
+  match leaders {
+    [] => :no_match
+    [only] => :winner(only)
+    else => :tie(leaders.map(entry => entry.label).sorted())
+  }
+}
+
+fn unbeaten<Effect: Owned>(rivals: [Frozen<Entry<Effect>>]) -> List<Frozen<Entry<Effect>>> {
+  rivals.filter(entry => not rivals.any(rival => rival.beats(entry)))
+}
+
+fn Entry.beats(self, other: Entry<Effect>) -> Bool {
+  @conditions.is_narrower_than(other.conditions)
+}
+
+pub spec fn Contest.has_match(self, situation: Situation) -> Bool {
+  any entry in @entries { entry.conditions.matches(situation) }
+}
+
+// The winner is an entry that matches, and is narrower than every other entry that does.
+pub spec fn Contest.is_narrowest(
+  self,
+  winner: Frozen<Entry<Effect>>,
+  situation: Situation,
+) -> Bool {
+  winner.conditions.matches(situation)
+    and (any entry in @entries { identical(entry, winner) })
+    and every entry in @entries {
+      if entry.conditions.matches(situation) { identical(entry, winner) or winner.beats(entry) }
+    }
+}
+
+spec fn lacks_a_narrowest<Effect: Owned>(rivals: [Frozen<Entry<Effect>>]) -> Bool {
+  every at in 0..rivals.size { not beats_the_rest(rivals, at) }
+}
+
+spec fn beats_the_rest<Effect: Owned>(rivals: [Frozen<Entry<Effect>>], at: Int) -> Bool {
+  0 <= at < rivals.size
+    and every other in 0..rivals.size { other == at or rivals[at].beats(rivals[other]) }
+}
+
+proof fn narrowest_leads_alone<Effect: Owned>(rivals: [Frozen<Entry<Effect>>], at: Int) {
+  require beats_the_rest(rivals, at)
+  claim rivals.filter(entry => not rivals.any(rival => rival.beats(entry))).size <= 1
+
+  filter_none(rivals[..at], entry => not rivals.any(rival => rival.beats(entry)))
+  filter_none(rivals[at + 1..], entry => not rivals.any(rival => rival.beats(entry)))
+  prove identical(rivals, rivals[..at] + [rivals[at]] + rivals[at + 1..])
+}
+
+// Reordering the entries changes neither the winner nor the report of a tie.
+pub proof fn order_is_ignored<Effect: Owned>(
+  a: Contest<Effect>,
+  b: Contest<Effect>,
+  situation: Situation,
+) {
+  require is_permutation(a.entries, b.entries)
+  claim identical(a.decide(situation), b.decide(situation))
+
+  permutation_filter(a.entries, b.entries, entry => entry.conditions.matches(situation))
+  x = a.rivals(situation)
+  y = b.rivals(situation)
+  permutation_has_same_items(x, y)
+  permutation_filter(x, y, entry => not x.any(rival => rival.beats(entry)))
+  filter_same(
+    y,
+    entry => not x.any(rival => rival.beats(entry)),
+    entry => not y.any(rival => rival.beats(entry)),
+  )
+  prove is_permutation(unbeaten(x), unbeaten(y))
+  permutation_has_same_items(unbeaten(x), unbeaten(y))
+  permutation_map(unbeaten(x), unbeaten(y), entry => entry.label)
+  prove unbeaten(x).map(entry => entry.label).sorted()
+    == unbeaten(y).map(entry => entry.label).sorted()
+}
