@@ -1,0 +1,34 @@
+// What a rule does to a word's spelling.
+
+// A change can't remove from both ends, since they could overlap in a short word.
+pub type Removal = nothing | beginning(Text) | ending(Text)
+
+// The removal comes first, and the prefix and suffix go around what's left.
+pub data Change { remove: Removal = :nothing, prefix: Text = "", suffix: Text = "" }
+
+pub Change is Shown {
+  fn text(self) -> Text {
+    match @remove {
+      :nothing => "{@prefix}*{@suffix}"
+      :beginning(beginning) => "{beginning}* -> {@prefix}*{@suffix}"
+      :ending(ending) => "*{ending} -> {@prefix}*{@suffix}"
+    }
+  }
+}
+
+// Returns none if the form lacks what's to be removed.
+pub fn Change.apply(self, form: Str) -> Text? {
+  kept = try match @remove {
+    :nothing => some(form)
+    :beginning(beginning) => form.strip_prefix(beginning)
+    :ending(ending) => form.strip_suffix(ending)
+  }
+
+  "{@prefix}{kept}{@suffix}"
+}
+
+expect Change { prefix: "ge", suffix: "t" }.apply("mach") == "gemacht"
+expect Change { remove: :ending("а"), suffix: "и" }.apply("книга") == "книги"
+expect Change { remove: :beginning("ki"), prefix: "vi" }.apply("kitabu") == "vitabu"
+expect Change { remove: :ending("y") }.apply("y") == ""
+expect Change { remove: :ending("y") }.apply("cat") is none
