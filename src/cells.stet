@@ -21,6 +21,18 @@ pub fn Cell.has_one_of(self, alternatives: [Value]) -> Bool {
   alternatives.any(value => @values.has(value))
 }
 
+// The way from one cell to another. It sets some values, drops some features, and keeps the rest.
+pub data Redirect { values: List<Value>, dropped_features: List<Size> = [] }
+
+pub fn Cell.redirected(self, redirect: Redirect) -> Cell {
+  kept = @values.filter(value => not redirect.touches(value.feature))
+  Cell(kept + redirect.values)
+}
+
+pub fn Redirect.touches(self, feature: Size) -> Bool {
+  @dropped_features.has(feature) or @values.any(value => value.feature == feature)
+}
+
 // The cells that take one value from each axis. Each axis is about a different feature. A word may
 // have several grids, since an infinitive, for example, has no person or number.
 pub data Grid { axes: List<Alternatives> }

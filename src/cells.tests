@@ -20,3 +20,9 @@ test "a grid lacks a cell with another value, or with too few or too many" {
 test "a grid with no axes has one cell, for a word that doesn't inflect" {
   expect Grid { axes: [] }.cells() == [Cell([])]
 }
+
+test "a redirect replaces, adds or drops a value, and keeps the others" {
+  expect Cell([pl, gen]).redirected(Redirect { values: [sg] }) == Cell([sg, gen])
+  expect Cell([gen]).redirected(Redirect { values: [sg] }) == Cell([sg, gen])
+  expect Cell([pl, gen]).redirected(Redirect { values: [], dropped_features: [0] }) == Cell([gen])
+}

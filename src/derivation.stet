@@ -7,9 +7,13 @@ pub type Outcome = form(Text) | unresolved(Obstacle)
 // A listed form, a stem or a rule that won, and what it did.
 pub data Step { stage: Stage, rule: Text, effect: StepEffect }
 pub type Stage = listed_forms | stems | block(Text)
-pub type StepEffect = spelled(Text)
 
-pub type Obstacle = tie(Tie)
+// After `deferred`, the same block is tried for the other cell. After `borrowed`, the derivation
+// starts over in the other cell.
+pub type StepEffect = spelled(Text) | deferred(Cell) | borrowed(Cell)
+
+// The last two mean that a rule led to a cell that had been tried already, or that the word lacks.
+pub type Obstacle = tie(Tie) | circle(Cell) | missing_cell(Cell)
 
 // The rules are sorted, so a tie reads the same whatever order they were written in.
 pub data Tie { stage: Stage, cell: Cell, rules: List<Text> }
@@ -35,6 +39,8 @@ pub Step is Shown {
   fn text(self) -> Text {
     match @effect {
       :spelled(form) => "{@stage} [{@rule}] gives {form}"
+      :deferred(cell) => "{@stage} [{@rule}] defers to ({cell})"
+      :borrowed(cell) => "{@stage} [{@rule}] borrows from ({cell})"
     }
   }
 }
@@ -53,6 +59,8 @@ pub Obstacle is Shown {
   fn text(self) -> Text {
     match self {
       :tie(tie) => "a tie in {tie.stage} for ({tie.cell}) between [{tie.rules.join("] and [")}]"
+      :circle(cell) => "rules lead in a circle, back to ({cell})"
+      :missing_cell(cell) => "a rule leads to ({cell}), which the word lacks"
     }
   }
 }

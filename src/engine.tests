@@ -72,3 +72,53 @@ test "listed forms, stems and rules can each tie" {
   tie = Tie { stage, cell: Cell([pl, gen]), rules: ["gen", "pl"] }
   expect derive(blocks, word, Cell([pl, gen])).outcome == :unresolved(:tie(tie))
 }
+
+fn with_case_rules(rules: [(List<Value>, Action)]) -> Blocks {
+  var blocks = turkish()
+  blocks["case"] = contest_of(rules)
+  blocks
+}
+
+fn like(value: Value) -> Action { :like(Redirect { values: [value] }) }
+fn same_as(value: Value) -> Action { :same_as(Redirect { values: [value] }) }
+
+test "a rule that defers takes the other cell's rule in that block alone" {
+  var blocks = with_case_rules([([acc], like(gen)), ([gen], suffix("in"))])
+  blocks["clitic"] = contest_of<Action>([([acc], suffix("-a")), ([gen], suffix("-g"))])
+  expect derive(blocks, pronoun(), Cell([sg, acc])).text() == """
+    ben (sg acc): benin-a
+      block case [acc] defers to (sg gen)
+      block case [gen] gives benin
+      block clitic [acc] gives benin-a
+    """
+}
+
+test "a rule that borrows takes the other cell's whole form, even a listed one" {
+  blocks = with_case_rules([([acc], same_as(gen)), ([gen], suffix("in"))])
+  expect derive(blocks, noun("ev"), Cell([pl, acc])).outcome == :form("evlerin")
+  expect derive(blocks, pronoun(), Cell([pl, acc])).text() == """
+    ben (pl acc): bizim
+      block case [acc] borrows from (pl gen)
+      listed forms [pl gen] gives bizim
+    """
+}
+
+test "a listed form beats a rule that borrows" {
+  blocks = with_case_rules([([gen], same_as(nom))])
+  expect derive(blocks, pronoun(), Cell([sg, gen])).outcome == :form("benim")
+}
+
+test "a circle is reported, even if the first cell isn't on it" {
+  (to_acc, to_gen) =
+    each((like(acc), like(gen)), (same_as(acc), same_as(gen)), (same_as(acc), like(gen)))
+  blocks = with_case_rules([([], to_acc), ([acc], to_gen)])
+  expect derive(blocks, noun("ev"), Cell([sg, nom])).outcome
+    == :unresolved(:circle(Cell([sg, acc])))
+}
+
+test "a rule that leads to a cell that the word lacks is reported" {
+  plural_only = Word { ..noun("ev"), grids: [Frozen.of(Grid { axes: [[pl], [nom]] })] }
+  blocks = with_case_rules([([pl], each(like(sg), same_as(sg)))])
+  expect derive(blocks, plural_only, Cell([pl, nom])).outcome
+    == :unresolved(:missing_cell(Cell([sg, nom])))
+}
