@@ -1,0 +1,160 @@
+// A grammar's features, values and classes, and the phrases that are made of their names.
+import ./cells { Alternatives, Cell, Grid, Redirect, Value }
+import ./conditions { Conditions }
+import ./problems { Problem }
+
+// All three kinds of name share one map, so a phrase needn't say which kind it means.
+pub type Vocabulary { meanings: Map<Text, Meaning>, feature_count: Size }
+
+type Meaning = feature(Feature) | value(Value) | class(Lineage)
+type Feature { number: Size, values: List<Value> }
+
+// Some classes along with all their ancestors, and the cells that any of those has.
+pub data Lineage { classes: List<Text>, grids: List<Frozen<Grid>> }
+
+const reserved = ascii_set("|*:,#")
+
+pub fn Vocabulary.new() -> Vocabulary { Vocabulary { meanings: Map(), feature_count: 0 } }
+
+pub fn Vocabulary.add_feature(edit self, name: Str, value_names: [Text]) fails Problem {
+  @check_new_name(name)
+  var names = Set<Text>.of([name])
+  for value_name in value_names {
+    @check_new_name(value_name)
+    if not names.add(value_name) { fail :already_defined(value_name) }
+  }
+
+  values = value_names.map(value_name => Value { feature: @feature_count, name: value_name })
+  for value in values { @meanings[value.name] = :value(value) }
+  @meanings[name] = :feature(Feature { number: @feature_count, values })
+  @feature_count += 1
+}
+
+// The parents have to exist already, so no class can be its own ancestor.
+pub fn Vocabulary.add_class(edit self, name: Str, parents: [Text], cells: [Text]) fails Problem {
+  @check_new_name(name)
+  var lineage = @lineage(parents)
+  lineage.classes.push(name)
+  for phrase in cells { lineage.grids.push_unique(Frozen.of(@grid(phrase))) }
+  @meanings[name] = :class(lineage)
+}
+
+fn Vocabulary.check_new_name(self, name: Str) fails Problem {
+  if name.is_empty()
+      or name.starts_with("-")
+      or name.bytes.any(byte => byte.is_space() or reserved.has(byte)) {
+    fail :bad_name(name)
+  }
+
+  if @meanings.has(name) { fail :already_defined(name) }
+}
+
+pub fn Vocabulary.lineage(self, class_names: [Text]) -> Lineage fails Problem {
+  var classes = Set<Text>(), grids = List<Frozen<Grid>>()
+  for name in class_names {
+    some(:class(parent)) = @meanings.get(name) else fail :unknown(:class, name)
+    classes.extend(parent.classes)
+    for grid in parent.grids { grids.push_unique(grid) }
+  }
+
+  Lineage { classes: classes.into_list(), grids }
+}
+
+// Reads a phrase such as "pl gen".
+pub fn Vocabulary.cell(self, phrase: Str) -> Cell fails Problem {
+  var values = List<Value>()
+  for term in phrase.words() {
+    value = @value(term)
+    if values.any(other => other.feature == value.feature) { fail :repeated(term) }
+    values.push(value)
+  }
+
+  Cell(values)
+}
+
+// Reads a phrase such as "participle -person", which sets a value and drops a feature.
+pub fn Vocabulary.redirect(self, phrase: Str) -> Redirect fails Problem {
+  var redirect = Redirect { values: [] }
+  for term in phrase.words() {
+    if term.strip_prefix("-") is some(name) {
+      some(:feature(feature)) = @meanings.get(name) else fail :unknown(:feature, name)
+      if redirect.touches(feature.number) { fail :repeated(term) }
+      redirect.dropped_features.push(feature.number)
+    } else {
+      value = @value(term)
+      if redirect.touches(value.feature) { fail :repeated(term) }
+      redirect.values.push(value)
+    }
+  }
+
+  redirect
+}
+
+// Reads a phrase such as "noun pl nom|acc *s|*x".
+pub fn Vocabulary.conditions(self, phrase: Str) -> Conditions fails Problem {
+  var classes = List<Text>(), values = List<Alternatives>()
+  var beginnings: List<Text>? = none, endings: List<Text>? = none
+  for term in phrase.words() {
+    if term.starts_with("*") {
+      if endings is not none { fail :repeated(term) }
+      endings = edges(term, pattern => pattern.strip_prefix("*"))
+    } else if term.has('*') {
+      if beginnings is not none { fail :repeated(term) }
+      beginnings = edges(term, pattern => pattern.strip_suffix("*"))
+    } else if term.has('|') or @meanings.get(term) is some(:value(_)) {
+      add_axis(edit values, @alternatives(term), term)
+    } else if @meanings.get(term) is some(:class(_)) {
+      classes.push(term)
+    } else {
+      fail :unknown(:condition, term)
+    }
+  }
+
+  Conditions {
+    classes: @lineage(classes).classes,
+    values,
+    beginnings: beginnings else [""],
+    endings: endings else [""],
+  }
+}
+
+// Reads a phrase such as "present|past person", where a feature stands for all its values.
+fn Vocabulary.grid(self, phrase: Str) -> Grid fails Problem {
+  var axes = List<Alternatives>()
+  for term in phrase.words() {
+    axis = if @meanings.get(term) is some(:feature(feature)) {
+      feature.values
+    } else {
+      @alternatives(term)
+    }
+
+    add_axis(edit axes, axis, term)
+  }
+
+  Grid { axes }
+}
+
+fn Vocabulary.alternatives(self, term: Str) -> Alternatives fails Problem {
+  values = term.split('|').map(name => @value(name))
+  if values.any(value => value.feature != values[0].feature) { fail :bad_alternatives(term) }
+  values
+}
+
+fn Vocabulary.value(self, name: Str) -> Value fails Problem {
+  some(:value(value)) = @meanings.get(name) else fail :unknown(:value, name)
+  value
+}
+
+// Two terms about one feature are refused, since "nom acc" would silently match nothing.
+fn add_axis(edit axes: List<Alternatives>, take axis: Alternatives, term: Str) fails Problem {
+  if axes.any(other => other.first()?.feature == axis.first()?.feature) { fail :repeated(term) }
+  axes.push(axis)
+}
+
+fn edges(term: Str, strip_star: fn(Str) -> Text?) -> List<Text> fails Problem {
+  term.split('|').map(pattern => {
+    edge = strip_star(pattern) else fail Problem.bad_alternatives(term)
+    if edge.has('*') { fail Problem.bad_alternatives(term) }
+    edge
+  })
+}
