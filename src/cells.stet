@@ -9,7 +9,7 @@ pub type Alternatives = List<Value>
 // The values are kept in their features' order, so that "pl gen" and "gen pl" are the same cell.
 pub type Cell { pub readonly values: List<Value> }
 
-pub fn Cell.new(values: [Value]) -> Cell {
+internal fn Cell.new(values: [Value]) -> Cell {
   Cell { values: values.sorted_by(value => value.feature) }
 }
 
@@ -17,14 +17,14 @@ pub Cell is Shown {
   fn text(self) -> Text { @values.map(value => value.name).join(" ") }
 }
 
-pub fn Cell.has_one_of(self, alternatives: [Value]) -> Bool {
+internal fn Cell.has_one_of(self, alternatives: [Value]) -> Bool {
   alternatives.any(value => @values.has(value))
 }
 
 // The way from one cell to another. It sets some values, drops some features, and keeps the rest.
 pub data Redirect { values: List<Value>, dropped_features: List<Size> = [] }
 
-pub fn Cell.redirected(self, redirect: Redirect) -> Cell {
+internal fn Cell.redirected(self, redirect: Redirect) -> Cell {
   kept = @values.filter(value => not redirect.touches(value.feature))
   Cell(kept + redirect.values)
 }
@@ -39,6 +39,11 @@ pub data Grid { axes: List<Alternatives> }
 
 pub fn Grid.has(self, cell: Cell) -> Bool {
   cell.values.size == @axes.size and @axes.all(axis => cell.has_one_of(axis))
+}
+
+// Whether some cell has a value from each of `wanted`, which are about different features.
+pub fn Grid.has_cell_with(self, wanted: [Alternatives]) -> Bool {
+  wanted.all(alternatives => @axes.any(axis => alternatives.any(value => axis.has(value))))
 }
 
 // Lists the cells, with the last axis changing fastest.

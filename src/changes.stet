@@ -1,4 +1,5 @@
 // What a rule does to a word's spelling.
+import ./conditions { Conditions }
 
 // A change can't remove from both ends, since they could overlap in a short word.
 pub type Removal = nothing | beginning(Text) | ending(Text)
@@ -25,6 +26,25 @@ pub fn Change.apply(self, form: Str) -> Text? {
   }
 
   "{@prefix}{kept}{@suffix}"
+}
+
+// Narrows a rule's conditions to the forms that have what it removes. Returns none if that would
+// rule out one of the beginnings or endings that they name.
+pub fn narrowed_to_fit(conditions: Conditions, removal: Removal) -> Conditions? {
+  var narrowed = conditions
+  match removal {
+    :nothing => {}
+    :beginning(removed) => for edit beginning in narrowed.beginnings {
+      if removed.starts_with(beginning) { beginning = removed }
+      if not beginning.starts_with(removed) { return none }
+    }
+    :ending(removed) => for edit ending in narrowed.endings {
+      if removed.ends_with(ending) { ending = removed }
+      if not ending.ends_with(removed) { return none }
+    }
+  }
+
+  narrowed
 }
 
 expect Change { prefix: "ge", suffix: "t" }.apply("mach") == "gemacht"

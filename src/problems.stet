@@ -6,8 +6,12 @@ pub type Problem =
   | unknown(Kind, Text)
   | bad_alternatives(Text)
   | repeated(Text)
+  | no_values(Text)
+  | no_cells(Text)
+  | no_such_cell(Text, Text)
+  | cannot_remove(Text)
 
-pub type Kind = feature | value | class | condition
+pub type Kind = feature | value | class | condition | block | word
 
 pub Problem is Shown {
   fn text(self) -> Text {
@@ -18,6 +22,10 @@ pub Problem is Shown {
       :unknown(kind, name) => "unknown {kind.name} \"{name}\""
       :bad_alternatives(term) => "\"{term}\" should be values of one feature, or endings as in *s|*x, or beginnings as in a*|e*"
       :repeated(term) => "\"{term}\" is about the same thing as an earlier term"
+      :no_values(feature) => "the feature \"{feature}\" has no values"
+      :no_cells(word) => "no class of \"{word}\" says which cells it has"
+      :no_such_cell(word, features) => "\"{word}\" has no cell ({features})"
+      :cannot_remove(rule) => "[{rule}] asks for words that lack what it removes"
     }
   }
 }

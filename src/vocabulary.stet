@@ -18,6 +18,7 @@ pub fn Vocabulary.new() -> Vocabulary { Vocabulary { meanings: Map(), feature_co
 
 pub fn Vocabulary.add_feature(edit self, name: Str, value_names: [Text]) fails Problem {
   @check_new_name(name)
+  if value_names.is_empty() { fail :no_values(name) }
   var names = Set<Text>.of([name])
   for value_name in value_names {
     @check_new_name(value_name)
@@ -119,7 +120,7 @@ pub fn Vocabulary.conditions(self, phrase: Str) -> Conditions fails Problem {
 }
 
 // Reads a phrase such as "present|past person", where a feature stands for all its values.
-fn Vocabulary.grid(self, phrase: Str) -> Grid fails Problem {
+pub fn Vocabulary.grid(self, phrase: Str) -> Grid fails Problem {
   var axes = List<Alternatives>()
   for term in phrase.words() {
     axis = if @meanings.get(term) is some(:feature(feature)) {

@@ -25,6 +25,7 @@ test "a name has to be new, and usable in a phrase" {
   expect vocabulary.add_class("verb", [], ["number pl"]) fails :repeated("pl")
   expect vocabulary.add_feature("mood", ["real", "real"]) fails :already_defined("real")
   expect vocabulary.add_feature("mood", ["real", "mood"]) fails :already_defined("mood")
+  expect vocabulary.add_feature("mood", []) fails :no_values("mood")
   expect vocabulary == latin()
 }
 

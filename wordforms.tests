@@ -1,0 +1,90 @@
+fn english() -> Grammar {
+  var grammar = Grammar()
+  grammar.add_feature("number", ["sg", "pl"])
+  grammar.add_feature("case", ["plain", "gen"])
+  grammar.add_feature("tense", ["present", "past"])
+  grammar.add_class("noun", cells: ["number case"])
+  grammar.add_class("latin", parents: ["noun"])
+  grammar.add_block("number")
+  grammar.add_rule("number", "pl", :change(Change { suffix: "s" }))
+  grammar.add_rule("number", "pl", :change(Change { remove: :ending("y"), suffix: "ies" }))
+  grammar.add_rule("number", "pl *ay|*ey", :change(Change { suffix: "s" }))
+  grammar.add_block("case")
+  grammar.add_rule("case", "gen", :change(Change { suffix: "'s" }))
+  grammar.add_rule("case", "pl gen *s", :change(Change { suffix: "'" }))
+  for word in ["cat", "city", "day", "ox"] { grammar.add_word(word, ["noun"]) }
+  grammar
+}
+
+test "what a rule removes counts as one of its conditions" {
+  expect english().form("cat", "pl plain") == "cats"
+  expect english().form("city", "pl plain") == "cities"
+  expect english().form("day", "plain pl") == "days"
+}
+
+test "a rule's conditions see the form that the earlier blocks made" {
+  expect english().derive("city", "gen pl").text() == """
+    city (pl gen): cities'
+      block number [pl: *y -> *ies] gives cities
+      block case [pl gen *s: *'] gives cities'
+    """
+}
+
+test "a listed form beats even a narrower rule, in its own cells only" {
+  var grammar = english()
+  grammar.add_form("ox", "pl", "oxen")
+  expect grammar.form("ox", each("pl plain", "pl gen")) == "oxen"
+  expect grammar.form("ox", "sg gen") == "ox's"
+  expect grammar.form("cat", "pl plain") == "cats"
+}
+
+test "a stem with no conditions tells two words of one spelling apart" {
+  var grammar = english()
+  grammar.add_word("penny (value)", ["noun"])
+  grammar.add_stem("penny (value)", "", "penny")
+  grammar.add_form("penny (value)", "pl plain", "pence")
+  expect grammar.form("penny (value)", "sg gen") == "penny's"
+}
+
+test "form fails on a tie, until a narrower rule settles it" {
+  var grammar = english()
+  grammar.add_word("larva", ["latin"])
+  grammar.add_rule("number", "latin pl", :change(Change { suffix: "e" }))
+  grammar.add_rule("number", "pl *a", :same_as("sg"))
+  expect grammar.form("larva", "pl plain") fails :tie(Tie {
+    rules: ["latin pl: *e", "pl *a: same as sg"],
+    ..,
+  })
+
+  grammar.add_rule("number", "latin pl *a", :change(Change { suffix: "e" }))
+  expect grammar.form("larva", "pl plain") == "larvae"
+}
+
+test "a request has to name a word and one of its cells" {
+  expect english().has_word("cat") and not english().has_word("dog")
+  expect english().form("dog", "pl gen") fails :unknown(:word, "dog")
+  expect english().form("cat", "plural gen") fails :unknown(:value, "plural")
+  expect english().form("cat", each("", "pl", "pl past", "pl gen past")) fails :no_such_cell(
+    "cat",
+    _,
+  )
+}
+
+test "a mistaken addition is refused, and changes nothing" {
+  var grammar = english()
+  expect grammar.add_block("case") fails :already_defined("case")
+  expect grammar.add_word("cat", ["latin"]) fails :already_defined("cat")
+  expect grammar.add_word("dog", []) fails :no_cells("dog")
+  expect grammar.add_word("dog", ["nuon"]) fails :unknown(:class, "nuon")
+  expect grammar.add_rule("tense", "pl", :like("sg")) fails :unknown(:block, "tense")
+  expect grammar.add_rule("case", "pl", :like("dual")) fails :unknown(:value, "dual")
+  expect grammar.add_form("dog", "pl", "dogs") fails :unknown(:word, "dog")
+  expect grammar.add_form("cat", "pl past", "catted") fails :no_such_cell("cat", "pl past")
+  expect grammar.add_stem("cat", "latin", "fel") fails :unknown(:value, "latin")
+
+  remove = each(Removal.ending("y"), Removal.beginning("a"))
+  expect grammar.add_rule("case", "a*|b* *ay|*x", :change(Change { remove })) fails :cannot_remove(
+    _
+  )
+  expect grammar == english()
+}
