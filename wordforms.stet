@@ -9,6 +9,7 @@ import ./src/conditions { Conditions }
 import ./src/contest { Contest, Entry }
 import ./src/derivation
 import ./src/engine { Blocks, Word }
+import ./src/paradigm
 import ./src/problems
 import ./src/vocabulary { Vocabulary }
 
@@ -23,6 +24,7 @@ pub type Stage = derivation.Stage
 pub type StepEffect = derivation.StepEffect
 pub type Obstacle = derivation.Obstacle
 pub type Tie = derivation.Tie
+pub type Paradigm = paradigm.Paradigm
 pub type Problem = problems.Problem
 pub type Kind = problems.Kind
 
@@ -126,6 +128,18 @@ pub fn Grammar.derive(self, word: Str, features: Str) -> Derivation fails Proble
   cell = @vocabulary.cell(features)
   if not entry.has_cell(cell) { fail :no_such_cell(word, features) }
   engine.derive(@blocks, entry, cell)
+}
+
+// Returns the derivation of every cell of a word. An obstacle in one doesn't hide the others.
+pub fn Grammar.paradigm(self, word: Str) -> Paradigm fails Problem {
+  paradigm.build(@blocks, @word(word))
+}
+
+// Checks the whole grammar, and returns each cell of each word that has an obstacle.
+pub fn Grammar.unresolved(self) -> List<Derivation> {
+  var rows = List<Derivation>()
+  for _, word in @lexicon { rows.append(paradigm.build(@blocks, word).unresolved()) }
+  rows
 }
 
 pub fn Grammar.has_word(self, name: Str) -> Bool { @lexicon.has(name) }

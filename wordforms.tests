@@ -88,3 +88,34 @@ test "a mistaken addition is refused, and changes nothing" {
   )
   expect grammar == english()
 }
+
+test "a table has each cell once, even if two classes give it" {
+  var grammar = english()
+  grammar.add_class("tensed", cells: ["tense", "pl gen"])
+  grammar.add_word("café", ["noun", "tensed"])
+  expect grammar.paradigm("dog") fails :unknown(:word, "dog")
+  expect grammar.paradigm("café").text() == """
+    sg plain  café
+    sg gen    café's
+    pl plain  cafés
+    pl gen    cafés'
+    present   café
+    past      café
+    """
+}
+
+test "ties are listed for a table and for the grammar, beside the forms that are settled" {
+  var grammar = english()
+  expect grammar.unresolved() == []
+  grammar.add_rule("number", "gen c*", :change(Change { prefix: "of " }))
+  cat = grammar.paradigm("cat")
+  expect cat.unresolved() == [grammar.derive("cat", "pl gen")]
+  expect cat.text() == """
+    sg plain  cat
+    sg gen    of cat's
+    pl plain  cats
+    pl gen    unresolved: a tie in block number for (pl gen) between [gen c*: of *] and [pl: *s]
+    """
+
+  expect grammar.unresolved().map(row => "{row.word} {row.cell}") == ["cat pl gen", "city pl gen"]
+}

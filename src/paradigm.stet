@@ -1,0 +1,26 @@
+// A word's whole table of forms.
+import unicode
+import ./cells { Cell }
+import ./derivation { Derivation }
+import ./engine { Blocks, Word }
+
+// There's one row for each of the word's cells, in the order that its classes give them.
+pub data Paradigm { word: Text, rows: List<Derivation> }
+
+pub fn build(blocks: Blocks, word: Word) -> Paradigm {
+  var cells = Set<Cell>()
+  for grid in word.grids { cells.extend(grid.cells()) }
+  Paradigm { word: word.name, rows: cells.map(cell => engine.derive(blocks, word, cell)) }
+}
+
+// Returns the rows that have a tie or another obstacle in place of a form.
+pub fn Paradigm.unresolved(self) -> List<Derivation> {
+  @rows.filter(row => row.outcome is :unresolved(_))
+}
+
+pub Paradigm is Shown {
+  fn text(self) -> Text {
+    lines: List<List<Text>> = @rows.map(row => [row.cell.text(), row.outcome.text()])
+    unicode.format_table(lines, [:left, :left]).trim_suffix("\n")
+  }
+}
