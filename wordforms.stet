@@ -9,6 +9,7 @@ import ./src/conditions { Conditions }
 import ./src/contest { Contest, Entry }
 import ./src/derivation
 import ./src/engine { Blocks, Word }
+import ./src/notation
 import ./src/paradigm
 import ./src/problems
 import ./src/vocabulary { Vocabulary }
@@ -25,6 +26,7 @@ pub type StepEffect = derivation.StepEffect
 pub type Obstacle = derivation.Obstacle
 pub type Tie = derivation.Tie
 pub type Paradigm = paradigm.Paradigm
+pub type BadLine = notation.BadLine
 pub type Problem = problems.Problem
 pub type Kind = problems.Kind
 
@@ -49,6 +51,9 @@ pub type Grammar { vocabulary: Vocabulary, blocks: Blocks, lexicon: Map<Text, Wo
 pub fn Grammar.new() -> Grammar {
   Grammar { vocabulary: Vocabulary(), blocks: Map(), lexicon: Map() }
 }
+
+// Reads a grammar in the notation that README.md describes. More can be added to it afterward.
+pub fn parse(text: Str) -> Grammar fails BadLine { notation.read_grammar(text) }
 
 pub fn Grammar.add_feature(edit self, name: Str, values: [Text]) fails Problem {
   @vocabulary.add_feature(name, values)

@@ -10,6 +10,7 @@ pub type Problem =
   | no_cells(Text)
   | no_such_cell(Text, Text)
   | cannot_remove(Text)
+  | expected(Text)
 
 pub type Kind = feature | value | class | condition | block | word
 
@@ -26,6 +27,7 @@ pub Problem is Shown {
       :no_cells(word) => "no class of \"{word}\" says which cells it has"
       :no_such_cell(word, features) => "\"{word}\" has no cell ({features})"
       :cannot_remove(rule) => "[{rule}] asks for words that lack what it removes"
+      :expected(what) => "expected {what}"
     }
   }
 }

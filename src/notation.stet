@@ -1,0 +1,146 @@
+// Reads a grammar from text. Each line is "KEYWORD HEAD: BODY", and makes one addition to a
+// Grammar.
+import ../wordforms { Action, Grammar }
+import ./changes { Change, Removal }
+import ./problems { Problem }
+
+// Lines are numbered from 1.
+pub data BadLine { line_number: Int, problem: Problem }
+
+pub BadLine is Shown {
+  fn text(self) -> Text { "line {@line_number}: {@problem}" }
+}
+
+// What the lines that follow belong to.
+type Section = top | block(Text) | word(Text)
+
+pub fn read_grammar(text: Str) -> Grammar fails BadLine {
+  var grammar = Grammar(), section = Section.top
+  for index, line in text.trim_prefix("\u{feff}").lines() {
+    content = without_comment(line).trim()
+    if content.is_empty() { continue }
+    section = read_line(edit grammar, section, content) catch problem {
+      fail BadLine { line_number: index + 1, problem }
+    }
+  }
+
+  grammar
+}
+
+// A # inside a word, as in "C#", doesn't begin a comment.
+fn without_comment(line: Str) -> Str {
+  for at, byte in line.bytes {
+    if byte == '#' and (at == 0 or line[at - 1].is_space()) { return line[..at] }
+  }
+
+  line
+}
+
+// Returns the section that the next line is in.
+fn read_line(edit grammar: Grammar, section: Section, line: Str) -> Section fails Problem {
+  (before_colon, body) = line.cut(':')
+  (keyword, head) = first_word(before_colon)
+  match keyword {
+    "feature" => {
+      values = body else fail :expected("feature NAME: VALUES")
+      grammar.add_feature(head, names(values))
+      :top
+    }
+    "class" => {
+      read_class(edit grammar, head, body)
+      :top
+    }
+    "block" => {
+      if head.is_empty() or body is not none { fail :expected("block NAME") }
+      grammar.add_block(head)
+      :block(head)
+    }
+    "rule" => {
+      :block(block) = section else fail :expected("a block above this rule")
+      action = body else fail :expected("rule CONDITIONS: ACTION")
+      grammar.add_rule(block, head, read_action(action.trim()))
+      section
+    }
+    "word" => {
+      classes = body else fail :expected("word NAME: CLASSES")
+      if head.is_empty() { fail :expected("word NAME: CLASSES") }
+      grammar.add_word(head, names(classes))
+      :word(head)
+    }
+    "stem" => {
+      :word(word) = section else fail :expected("a word above this stem")
+      stem = body else fail :expected("stem VALUES: SPELLING")
+      grammar.add_stem(word, head, stem.trim())
+      section
+    }
+    "form" => {
+      :word(word) = section else fail :expected("a word above this form")
+      form = body else fail :expected("form VALUES: SPELLING")
+      grammar.add_form(word, head, form.trim())
+      section
+    }
+    else => fail :expected("feature, class, block, rule, word, stem or form")
+  }
+}
+
+fn read_class(edit grammar: Grammar, head: Str, body: Str?) fails Problem {
+  (name, ancestry) = first_word(head)
+  (link, parents) = first_word(ancestry)
+  if not ancestry.is_empty() and (link != "is" or parents.is_empty()) {
+    fail :expected("class NAME is PARENTS: CELLS")
+  }
+
+  var cells = List<Text>()
+  if body is some(phrases) {
+    for phrase in phrases.split(',') { cells.push(phrase) }
+  }
+
+  // A stray comma would otherwise add a cell that has no features.
+  if cells.size > 1 and cells.any(phrase => phrase.is_blank()) {
+    fail :expected("cells on both sides of a comma")
+  }
+
+  grammar.add_class(name, names(parents), cells)
+}
+
+fn read_action(text: Str) -> Action fails Problem {
+  if text.has('*') { return :change(read_change(text)) }
+  words = names(text)
+  match words {
+    ["like", _, ..] => :like(words[1..].join(" "))
+    ["same", "as", _, ..] => :same_as(words[2..].join(" "))
+    else => fail :expected("a change such as *s, or like VALUES, or same as VALUES")
+  }
+}
+
+fn read_change(text: Str) -> Change fails Problem {
+  (before_arrow, after_arrow) = text.cut_text("->")
+  (prefix, suffix) = around_star(after_arrow else text)
+  remove: Removal = if after_arrow is none { :nothing } else { read_removal(before_arrow) }
+  Change { remove, prefix, suffix }
+}
+
+fn read_removal(pattern: Str) -> Removal fails Problem {
+  match around_star(pattern) {
+    ("", "") => :nothing
+    ("", ending) => :ending(ending)
+    (beginning, "") => :beginning(beginning)
+    else => fail :expected("a beginning or an ending to remove, and not both")
+  }
+}
+
+fn around_star(pattern: Str) -> (Str, Str) fails Problem {
+  [before, after] =
+    pattern.trim().split('*').list() else fail :expected("one * in \"{pattern.trim()}\"")
+  (before, after)
+}
+
+const blank = ascii_set(" \t")
+
+// Returns the first word and the rest, without the blanks around them.
+fn first_word(text: Str) -> (Str, Str) {
+  (first, rest) = text.trim().cut_in(blank)
+  (first, (rest else "").trim())
+}
+
+fn names(text: Str) -> List<Text> { text.words().map(name => name.text()) }

@@ -1,0 +1,116 @@
+const verbs = """
+  # German, in part
+  feature tense: present past participle
+  feature person: 1 2 3
+  class verb: present|past person, participle
+  class strong is verb
+
+  block ending
+    rule present 1: *en -> *e   # ich mache
+    rule participle: *en -> ge*t
+    rule strong participle *en: ge*
+    rule past 3: like 1
+    rule past 1: *en -> *te
+    rule past 2: same as participle -person
+
+  word machen: verb
+  word singen: strong
+    stem participle: sungen
+    form past 1|3: sang
+  """
+
+test "each kind of line is read, whatever its line ending or indentation" {
+  text = each(
+    verbs,
+    "\u{feff}{verbs}",
+    verbs.replace("\n", "\r\n"),
+    verbs.replace(" ", "\t"),
+    verbs.replace("  ", ""),
+  )
+  grammar = read_grammar(text)
+  expect grammar.form("machen", "present 1") == "mache"
+  expect grammar.form("machen", "participle") == "gemacht"
+  expect grammar.form("machen", "past 3") == "machte"
+  expect grammar.form("singen", "past 2") == "gesungen"
+  expect grammar.form("singen", "past 3") == "sang"
+  expect grammar.paradigm("singen").rows.size == 7
+}
+
+test "an action is shown as it was written" {
+  text = each(
+    "*",
+    "*s",
+    "more *",
+    "like *",
+    "*:n",
+    "ki* -> vi*",
+    "*y -> *",
+    "like pl",
+    "same as pl -case",
+  )
+  expect read_action(text).text() == text
+}
+
+test "a spelling may be empty, or hold spaces and signs" {
+  spelling = each("", "ist gewesen", "C#", "EU:n", "*")
+  grammar = read_grammar("{verbs}\nword sein: verb\nform present: {spelling} # a comment")
+  expect grammar.form("sein", "present 1") == spelling
+}
+
+test "a class with nothing after its colon doesn't inflect" {
+  expect read_grammar("class adverb:\nword soon: adverb").form("soon", "") == "soon"
+}
+
+test "a malformed line is reported with its number" {
+  line = each(
+    "feature mood",
+    "class a b",
+    "class a is",
+    "class a: tense,",
+    "block",
+    "block a: b",
+    "word a",
+    "word: verb",
+    "rule past",
+    "rule past:",
+    "rule past: t",
+    "rule past: like",
+    "rule past: same 1",
+    "rule past: **",
+    "rule past: *en -> t",
+    "rule past: a*b -> *",
+    "stem past: a",
+    "form past: a",
+    "past: *t",
+  )
+
+  expect read_grammar("feature tense: past\n\nblock ending\n{line}") fails BadLine {
+    line_number: 4,
+    problem: :expected(_),
+  }
+}
+
+test "a rule can't follow a word, and a name can't be used before it's defined" {
+  expect read_grammar("{verbs}\nrule past: *t") fails BadLine { problem: :expected(_), .. }
+  _ = read_grammar("word go: verb\nclass verb:") catch error {
+    expect error.text() == "line 1: unknown class \"verb\""
+    return
+  }
+
+  expect false
+}
+
+test "damaged text is read or refused, and never causes a panic" (
+  cut: u16,
+  length: u8,
+  inserted: Text,
+) {
+  start = Int(cut) % verbs.size
+  text = "{verbs[..start]}{inserted}{verbs[min(start + length, verbs.size)..]}"
+  grammar = read_grammar(text) catch error {
+    expect 1 <= error.line_number <= text.lines().size
+    return
+  }
+
+  _ = grammar.unresolved()
+}
