@@ -121,6 +121,11 @@ fn Grammar.listing(self, word: Str, when: Str, spelling: Str) -> Entry<Text> fai
 // Returns a word's form for features such as "pl gen", which have to name one of its cells in
 // full. It fails with an Obstacle, such as a tie, rather than guess.
 pub fn Grammar.form(self, word: Str, features: Str) -> Text fails Problem | Obstacle {
+  // A listed form beats every stem and rule.
+  claim if succeeds {
+    engine.respects_listed_forms(@lexicon[word], @vocabulary.cell(features), :form(result))
+  }
+
   match @derive(word, features).outcome {
     :form(form) => form
     :unresolved(obstacle) => fail obstacle

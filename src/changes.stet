@@ -30,21 +30,20 @@ pub fn Change.apply(self, form: Str) -> Text? {
 
 // Narrows a rule's conditions to the forms that have what it removes. Returns none if that would
 // rule out one of the beginnings or endings that they name.
-pub fn narrowed_to_fit(conditions: Conditions, removal: Removal) -> Conditions? {
-  var narrowed = conditions
+pub fn narrowed_to_fit(take conditions: Conditions, removal: Removal) -> Conditions? {
   match removal {
     :nothing => {}
-    :beginning(removed) => for edit beginning in narrowed.beginnings {
+    :beginning(removed) => for edit beginning in conditions.beginnings {
       if removed.starts_with(beginning) { beginning = removed }
       if not beginning.starts_with(removed) { return none }
     }
-    :ending(removed) => for edit ending in narrowed.endings {
+    :ending(removed) => for edit ending in conditions.endings {
       if removed.ends_with(ending) { ending = removed }
       if not ending.ends_with(removed) { return none }
     }
   }
 
-  narrowed
+  conditions
 }
 
 expect Change { prefix: "ge", suffix: "t" }.apply("mach") == "gemacht"

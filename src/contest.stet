@@ -15,6 +15,11 @@ pub fn Contest.new() -> Contest<Effect> { Contest { entries: [] } }
 
 // An entry that's added twice counts once, so that it doesn't tie with itself.
 pub fn Contest.add<Effect: Owned + Equal>(edit self, take entry: Entry<Effect>) {
+  claim every situation: Situation {
+    @has_match(situation)
+      == ((old self).has_match(situation) or (old entry).conditions.matches(situation))
+  }
+
   @entries.push_unique(Frozen.of(entry))
 }
 
@@ -107,13 +112,17 @@ proof fn narrowest_leads_alone<Effect: Owned>(rivals: [Frozen<Entry<Effect>>], a
   prove identical(rivals, rivals[..at] + [rivals[at]] + rivals[at + 1..])
 }
 
+pub spec fn Contest.is_reordering_of(self, other: Contest<Effect>) -> Bool {
+  is_permutation(@entries, other.entries)
+}
+
 // Reordering the entries changes neither the winner nor the report of a tie.
 pub proof fn order_is_ignored<Effect: Owned>(
   a: Contest<Effect>,
   b: Contest<Effect>,
   situation: Situation,
 ) {
-  require is_permutation(a.entries, b.entries)
+  require a.is_reordering_of(b)
   claim identical(a.decide(situation), b.decide(situation))
 
   permutation_filter(a.entries, b.entries, entry => entry.conditions.matches(situation))

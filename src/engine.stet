@@ -3,7 +3,7 @@
 import ./cells { Cell, Grid, Redirect }
 import ./changes { Change }
 import ./conditions { Situation }
-import ./contest { Contest }
+import ./contest { Contest, order_is_ignored }
 import ./derivation { Derivation, Obstacle, Outcome, Stage, Step, Tie }
 
 // The name is also the stem, wherever none of `stems` matches.
@@ -32,6 +32,9 @@ pub type Blocks = Map<Text, Contest<Action>>
 type Progress = spelled(Text) | borrow_from(Cell) | stuck(Obstacle)
 
 pub fn derive(blocks: Blocks, word: Word, cell: Cell) -> Derivation {
+  claim respects_listed_forms(word, cell, result.outcome)
+  claim every name: Text { changes_by(result.steps, name) <= 1 }
+
   var steps = List<Step>()
   outcome = follow_borrowings(blocks, word, cell, edit steps)
   Derivation { word: word.name, cell, steps, outcome }
@@ -39,8 +42,14 @@ pub fn derive(blocks: Blocks, word: Word, cell: Cell) -> Derivation {
 
 // The loop ends because it never tries a cell twice, and a word has only so many.
 fn follow_borrowings(blocks: Blocks, word: Word, start: Cell, edit steps: List<Step>) -> Outcome {
+  claim respects_listed_forms(word, start, result)
+  claim every name: Text { changes_by(steps, name) <= changes_by(old steps, name) + 1 }
+
   var cell = start, tried = Set<Cell>()
   loop {
+    invariant identical(cell, start) or not word.listed_forms.has_match(word.situation(start))
+    invariant every name: Text { changes_by(steps, name) == changes_by(old steps, name) }
+
     match build(blocks, word, cell, edit steps) {
       :spelled(form) => return :form(form)
       :stuck(obstacle) => return :unresolved(obstacle)
@@ -54,6 +63,11 @@ fn follow_borrowings(blocks: Blocks, word: Word, start: Cell, edit steps: List<S
 }
 
 fn build(blocks: Blocks, word: Word, cell: Cell, edit steps: List<Step>) -> Progress {
+  claim every block: Text { changes_by(steps, block) <= changes_by(old steps, block) + 1 }
+  claim if result is :borrow_from(_) {
+    every block: Text { changes_by(steps, block) == changes_by(old steps, block) }
+  }
+
   var situation = word.situation(cell)
   match word.listed_forms.decide(situation) {
     :no_match => {}
@@ -75,6 +89,12 @@ fn build(blocks: Blocks, word: Word, cell: Cell, edit steps: List<Step>) -> Prog
   }
 
   for name, rules in blocks {
+    invariant first_step <= steps.size and identical(steps[..first_step], old steps)
+    invariant every block: Text {
+      changes_by(steps, block)
+        <= changes_by(old steps, block) + (if _rest.has(block) { 0 } else { 1 })
+    }
+
     block_start = steps.size
     match apply_block(name, rules, word, situation, edit steps) {
       :spelled(form) => situation.form = form
@@ -97,9 +117,22 @@ fn apply_block(
   start: Situation,
   edit steps: List<Step>,
 ) -> Progress {
+  claim obeys_verdict(rules, start, result)
+  claim (old steps).is_prefix_of(steps)
+  claim every block: Text {
+    changes_by(steps, block)
+      <= changes_by(old steps, block)
+        + (if block == name and result is :spelled(_) { 1 } else { 0 })
+  }
+
   stage = Stage.block(name)
   var situation = copy start, tried = Set<Cell>()
   loop {
+    invariant identical(situation, start)
+      or (rules.decide(start) is :winner(first) and first.effect is :like(_))
+    invariant (old steps).is_prefix_of(steps)
+    invariant every block: Text { changes_by(steps, block) == changes_by(old steps, block) }
+
     rule = match rules.decide(situation) {
       :no_match => return :spelled(start.form)
       :tie(labels) => return tied(stage, situation.cell, labels)
@@ -136,4 +169,42 @@ fn dead_end(word: Word, cell: Cell, tried: Set<Cell>) -> Obstacle? {
 
 fn tied(stage: Stage, cell: Cell, labels: [Text]) -> Progress {
   :stuck(:tie(Tie { stage, cell, rules: labels }))
+}
+
+// If a form is listed for the cell, the outcome is the narrowest such form, or a tie among them.
+pub spec fn respects_listed_forms(word: Word, cell: Cell, outcome: Outcome) -> Bool {
+  situation = word.situation(cell)
+  if not word.listed_forms.has_match(situation) { return true }
+  match word.listed_forms.decide(situation) {
+    :winner(listed) => outcome is :form(form) and form == listed.effect
+    else => outcome is :unresolved(:tie(tie)) and tie.stage is :listed_forms
+  }
+}
+
+// How many of the block's rules respelled the word.
+pub spec fn changes_by(steps: [Step], block: Text) -> Int {
+  steps.count(step => step.effect is :spelled(_) and step.stage is :block(name) and name == block)
+}
+
+// A block does just what its winner says, does nothing if no rule matches, and stops at a tie. What
+// follows a deferral is left to the tests.
+spec fn obeys_verdict(rules: Contest<Action>, start: Situation, progress: Progress) -> Bool {
+  match rules.decide(start) {
+    :no_match => progress is :spelled(form) and form == start.form
+    :tie(labels) => progress is :stuck(:tie(tie)) and tie.rules == labels
+    :winner(rule) => match rule.effect {
+      :change(change) => progress is :spelled(form) and change.apply(start.form) == form
+      :same_as(redirect) =>
+        progress is :borrow_from(cell) and cell == start.cell.redirected(redirect)
+      :like(_) => true
+    }
+  }
+}
+
+// Reordering a block changes neither its winner nor its tie, for any word, cell and form.
+pub proof fn rule_order_is_ignored(a: Contest<Action>, b: Contest<Action>, situation: Situation) {
+  require a.is_reordering_of(b)
+  claim identical(a.decide(situation), b.decide(situation))
+
+  order_is_ignored(a, b, situation)
 }
