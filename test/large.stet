@@ -1,0 +1,67 @@
+// Uses grammars that are larger than a real language's, in each way that one can be large.
+import wordforms
+
+fn main() {
+  timed("100,000 words", many_words)
+  timed("10,000 rules in a block", many_rules)
+  timed("a tie among 2,000 rules", wide_tie)
+  timed("a table of 65,536 cells", large_table)
+  timed("65,535 deferrals in a row", () => long_chain("like"))
+  timed("65,535 borrowings in a row", () => long_chain("same as"))
+}
+
+fn timed<E>(name: Str, is_right: fn() -> Bool fails E) fails E {
+  start = Clock.monotonic()
+  if not is_right() { panic("a wrong answer for {name}") }
+  Console.print("{name}: {Clock.monotonic() - start}")
+}
+
+const nouns = "feature number: sg pl\nclass noun: number\nblock ending\nrule pl: *s\n"
+
+fn many_words() -> Bool {
+  var text = "{nouns}"
+  for n in 0..100_000 { text.add("word w{n}: noun\nstem pl: v{n}\n") }
+  grammar = wordforms.parse(text)
+  grammar.unresolved().is_empty() and grammar.form("w99999", "pl") == "v99999s"
+}
+
+fn many_rules() -> Bool {
+  var text = "{nouns}"
+  for n in 0..10_000 { text.add("rule pl: *{n} -> *<{n}>\n") }
+  for n in 0..1000 { text.add("word w{n}: noun\n") }
+  grammar = wordforms.parse(text)
+  grammar.unresolved().is_empty() and grammar.form("w987", "pl") == "w<987>"
+}
+
+fn wide_tie() -> Bool {
+  var text = "{nouns}"
+  for n in 0..2000 { text.add("rule sg: *{n}\n") }
+  outcome = wordforms.parse("{text}word w: noun").derive("w", "sg").outcome
+  outcome is :unresolved(:tie(tie)) and tie.rules.size == 2000
+}
+
+const bit_count = 16
+
+// A word whose cells are the numbers of that many bits.
+fn counter() -> Text {
+  features = List.filled_by(bit_count, bit => "feature bit{bit}: off{bit} on{bit}\n").join("")
+  "{features}class counter: {numbered("bit", bit_count)}\nword w: counter\nblock count\n"
+}
+
+fn numbered(name: Str, count: Size) -> Text { List.filled_by(count, n => "{name}{n}").join(" ") }
+
+fn large_table() -> Bool {
+  rows = wordforms.parse("{counter()}rule on0: *s").paradigm("w").rows
+  rows.size == 65_536 and rows.count(row => row.outcome == :form("ws")) == 32_768
+}
+
+// Each cell leads to the next number, and only the last has an ending.
+fn long_chain(referral: Str) -> Bool {
+  var text = "{counter()}rule {numbered("on", bit_count)}: *s\n"
+  for bit in 0..bit_count {
+    text.add("rule {numbered("on", bit)} off{bit}: {referral} {numbered("off", bit)} on{bit}\n")
+  }
+
+  derivation = wordforms.parse(text).derive("w", numbered("off", bit_count))
+  derivation.steps.size == 65_536 and derivation.outcome == :form("ws")
+}
