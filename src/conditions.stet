@@ -76,13 +76,5 @@ proof fn leader_is_unbeaten(items: [Conditions], start: Int, count: Int) {
     best = items[leader_of(items, start, count - 1)]
     next = items[count - 1]
     entailment_is_transitive(next, best, items[start])
-    prove every i in 0..count {
-      if items[i].is_narrower_than(next) and next.is_narrower_than(best) {
-        items[i].is_narrower_than(best)
-      }
-    } by {
-      entailment_is_transitive(items[i], next, best)
-      entailment_is_transitive(best, items[i], next)
-    }
   }
 }

@@ -109,7 +109,6 @@ proof fn narrowest_leads_alone<Effect: Owned>(rivals: [Frozen<Entry<Effect>>], a
 
   filter_none(rivals[..at], entry => not rivals.any(rival => rival.beats(entry)))
   filter_none(rivals[at + 1..], entry => not rivals.any(rival => rival.beats(entry)))
-  prove identical(rivals, rivals[..at] + [rivals[at]] + rivals[at + 1..])
 }
 
 pub spec fn Contest.is_reordering_of(self, other: Contest<Effect>) -> Bool {

@@ -130,7 +130,6 @@ fn apply_block(
   loop {
     invariant identical(situation, start)
       or (rules.decide(start) is :winner(first) and first.effect is :like(_))
-    invariant (old steps).is_prefix_of(steps)
     invariant every block: Text { changes_by(steps, block) == changes_by(old steps, block) }
 
     rule = match rules.decide(situation) {
