@@ -13,3 +13,17 @@
 5. Reordering the rules inside a block never changes a word.
 6. A borrowed form is exactly the form of the cell that it's borrowed from.
 7. Rules that defer in a circle, or to a cell that the word lacks, are reported, and never hang my program.
+
+## Other rules
+- A request has to name one of the word's cells in full. One with a feature too few or too many is refused.
+- A rule that defers changes no spelling, so it isn't the block's one rule. The rule that it leads to is.
+- `like` keeps the word's own stem and form so far, and ignores a form that's listed for the other cell.
+- A rule that defers and also wins in the cell that it leads to is a circle.
+- A derivation stops at its first obstacle, even if a later block would have borrowed the form.
+- A borrowed form's derivation leaves out the stem and blocks that came before the borrowing.
+- Narrowness goes by the conditions as written, and not by which words exist, so adding a word never changes another. `past` isn't narrower than `verb`, even if only verbs have a past.
+- A rule, stem or listed form that's written twice, letter for letter, counts once.
+- A stem or a listed form may name only feature values, and is refused if it fits none of the word's cells. Its spelling may be empty.
+- A rule is refused if it has two terms about one feature or one end of the word, or names an edge that lacks what it removes, as `*x: *y -> *ies` does.
+- A word needs at least one cell. `class adverb:` gives one cell with no features, which is asked for by `""`.
+- Two words or two blocks can't share a name. Give homonyms different names, and each a `stem:` with no values.
