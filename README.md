@@ -108,6 +108,6 @@ Spellings are compared exactly, so use one letter case and one Unicode normal fo
 - A block applies its winner's change and no other, leaves the form alone if nothing matches, and stops at a tie. What it does after a `like` is only tested.
 - Reordering a block's rules changes neither its winner nor its tie, for any word, cell and form.
 
-The rest is only tested. Random grammars are compared with a slow, separate model, and shuffled to see that whole derivations stay the same. That covers reading the text, matching conditions, spelling a change, passing a form from block to block, deferring and borrowing, which rules a tie names, and that a circle is reported and doesn't hang. Whether a form has what a rule removes is also checked on every call.
+The rest is only tested. Random grammars are compared with a slow, separate model, and shuffled to see that whole derivations stay the same. That covers reading and storing definitions, matching conditions, spelling a change, passing a form from block to block, deferring and borrowing, which rules a tie names, and that a circle is reported and doesn't hang. Whether a form has what a rule removes is also checked on every call.
 
 test/large.stet tries 100,000 words, 10,000 rules in a block and a table of 65,536 cells. Each takes under a second when built. Every rule is tested for each form, so time grows with the number of rules.
