@@ -32,7 +32,7 @@ data Language {
   blocks: List<List<Rule>>,
 }
 
-type Stuck = tie(List<Text>) | circle | missing_cell
+data Stuck { reason: Text }
 
 const header = """
   feature number: sg pl
@@ -87,55 +87,103 @@ fn is_strict_subset(a: [Bool], b: [Bool]) -> Bool {
   a != b and every i in 0..a.size { b[i] or not a[i] }
 }
 
-fn winner(rules: [Rule], sample: Sample) -> Action? fails Stuck {
+fn Cell.name(self) -> Text { "{@number} {@case}".trim() }
+
+fn winner(stage: Str, rules: [Rule], sample: Sample) -> Rule? fails Stuck {
   matching = rules.filter(
     rule => rule.fits_classes(sample.classes)
       and rule.fits_cell(sample.cell)
       and rule.fits_form(sample.form)
   )
-  best = matching.filter(
-    rule => not matching.any(other => is_strict_subset(other.extent(), rule.extent()))
-  )
-  labels = Set.of(best.map(rule => rule.label())).keys()
-  if labels.size > 1 { fail :tie(labels.sorted()) }
-  best.first()?.action
+  extents = matching.map(rule => rule.extent())
+  var best = List<Rule>()
+  for at, rule in matching {
+    if not extents.any(other => is_strict_subset(other, extents[at])) { best.push(rule) }
+  }
+
+  labels = Set.of(best.map(rule => rule.label())).keys().sorted().map(label => "[{label}]")
+  if labels.size > 1 {
+    fail Stuck {
+      reason: "a tie in {stage} for ({sample.cell.name()}) between {labels.join(" and ")}",
+    }
+  }
+
+  best.pop()
 }
 
-fn moved(cell: Cell, term: Str, hops: Int) -> Cell fails Stuck {
-  target = match term {
+fn moved(cell: Cell, term: Str) -> Cell {
+  match term {
     "sg" | "pl" => Cell { ..cell, number: term }
     "-case" => Cell { ..cell, case: "" }
     else => Cell { ..cell, case: term }
   }
-
-  if not cells.has(target) { fail :missing_cell }
-  if hops > cells.size { fail :circle }
-  target
 }
 
-fn Language.form(self, cell: Cell, borrowings: Int = 0) -> Text fails Stuck {
+fn check_target(target: Cell, path: [Cell]) fails Stuck {
+  if not cells.has(target) {
+    fail Stuck { reason: "a rule leads to ({target.name()}), which the word lacks" }
+  }
+
+  if path.has(target) {
+    fail Stuck { reason: "rules lead in a circle, back to ({target.name()})" }
+  }
+}
+
+// `borrowers` are the cells that are waiting for this one's form.
+fn Language.form(self, cell: Cell, borrowers: [Cell], edit steps: List<Text>) -> Text fails Stuck {
   var form = "a"
   bare = Sample { classes: @classes, cell, form }
-  if winner(@forms, bare) is some(:spell(listed)) { return listed }
-  if winner(@stems, bare) is some(:spell(stem)) { form = stem }
-  for rules in @blocks {
-    var model = cell, hops = 0
-    while winner(rules, Sample { ..bare, cell: model, form }) is some(:like(term)) {
-      model = moved(model, term, hops)
-      hops += 1
-    }
+  if winner("listed forms", @forms, bare) is some(rule) and rule.action is :spell(listed) {
+    steps.push("listed forms [{rule.label()}] gives {listed}")
+    return listed
+  }
 
-    action = winner(rules, Sample { ..bare, cell: model, form }) else continue
-    match action {
-      :same_as(term) => return @form(moved(model, term, borrowings), borrowings + 1)
-      :wrap(prefix, suffix) => form = "{prefix}{form}{suffix}"
-      :swap_first(first, prefix) => form = "{prefix}{form[first.size..]}"
-      :swap_last(last, suffix) => form = "{form[..form.size - last.size]}{suffix}"
-      :like(_) | :spell(_) => panic("deferrals have been followed, and no block lists a spelling")
+  borrowers_steps = copy steps
+  if winner("stems", @stems, bare) is some(rule) and rule.action is :spell(stem) {
+    steps.push("stems [{rule.label()}] gives {stem}")
+    form = stem
+  }
+
+  for number, rules in @blocks {
+    var model = cell, path = List<Cell>(), deferrals = List<Text>()
+    while winner("block {number}", rules, Sample { ..bare, cell: model, form }) is some(rule) {
+      step = "block {number} [{rule.label()}]"
+      match rule.action {
+        :like(phrase) => {
+          path.push(model)
+          model = moved(model, phrase)
+          deferral = "{step} defers to ({model.name()})"
+          deferrals.push(deferral)
+          steps.push(deferral)
+          check_target(model, path)
+          continue
+        }
+        :same_as(phrase) => {
+          source = moved(model, phrase)
+          steps = borrowers_steps + deferrals
+          steps.push("{step} borrows from ({source.name()})")
+          check_target(source, borrowers + [cell])
+          return @form(source, borrowers + [cell], edit steps)
+        }
+        :wrap(prefix, suffix) => form = "{prefix}{form}{suffix}"
+        :swap_first(first, prefix) => form = "{prefix}{form[first.size..]}"
+        :swap_last(last, suffix) => form = "{form[..form.size - last.size]}{suffix}"
+        :spell(_) => panic("no block lists a spelling")
+      }
+
+      steps.push("{step} gives {form}")
+      break
     }
   }
 
   form
+}
+
+// Returns all that the package should say of the cell's derivation.
+fn Language.derivation(self, cell: Cell) -> Text {
+  var steps = List<Text>()
+  outcome = @form(cell, [], edit steps) catch stuck { "unresolved: {stuck.reason}" }
+  "a ({cell.name()}): {outcome}{steps.map(step => "\n  {step}").join("")}"
 }
 
 fn Rule.label(self) -> Text {
@@ -230,22 +278,12 @@ fn random_language(edit rng: random.Rng) -> Language {
   }
 }
 
-fn form_of(row: wordforms.Derivation) -> Text fails Stuck {
-  match row.outcome {
-    :form(form) => form
-    :unresolved(:tie(tie)) => fail :tie(tie.rules)
-    :unresolved(:circle(_)) => fail :circle
-    :unresolved(:missing_cell(_)) => fail :missing_cell
-  }
-}
-
-test "every form and every obstacle agrees with the model" (seed: u64) {
+test "every form, step and obstacle agrees with the model" (seed: u64) {
   var rng = random.new(seed)
   for _ in 0..20 {
     language = random_language(edit rng)
-    expected = cells.map(cell => language.form(cell) catch stuck { "stuck: {stuck}" })
-    expect language.paradigm().rows.map(row => form_of(row) catch stuck { "stuck: {stuck}" })
-      == expected
+    expect language.paradigm().rows.map(row => row.text())
+      == cells.map(cell => language.derivation(cell))
   }
 }
 
