@@ -25,13 +25,8 @@ type Action =
   | like(Text)
   | same_as(Text)
 
-data Language {
-  classes: List<Text>,
-  forms: List<Rule>,
-  stems: List<Rule>,
-  blocks: List<List<Rule>>,
-}
-
+data Word { name: Text, classes: List<Text>, forms: List<Rule>, stems: List<Rule> }
+data Language { words: List<Word>, blocks: List<List<Rule>> }
 data Stuck { reason: Text }
 
 const header = """
@@ -40,9 +35,10 @@ const header = """
   class noun: sg case, pl nom|acc, pl
   class strong is noun
   class neuter is noun
+  class mixed is strong neuter: pl acc|gen
   """
 
-const cells: List<Cell> = [
+const noun_cells: List<Cell> = [
   ("sg", "nom"),
   ("sg", "acc"),
   ("sg", "gen"),
@@ -51,8 +47,13 @@ const cells: List<Cell> = [
   ("pl", ""),
 ].map(((number, case)) => Cell { number, case })
 
+fn Word.cells(self) -> List<Cell> {
+  if @classes.has("mixed") { noun_cells + [Cell { number: "pl", case: "gen" }] } else { noun_cells }
+}
+
 fn Rule.fits_classes(self, classes: [Text]) -> Bool {
-  @classes.all(class => classes.has(class) or (class == "noun" and not classes.is_empty()))
+  classes.has("mixed")
+    or @classes.all(class => classes.has(class) or (class == "noun" and not classes.is_empty()))
 }
 
 fn Rule.fits_cell(self, cell: Cell) -> Bool {
@@ -70,13 +71,20 @@ fn Rule.fits_form(self, form: Str) -> Bool {
 // A word's classes, cell and form vary independently, so each can be sampled by itself.
 fn Rule.extent(self) -> List<Bool> {
   var fits = List<Bool>()
-  class_sets: List<List<Text>> = [[], ["noun"], ["strong"], ["neuter"], ["strong", "neuter"]]
+  class_sets: List<List<Text>> = [
+    [],
+    ["noun"],
+    ["strong"],
+    ["neuter"],
+    ["strong", "neuter"],
+    ["mixed"],
+  ]
   for classes in class_sets { fits.push(@fits_classes(classes)) }
   for number in ["", "sg", "pl"] {
     for case in ["", "nom", "acc", "gen"] { fits.push(@fits_cell(Cell { number, case })) }
   }
 
-  for beginning in ["a", "é", "z"] {
+  for beginning in ["aa", "aé", "az", "é", "z"] {
     for ending in ["aa", "éa", "za", "é", "z"] { fits.push(@fits_form("{beginning}{ending}")) }
   }
 
@@ -111,16 +119,20 @@ fn winner(stage: Str, rules: [Rule], sample: Sample) -> Rule? fails Stuck {
   best.pop()
 }
 
-fn moved(cell: Cell, term: Str) -> Cell {
-  match term {
-    "sg" | "pl" => Cell { ..cell, number: term }
-    "-case" => Cell { ..cell, case: "" }
-    else => Cell { ..cell, case: term }
+fn moved(take cell: Cell, phrase: Str) -> Cell {
+  for term in phrase.words() {
+    match term {
+      "sg" | "pl" => cell.number = term
+      "-case" => cell.case = ""
+      else => cell.case = term
+    }
   }
+
+  cell
 }
 
-fn check_target(target: Cell, path: [Cell]) fails Stuck {
-  if not cells.has(target) {
+fn Word.check_target(self, target: Cell, path: [Cell]) fails Stuck {
+  if not @cells().has(target) {
     fail Stuck { reason: "a rule leads to ({target.name()}), which the word lacks" }
   }
 
@@ -130,16 +142,17 @@ fn check_target(target: Cell, path: [Cell]) fails Stuck {
 }
 
 // `borrowers` are the cells that are waiting for this one's form.
-fn Language.form(self, cell: Cell, borrowers: [Cell], edit steps: List<Text>) -> Text fails Stuck {
-  var form = "a"
-  bare = Sample { classes: @classes, cell, form }
-  if winner("listed forms", @forms, bare) is some(rule) and rule.action is :spell(listed) {
+fn Language.form(self, word: Word, cell: Cell, borrowers: [Cell], edit steps: List<Text>) -> Text
+    fails Stuck {
+  var form = word.name
+  bare = Sample { classes: word.classes, cell, form }
+  if winner("listed forms", word.forms, bare) is some(rule) and rule.action is :spell(listed) {
     steps.push("listed forms [{rule.label()}] gives {listed}")
     return listed
   }
 
   borrowers_steps = copy steps
-  if winner("stems", @stems, bare) is some(rule) and rule.action is :spell(stem) {
+  if winner("stems", word.stems, bare) is some(rule) and rule.action is :spell(stem) {
     steps.push("stems [{rule.label()}] gives {stem}")
     form = stem
   }
@@ -155,15 +168,15 @@ fn Language.form(self, cell: Cell, borrowers: [Cell], edit steps: List<Text>) ->
           deferral = "{step} defers to ({model.name()})"
           deferrals.push(deferral)
           steps.push(deferral)
-          check_target(model, path)
+          word.check_target(model, path)
           continue
         }
         :same_as(phrase) => {
           source = moved(model, phrase)
           steps = borrowers_steps + deferrals
           steps.push("{step} borrows from ({source.name()})")
-          check_target(source, borrowers + [cell])
-          return @form(source, borrowers + [cell], edit steps)
+          word.check_target(source, borrowers + [cell])
+          return @form(word, source, borrowers + [cell], edit steps)
         }
         :wrap(prefix, suffix) => form = "{prefix}{form}{suffix}"
         :swap_first(first, prefix) => form = "{prefix}{form[first.size..]}"
@@ -180,10 +193,10 @@ fn Language.form(self, cell: Cell, borrowers: [Cell], edit steps: List<Text>) ->
 }
 
 // Returns all that the package should say of the cell's derivation.
-fn Language.derivation(self, cell: Cell) -> Text {
+fn Language.derivation(self, word: Word, cell: Cell) -> Text {
   var steps = List<Text>()
-  outcome = @form(cell, [], edit steps) catch stuck { "unresolved: {stuck.reason}" }
-  "a ({cell.name()}): {outcome}{steps.map(step => "\n  {step}").join("")}"
+  outcome = @form(word, cell, [], edit steps) catch stuck { "unresolved: {stuck.reason}" }
+  "{word.name} ({cell.name()}): {outcome}{steps.map(step => "\n  {step}").join("")}"
 }
 
 fn Rule.label(self) -> Text {
@@ -207,16 +220,25 @@ fn Rule.label(self) -> Text {
   "{terms.filter(term => not term.is_empty()).join(" ")}: {action}"
 }
 
-fn Language.paradigm(self) -> wordforms.Paradigm {
-  var text = "{header}\nword a: {@classes.join(" ")}"
-  for rule in @forms { text.add("\nform {rule.label()}") }
-  for rule in @stems { text.add("\nstem {rule.label()}") }
+fn Language.grammar(self) -> wordforms.Grammar {
+  var text = "{header}"
+  for word in @words {
+    text.add("\nword {word.name}: {word.classes.join(" ")}")
+    for rule in word.forms { text.add("\nform {rule.label()}") }
+    for rule in word.stems { text.add("\nstem {rule.label()}") }
+  }
+
   for number, rules in @blocks {
     text.add("\nblock {number}")
     for rule in rules { text.add("\nrule {rule.label()}") }
   }
 
-  wordforms.parse(text).paradigm("a")
+  wordforms.parse(text)
+}
+
+fn Language.rows(self) -> List<wordforms.Derivation> {
+  grammar = @grammar()
+  @words.flat_map(word => grammar.paradigm(word.name).rows)
 }
 
 fn one_of(edit rng: random.Rng, choices: Str) -> Text {
@@ -231,19 +253,35 @@ fn some_of(edit rng: random.Rng, choices: Str) -> List<Text> {
 fn random_listing(edit rng: random.Rng) -> Rule {
   Rule {
     numbers: some_of(edit rng, "sg pl"),
-    cases: [one_of(edit rng, "nom acc")],
+    cases: if rng.below(4) == 0 {
+      some_of(edit rng, "nom acc")
+    } else {
+      [one_of(edit rng, "nom acc")]
+    },
     action: :spell(one_of(edit rng, "é aa éa z")),
+  }
+}
+
+fn random_target(edit rng: random.Rng) -> Text {
+  number = one_of(edit rng, "sg pl")
+  case = one_of(edit rng, "nom acc gen -case")
+  match rng.below(5) {
+    0 => number
+    1 => "{number} {case}"
+    2 => "{case} {number}"
+    else => case
   }
 }
 
 fn random_rule(edit rng: random.Rng) -> Rule {
   affix = one_of(edit rng, "a é éa z")
-  target = one_of(edit rng, "sg pl nom acc gen -case")
+  target = random_target(edit rng)
+  is_long = rng.below(3) == 0
   action: Action = match rng.below(10) {
     0 | 6 => :like(target)
     1 => :same_as(target)
-    2 => :swap_first("a", affix)
-    3 | 4 => :swap_last("a", affix)
+    2 => :swap_first(if is_long { "aé" } else { "a" }, affix)
+    3 | 4 => :swap_last(if is_long { "éa" } else { "a" }, affix)
     5 => :wrap(affix, affix)
     else => :wrap("", affix)
   }
@@ -252,25 +290,44 @@ fn random_rule(edit rng: random.Rng) -> Rule {
   has_one_case = action is :like(_) | :same_as(_) and rng.below(4) > 0
 
   // A rule is refused if it names an edge that lacks what it removes.
+  beginnings = match action {
+    :swap_first(_, _) => "a aé"
+    _ if is_long => "a aa aé"
+    else => "a é"
+  }
+
+  endings = match action {
+    :swap_last(_, _) if is_long => "a éa"
+    :swap_last(_, _) => "aa éa"
+    else => "a aa é"
+  }
+
   Rule {
-    classes: some_of(edit rng, "noun strong neuter"),
+    classes: some_of(edit rng, "noun strong neuter mixed"),
     numbers: some_of(edit rng, "sg pl"),
     cases: if has_one_case {
       [one_of(edit rng, "nom acc gen")]
     } else {
       some_of(edit rng, "nom acc gen")
     },
-    beginnings: some_of(edit rng, if action is :swap_first(_, _) { "a" } else { "a é" }),
-    endings: some_of(edit rng, if action is :swap_last(_, _) { "aa éa" } else { "a aa é" }),
+    beginnings: some_of(edit rng, beginnings),
+    endings: some_of(edit rng, endings),
     action,
+  }
+}
+
+fn random_word(edit rng: random.Rng, name: Str) -> Word {
+  Word {
+    name,
+    classes: [one_of(edit rng, "noun strong"), one_of(edit rng, "strong neuter mixed")],
+    forms: List.filled_by(rng.below(3), _ => random_listing(edit rng)),
+    stems: List.filled_by(rng.below(3), _ => random_listing(edit rng)),
   }
 }
 
 fn random_language(edit rng: random.Rng) -> Language {
   Language {
-    classes: [one_of(edit rng, "noun strong"), one_of(edit rng, "strong neuter")],
-    forms: List.filled_by(rng.below(3), _ => random_listing(edit rng)),
-    stems: List.filled_by(rng.below(3), _ => random_listing(edit rng)),
+    words: ["a", "aéa", "aaé"].map(name => random_word(edit rng, name)),
     blocks: List.filled_by(
       rng.below(4),
       _ => List.filled_by(rng.below(7), _ => random_rule(edit rng)),
@@ -282,8 +339,22 @@ test "every form, step and obstacle agrees with the model" (seed: u64) {
   var rng = random.new(seed)
   for _ in 0..20 {
     language = random_language(edit rng)
-    expect language.paradigm().rows.map(row => row.text())
-      == cells.map(cell => language.derivation(cell))
+    expect language.rows().map(row => row.text())
+      == language.words.flat_map(word => word.cells().map(cell => language.derivation(word, cell)))
+  }
+}
+
+test "form, derive and unresolved agree with the tables" (seed: u64) {
+  var rng = random.new(seed)
+  language = random_language(edit rng)
+  grammar = language.grammar()
+  rows = language.rows()
+  expect grammar.unresolved() == rows.filter(row => row.outcome is not :form(_))
+  for row in rows {
+    features = row.cell.values.reversed().map(value => value.name).join(" ")
+    expect grammar.derive(row.word, features) == row
+    answer = grammar.form(row.word, features) catch refusal { "unresolved: {refusal}" }
+    expect answer == row.outcome.text()
   }
 }
 
@@ -291,20 +362,27 @@ test "shuffling the rules, stems and listed forms changes no derivation" (seed: 
   var rng = random.new(seed)
   for _ in 0..20 {
     var language = random_language(edit rng)
-    before = language.paradigm()
-    rng.shuffle(edit language.forms)
-    rng.shuffle(edit language.stems)
+    before = language.rows()
+    for edit word in language.words {
+      rng.shuffle(edit word.forms)
+      rng.shuffle(edit word.stems)
+    }
+
     for edit rules in language.blocks { rng.shuffle(edit rules) }
-    expect language.paradigm() == before
+    expect language.rows() == before
   }
 }
 
 test "the random grammars reach each kind of step and obstacle" {
   var rng = random.new(1), rows = List<wordforms.Derivation>()
-  for _ in 0..300 { rows.append(random_language(edit rng).paradigm().rows) }
+  for _ in 0..1000 { rows.append(random_language(edit rng).rows()) }
   settled_steps = rows.filter(row => row.outcome is :form(_)).flat_map(row => row.steps)
   expect settled_steps.count(step => step.effect is :deferred(_)) >= 10
   expect settled_steps.count(step => step.effect is :borrowed(_)) >= 10
+  for sign in ["mixed", "aé*", "aé* ->", "*éa ->", "like sg ", "same as sg "] {
+    expect settled_steps.count(step => step.rule.contains(sign)) >= 3
+  }
+
   expect rows.count(row => row.outcome is :unresolved(:tie(_))) >= 10
   expect rows.count(row => row.outcome is :unresolved(:circle(_))) >= 10
   expect rows.count(row => row.outcome is :unresolved(:missing_cell(_))) >= 10
