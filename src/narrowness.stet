@@ -1,0 +1,100 @@
+// Proves that `is_narrower_than`, which compares how two rules are written, agrees with what they
+// allow. So a tie is never due to a narrower rule that went unnoticed.
+import ./cells { Alternatives, Cell, Value }
+import ./conditions { Conditions, Situation }
+
+spec fn allows_classes(conditions: Conditions, classes: [Text]) -> Bool {
+  every class in conditions.classes { classes.has(class) }
+}
+
+spec fn allows_values(conditions: Conditions, values: [Value]) -> Bool {
+  every alternatives in conditions.values {
+    any value in alternatives { values.has(value) }
+  }
+}
+
+spec fn allows_beginning(conditions: Conditions, form: Text) -> Bool {
+  any beginning in conditions.beginnings { form.starts_with(beginning) }
+}
+
+spec fn allows_ending(conditions: Conditions, form: Text) -> Bool {
+  any ending in conditions.endings { form.ends_with(ending) }
+}
+
+// Whatever classes, values, beginning or ending `narrow` allows, `wide` allows too.
+spec fn allows_no_more(narrow: Conditions, wide: Conditions) -> Bool {
+  (every classes: List<Text> {
+    if allows_classes(narrow, classes) { allows_classes(wide, classes) }
+  })
+    and (every values: List<Value> {
+      if allows_values(narrow, values) { allows_values(wide, values) }
+    })
+    and (every form: Text {
+      if allows_beginning(narrow, form) { allows_beginning(wide, form) }
+    })
+    and (every form: Text {
+      if allows_ending(narrow, form) { allows_ending(wide, form) }
+    })
+}
+
+pub proof fn matching_means_allowing_each_part(conditions: Conditions, situation: Situation) {
+  claim conditions.matches(situation)
+    == (allows_classes(conditions, situation.classes)
+      and allows_values(conditions, situation.cell.values)
+      and allows_beginning(conditions, situation.form)
+      and allows_ending(conditions, situation.form))
+}
+
+pub proof fn narrower_means_allowing_less(a: Conditions, b: Conditions) {
+  claim a.is_narrower_than(b) == (allows_no_more(a, b) and not allows_no_more(b, a))
+
+  entailment_is_sound(a, b)
+  entailment_is_sound(b, a)
+  entailment_is_complete(a, b)
+  entailment_is_complete(b, a)
+}
+
+proof fn entailment_is_sound(narrow: Conditions, wide: Conditions) {
+  claim if narrow.entails(wide) { allows_no_more(narrow, wide) }
+}
+
+// Each part is tried on the least that `narrow` allows.
+proof fn entailment_is_complete(narrow: Conditions, wide: Conditions) {
+  claim if allows_no_more(narrow, wide) { narrow.entails(wide) }
+
+  if allows_no_more(narrow, wide) {
+    prove allows_classes(wide, narrow.classes)
+    prove every edge in narrow.beginnings {
+      allows_beginning(narrow, edge) and allows_beginning(wide, edge)
+    }
+
+    prove every edge in narrow.endings { allows_ending(narrow, edge) and allows_ending(wide, edge) }
+    prove every wanted in wide.values {
+      any alternatives in narrow.values {
+        every value in alternatives { wanted.has(value) }
+      }
+    } by {
+      others = values_avoiding(narrow.values, wanted)
+      prove not allows_values(wide, others)
+      prove not allows_values(narrow, others)
+    }
+  }
+}
+
+// Takes a value that isn't in `avoided` from each of the choices that has one.
+spec fn values_avoiding(choices: [Alternatives], avoided: [Value]) -> [Value] {
+  claim result.size <= choices.size
+  claim every value in result { not avoided.has(value) }
+  claim every alternatives in choices {
+    (every value in alternatives { avoided.has(value) })
+      or any value in alternatives { result.has(value) }
+  }
+
+  last = choices.last() else return []
+  earlier = values_avoiding(choices[..choices.size - 1], avoided)
+  if last.first_where(value => not avoided.has(value)) is some(value) {
+    earlier + [value]
+  } else {
+    earlier
+  }
+}
