@@ -7,14 +7,20 @@ pub data Entry<Effect: Owned> { label: Text, conditions: Conditions, effect: Eff
 
 // The entries are private, so no other module can come to depend on their order.
 pub type Contest<Effect: Owned> { entries: List<Frozen<Entry<Effect>>> }
+  claim @entries.all_distinct(entry => entry)
 
 // A tie holds its entries' labels, sorted.
 pub type Verdict<Effect: Owned> = no_match | winner(Frozen<Entry<Effect>>) | tie(List<Text>)
 
-pub fn Contest.new() -> Contest<Effect> { Contest { entries: [] } }
+pub fn Contest.new() -> Contest<Effect> {
+  claim result.is_empty()
+
+  Contest { entries: [] }
+}
 
 // An entry that's added twice counts once, so that it doesn't tie with itself.
 pub fn Contest.add<Effect: Owned + Equal>(edit self, take entry: Entry<Effect>) {
+  claim @adds_only(old entry, old self)
   claim every situation: Situation {
     @has_match(situation)
       == ((old self).has_match(situation) or (old entry).conditions.matches(situation))
@@ -27,6 +33,7 @@ pub fn Contest.decide(self, situation: Situation) -> Verdict<Effect> {
   claim (result is :no_match) == not @has_match(situation)
   claim if result is :winner(winner) { @is_narrowest(winner, situation) }
   claim if result is :tie(labels) { labels.size >= 2 and lacks_a_narrowest(@rivals(situation)) }
+  claim if result is :tie(labels) { @names_the_unbeaten(labels, situation) }
 
   judge(@rivals(situation))
 }
@@ -46,6 +53,19 @@ fn judge<Effect: Owned>(rivals: [Frozen<Entry<Effect>>]) -> Verdict<Effect> {
   }
 
   claim if result is :tie(labels) { labels.size >= 2 and lacks_a_narrowest(rivals) }
+  claim if result is :tie(labels) {
+    every entry in rivals {
+      labels.has(entry.label) or any rival in rivals { rival.beats(entry) }
+    }
+  }
+
+  claim if result is :tie(labels) {
+    every label in labels {
+      any entry in rivals {
+        entry.label == label and every rival in rivals { not rival.beats(entry) }
+      }
+    }
+  }
 
   leaders = unbeaten(rivals)
 
@@ -77,6 +97,19 @@ fn Entry.beats(self, other: Entry<Effect>) -> Bool {
   @conditions.is_narrower_than(other.conditions)
 }
 
+pub spec fn Contest.is_empty(self) -> Bool { @entries.is_empty() }
+
+pub spec fn Contest.has(self, entry: Entry<Effect>) -> Bool {
+  any stored in @entries { identical(stored.value, entry) }
+}
+
+// This contest has the entry and all of the earlier contest's, and nothing else.
+pub spec fn Contest.adds_only(self, entry: Entry<Effect>, earlier: Contest<Effect>) -> Bool {
+  every other: Entry<Effect> {
+    @has(other) == (earlier.has(other) or identical(other, entry))
+  }
+}
+
 pub spec fn Contest.has_match(self, situation: Situation) -> Bool {
   any entry in @entries { entry.conditions.matches(situation) }
 }
@@ -92,6 +125,22 @@ pub spec fn Contest.is_narrowest(
     and every entry in @entries {
       if entry.conditions.matches(situation) { identical(entry, winner) or winner.beats(entry) }
     }
+}
+
+// A tie names each match that no other match is narrower than, and only those.
+spec fn Contest.names_the_unbeaten(self, labels: [Text], situation: Situation) -> Bool {
+  (every entry in @entries {
+    if @is_unbeaten(entry, situation) { labels.has(entry.label) }
+  })
+    and every label in labels {
+      any entry in @entries { entry.label == label and @is_unbeaten(entry, situation) }
+    }
+}
+
+spec fn Contest.is_unbeaten(self, entry: Entry<Effect>, situation: Situation) -> Bool {
+  entry.conditions.matches(situation) and every rival in @entries {
+    not (rival.conditions.matches(situation) and rival.beats(entry))
+  }
 }
 
 spec fn lacks_a_narrowest<Effect: Owned>(rivals: [Frozen<Entry<Effect>>]) -> Bool {
@@ -113,6 +162,28 @@ proof fn narrowest_leads_alone<Effect: Owned>(rivals: [Frozen<Entry<Effect>>], a
 
 pub spec fn Contest.is_reordering_of(self, other: Contest<Effect>) -> Bool {
   is_permutation(@entries, other.entries)
+}
+
+// Two contests that were given the same entries, in any order and however often, differ only in
+// their order.
+pub proof fn same_entries_are_a_reordering<Effect: Owned>(a: Contest<Effect>, b: Contest<Effect>) {
+  require every entry: Entry<Effect> { a.has(entry) == b.has(entry) }
+  claim a.is_reordering_of(b)
+
+  prove every entry in a.entries + b.entries {
+    a.entries.count_of(entry) == b.entries.count_of(entry)
+  } by {
+    prove a.has(entry) == b.has(entry)
+    count_of_identical(a.entries, entry)
+    count_of_identical(b.entries, entry)
+    occurs_at_most_once(a.entries, entry)
+    occurs_at_most_once(b.entries, entry)
+  }
+}
+
+proof fn occurs_at_most_once<T: Exact>(items: [T], wanted: T) {
+  require items.all_distinct(item => item)
+  claim items.count_of(wanted) <= 1
 }
 
 // Reordering the entries changes neither the winner nor the report of a tie.
@@ -137,6 +208,13 @@ pub proof fn order_is_ignored<Effect: Owned>(
   prove is_permutation(unbeaten(x), unbeaten(y))
   permutation_has_same_items(unbeaten(x), unbeaten(y))
   permutation_map(unbeaten(x), unbeaten(y), entry => entry.label)
-  prove unbeaten(x).map(entry => entry.label).sorted()
-    == unbeaten(y).map(entry => entry.label).sorted()
+  sorting_forgets_order(
+    unbeaten(x).map(entry => entry.label),
+    unbeaten(y).map(entry => entry.label),
+  )
+}
+
+proof fn sorting_forgets_order(a: [Text], b: [Text]) {
+  require is_permutation(a, b)
+  claim a.sorted() == b.sorted()
 }
