@@ -68,17 +68,49 @@ pub fn Grammar.add_class(edit self, name: Str, parents: [Text] = [], cells: [Tex
 
 // Blocks apply in the order that they're added.
 pub fn Grammar.add_block(edit self, name: Str) fails Problem {
+  claim fails == (old @blocks).has(name)
+  claim (old @blocks).entry_list().is_prefix_of(@blocks.entry_list())
+  claim if succeeds {
+    @blocks.keys() == (old @blocks).keys() + [name] and @blocks[name].is_empty()
+  }
+
+  claim identical(self, if fails { old self } else { Grammar { ..old self, blocks: @blocks } })
+
   if @blocks.has(name) { fail :already_defined(name) }
   @blocks[name] = Contest.new()
 }
 
 // A rule that removes a beginning or an ending gets that as a further condition.
 pub fn Grammar.add_rule(edit self, block: Str, when: Str, action: Action) fails Problem {
+  spec before = (old @blocks).entry_list()
+
+  claim succeeds
+    == ((old @blocks).has(block) and rule_entry(old @vocabulary, when, action) succeeds)
+  claim if succeeds {
+    @blocks.size == before.size and every at, now in @blocks.entry_list() {
+      now.key == before[at].key
+        and if now.key == block {
+          now.value.adds_only(rule_entry(old @vocabulary, when, action), before[at].value)
+        } else {
+          identical(now.value, before[at].value)
+        }
+    }
+  }
+
+  claim identical(self, if fails { old self } else { Grammar { ..old self, blocks: @blocks } })
+
+  entry = rule_entry(@vocabulary, when, action)
+  edit rules = @blocks.get(block) else fail :unknown(:block, block)
+  rules.add(entry)
+}
+
+fn rule_entry(vocabulary: Vocabulary, when: Str, action: Action) -> Entry<engine.Action>
+    fails Problem {
   label = "{when}: {action}"
-  var conditions = @vocabulary.conditions(when)
+  var conditions = vocabulary.conditions(when)
   effect: engine.Action = match action {
-    :like(phrase) => :like(@vocabulary.redirect(phrase))
-    :same_as(phrase) => :same_as(@vocabulary.redirect(phrase))
+    :like(phrase) => :like(vocabulary.redirect(phrase))
+    :same_as(phrase) => :same_as(vocabulary.redirect(phrase))
     :change(change) => {
       conditions =
         changes.narrowed_to_fit(conditions, change.remove) else fail :cannot_remove(label)
@@ -86,12 +118,21 @@ pub fn Grammar.add_rule(edit self, block: Str, when: Str, action: Action) fails 
     }
   }
 
-  edit rules = @blocks.get(block) else fail :unknown(:block, block)
-  rules.add(Entry { label, conditions, effect })
+  Entry { label, conditions, effect }
 }
 
 // The name is also the word's stem, in each cell that it's given no other stem for.
 pub fn Grammar.add_word(edit self, name: Str, classes: [Text]) fails Problem {
+  claim if succeeds {
+    @lexicon.get(name) is some(word)
+      and word.name == name
+      and word.stems.is_empty()
+      and word.listed_forms.is_empty()
+  }
+
+  claim if (old self).has_word(name) { fails }
+  claim if fails { identical(self, old self) } else { @differs_only_in(name, old self) }
+
   if @lexicon.has(name) { fail :already_defined(name) }
   lineage = @vocabulary.lineage(classes)
   if lineage.grids.is_empty() { fail :no_cells(name) }
@@ -100,18 +141,44 @@ pub fn Grammar.add_word(edit self, name: Str, classes: [Text]) fails Problem {
 
 // Gives the blocks another stem to start from, in the cells that match `when`.
 pub fn Grammar.add_stem(edit self, word: Str, when: Str, stem: Str) fails Problem {
+  spec before = (old @lexicon)[word]
+
+  claim succeeds == ((old self).listing(word, when, stem) succeeds)
+  claim if succeeds {
+    @lexicon[word].stems.adds_only((old self).listing(word, when, stem), before.stems)
+      and identical(@lexicon[word], Word { ..before, stems: @lexicon[word].stems })
+  }
+
+  claim if fails { identical(self, old self) } else { @differs_only_in(word, old self) }
+
   entry = @listing(word, when, stem)
   @lexicon[word].stems.add(entry)
 }
 
 // Lists a finished, irregular form for the cells that match `when`. No rule applies to it.
 pub fn Grammar.add_form(edit self, word: Str, when: Str, form: Str) fails Problem {
+  spec before = (old @lexicon)[word]
+
+  claim succeeds == ((old self).listing(word, when, form) succeeds)
+  claim if succeeds {
+    @lexicon[word].listed_forms.adds_only((old self).listing(word, when, form), before.listed_forms)
+      and identical(@lexicon[word], Word { ..before, listed_forms: @lexicon[word].listed_forms })
+  }
+
+  claim if fails { identical(self, old self) } else { @differs_only_in(word, old self) }
+
   entry = @listing(word, when, form)
   @lexicon[word].listed_forms.add(entry)
 }
 
 // A listing that fits none of the word's cells is refused, or the word would silently be regular.
 fn Grammar.listing(self, word: Str, when: Str, spelling: Str) -> Entry<Text> fails Problem {
+  claim if succeeds {
+    @has_word(word)
+      and result.effect == spelling
+      and result.conditions == Conditions { values: @vocabulary.grid(when).axes }
+  }
+
   grids = @word(word).grids
   values = @vocabulary.grid(when).axes
   if not grids.any(grid => grid.has_cell_with(values)) { fail :no_such_cell(word, when) }
@@ -156,4 +223,12 @@ pub fn Grammar.has_word(self, name: Str) -> Bool { @lexicon.has(name) }
 
 fn Grammar.word(self, name: Str) -> read Word fails Problem {
   @lexicon.get(name) else fail :unknown(:word, name)
+}
+
+spec fn Grammar.differs_only_in(self, word: Str, earlier: Grammar) -> Bool {
+  identical(@vocabulary, earlier.vocabulary)
+    and identical(@blocks, earlier.blocks)
+    and every other: Text {
+      other == word or identical(@lexicon.get(other), earlier.lexicon.get(other))
+    }
 }
