@@ -5,14 +5,28 @@ pub module
 
 import ./src/cells
 import ./src/changes
-import ./src/conditions { Conditions }
-import ./src/contest { Contest, Entry }
+import ./src/conditions
+import ./src/contest
 import ./src/derivation
-import ./src/engine { Blocks, Word }
+import ./src/engine { Blocks }
 import ./src/notation
 import ./src/paradigm
 import ./src/problems
 import ./src/vocabulary { Vocabulary }
+
+pub type Verdict<Effect> = contest.Verdict<Effect>
+
+pub type Situation = conditions.Situation
+
+pub type Conditions = conditions.Conditions
+
+pub type Entry<Effect> = contest.Entry<Effect>
+
+pub type Contest<Effect> = contest.Contest<Effect>
+
+pub type Grid = cells.Grid
+
+pub type Word = engine.Word
 
 pub type Cell = cells.Cell
 pub type Value = cells.Value
@@ -209,6 +223,9 @@ pub fn Grammar.derive(self, word: Str, features: Str) -> Derivation fails Proble
 
 // Returns the derivation of every cell of a word. An obstacle in one doesn't hide the others.
 pub fn Grammar.paradigm(self, word: Str) -> Paradigm fails Problem {
+  claim succeeds == @has_word(word)
+  claim if succeeds { result.has_each_cell_once(@lexicon[word]) }
+
   paradigm.build(@blocks, @word(word))
 }
 

@@ -1,4 +1,5 @@
 // Cells, which are the feature combinations that a word has forms for.
+part proofs/cells
 
 // One value of a feature, such as "pl". Features are numbered in the order they were declared.
 pub data Value { feature: Size, name: Text }
@@ -8,8 +9,11 @@ pub type Alternatives = List<Value>
 
 // The values are kept in their features' order, so that "pl gen" and "gen pl" are the same cell.
 pub type Cell { pub readonly values: List<Value> }
+  claim @values.sorted((a, b) => a.feature < b.feature)
 
 internal fn Cell.new(values: [Value]) -> Cell {
+  claim is_permutation(result.values, values)
+
   Cell { values: values.sorted_by(value => value.feature) }
 }
 
@@ -35,7 +39,14 @@ pub fn Redirect.touches(self, feature: Size) -> Bool {
 
 // The cells that take one value from each axis. Each axis is about a different feature. A word may
 // have several grids, since an infinitive, for example, has no person or number.
-pub data Grid { axes: List<Alternatives> }
+pub type Grid { pub readonly axes: List<Alternatives> }
+  claim share_no_feature(@axes)
+
+pub fn Grid.new(take axes: List<Alternatives>) -> Grid {
+  proved require share_no_feature(axes)
+
+  Grid { axes }
+}
 
 pub fn Grid.has(self, cell: Cell) -> Bool {
   cell.values.size == @axes.size and @axes.all(axis => cell.has_one_of(axis))
@@ -48,10 +59,29 @@ pub fn Grid.has_cell_with(self, wanted: [Alternatives]) -> Bool {
 
 // Lists the cells, with the last axis changing fastest.
 pub fn Grid.cells(self) -> List<Cell> {
+  claim every cell in result { @has(cell) }
+  claim every cell: Cell {
+    if @has(cell) { result.has(cell) }
+  }
+
   var rows: List<List<Value>> = [[]]
-  for axis in @axes {
+  for at, axis in @axes {
+    invariant rows == combinations(@axes[..at])
+
     rows = rows.flat_map(row => axis.map(value => row + [value]))
   }
 
-  rows.map(row => Cell(row))
+  cells = rows.map(row => Cell(row))
+  proof combinations_are_the_cells(self, cells)
+  cells
+}
+
+pub spec fn share_no_feature(axes: [Alternatives]) -> Bool {
+  every j in 0..axes.size {
+    every i in 0..j {
+      every a in axes[i] {
+        every b in axes[j] { a.feature != b.feature }
+      }
+    }
+  }
 }

@@ -32,6 +32,7 @@ pub type Blocks = Map<Text, Contest<Action>>
 type Progress = spelled(Text) | borrow_from(Cell) | stuck(Obstacle)
 
 pub fn derive(blocks: Blocks, word: Word, cell: Cell) -> Derivation {
+  claim result.word == word.name and result.cell == cell
   claim respects_listed_forms(word, cell, result.outcome)
   claim every name: Text { changes_by(result.steps, name) <= 1 }
 

@@ -14,7 +14,7 @@ fn contest_of<Effect: Owned + Equal + Copy>(entries: [(List<Value>, Effect)]) ->
 }
 
 fn noun(name: Str) -> Word {
-  Word { name, classes: [], grids: [Frozen.of(Grid { axes: [[sg, pl], [nom, acc, gen]] })] }
+  Word { name, classes: [], grids: [Frozen.of(Grid([[sg, pl], [nom, acc, gen]]))] }
 }
 
 fn suffix(text: Str) -> Action { :change(Change { suffix: text }) }
@@ -117,7 +117,7 @@ test "a circle is reported, even if the first cell isn't on it" {
 }
 
 test "a rule that leads to a cell that the word lacks is reported" {
-  plural_only = Word { ..noun("ev"), grids: [Frozen.of(Grid { axes: [[pl], [nom]] })] }
+  plural_only = Word { ..noun("ev"), grids: [Frozen.of(Grid([[pl], [nom]]))] }
   blocks = with_case_rules([([pl], each(like(sg), same_as(sg)))])
   expect derive(blocks, plural_only, Cell([pl, nom])).outcome
     == :unresolved(:missing_cell(Cell([sg, nom])))

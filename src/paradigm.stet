@@ -8,6 +8,8 @@ import ./engine { Blocks, Word }
 pub data Paradigm { word: Text, rows: List<Derivation> }
 
 pub fn build(blocks: Blocks, word: Word) -> Paradigm {
+  claim result.word == word.name and result.has_each_cell_once(word)
+
   var cells = Set<Cell>()
   for grid in word.grids { cells.extend(grid.cells()) }
   Paradigm { word: word.name, rows: cells.map(cell => engine.derive(blocks, word, cell)) }
@@ -23,4 +25,14 @@ pub Paradigm is Shown {
     lines: List<List<Text>> = @rows.map(row => [row.cell.text(), row.outcome.text()])
     unicode.format_table(lines, [:left, :left]).trim_suffix("\n")
   }
+}
+
+pub spec fn Paradigm.has_each_cell_once(self, word: Word) -> Bool {
+  @rows.all_distinct(row => row.cell)
+    and (every row in @rows { word.has_cell(row.cell) })
+    and every cell: Cell {
+      if word.has_cell(cell) {
+        any row in @rows { row.cell == cell }
+      }
+    }
 }

@@ -7,7 +7,9 @@ import ./problems { Problem }
 pub type Vocabulary { meanings: Map<Text, Meaning>, feature_count: Size }
 
 type Meaning = feature(Feature) | value(Value) | class(Lineage)
+
 type Feature { number: Size, values: List<Value> }
+  claim is_one_feature(@values)
 
 // Some classes along with all their ancestors, and the cells that any of those has.
 pub data Lineage { classes: List<Text>, grids: List<Frozen<Grid>> }
@@ -123,6 +125,8 @@ pub fn Vocabulary.conditions(self, phrase: Str) -> Conditions fails Problem {
 pub fn Vocabulary.grid(self, phrase: Str) -> Grid fails Problem {
   var axes = List<Alternatives>()
   for term in phrase.words() {
+    invariant cells.share_no_feature(axes) and every axis in axes { is_one_feature(axis) }
+
     axis = if @meanings.get(term) is some(:feature(feature)) {
       feature.values
     } else {
@@ -132,7 +136,7 @@ pub fn Vocabulary.grid(self, phrase: Str) -> Grid fails Problem {
     add_axis(edit axes, axis, term)
   }
 
-  Grid { axes }
+  Grid(axes)
 }
 
 fn Vocabulary.alternatives(self, term: Str) -> Alternatives fails Problem {
@@ -158,4 +162,8 @@ fn edges(term: Str, strip_star: fn(Str) -> Text?) -> List<Text> fails Problem {
     if edge.has('*') { fail Problem.bad_alternatives(term) }
     edge
   })
+}
+
+spec fn is_one_feature(values: [Value]) -> Bool {
+  not values.is_empty() and every value in values { value.feature == values[0].feature }
 }
