@@ -202,6 +202,8 @@ fn Grammar.listing(self, word: Str, when: Str, spelling: Str) -> Entry<Text> fai
 // Returns a word's form for features such as "pl gen", which have to name one of its cells in
 // full. It fails with an Obstacle, such as a tie, rather than guess.
 pub fn Grammar.form(self, word: Str, features: Str) -> Text fails Problem | Obstacle {
+  claim terminates
+
   // A listed form beats every stem and rule.
   claim if succeeds {
     engine.respects_listed_forms(@lexicon[word], @vocabulary.cell(features), :form(result))
@@ -215,6 +217,8 @@ pub fn Grammar.form(self, word: Str, features: Str) -> Text fails Problem | Obst
 
 // Returns the steps that lead to a form, or to the obstacle in its way.
 pub fn Grammar.derive(self, word: Str, features: Str) -> Derivation fails Problem {
+  claim terminates
+
   entry = @word(word)
   cell = @vocabulary.cell(features)
   if not entry.has_cell(cell) { fail :no_such_cell(word, features) }
@@ -223,6 +227,7 @@ pub fn Grammar.derive(self, word: Str, features: Str) -> Derivation fails Proble
 
 // Returns the derivation of every cell of a word. An obstacle in one doesn't hide the others.
 pub fn Grammar.paradigm(self, word: Str) -> Paradigm fails Problem {
+  claim terminates
   claim succeeds == @has_word(word)
   claim if succeeds { result.has_each_cell_once(@lexicon[word]) }
 
@@ -231,6 +236,8 @@ pub fn Grammar.paradigm(self, word: Str) -> Paradigm fails Problem {
 
 // Checks the whole grammar, and returns each cell of each word that has an obstacle.
 pub fn Grammar.unresolved(self) -> List<Derivation> {
+  claim terminates
+
   var rows = List<Derivation>()
   for _, word in @lexicon { rows.append(paradigm.build(@blocks, word).unresolved()) }
   rows

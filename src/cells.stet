@@ -85,3 +85,29 @@ pub spec fn share_no_feature(axes: [Alternatives]) -> Bool {
     }
   }
 }
+
+// How many of the grid's combinations make a cell that isn't among those tried.
+pub spec fn Grid.untried_count(self, tried: [Cell]) -> Int {
+  opaque
+
+  claim result >= 0
+
+  combinations(@axes).count(row => not is_row_of_any(row, self, tried))
+}
+
+pub proof fn trying_a_cell_uses_it_up(grid: Grid, tried: [Cell], cell: Cell) {
+  claim grid.untried_count(tried + [cell]) <= grid.untried_count(tried)
+  claim if grid.has(cell) and not tried.has(cell) {
+    grid.untried_count(tried + [cell]) < grid.untried_count(tried)
+  }
+
+  if grid.has(cell) and not tried.has(cell) {
+    row = row_of(cell.values, grid.axes)
+    combinations_have(grid.axes, row)
+    prove every other in tried { not is_row_of(row, grid, other) } by {
+      rows_differ(grid, cell, other)
+    }
+
+    prove is_row_of_any(row, grid, tried + [cell]) and not is_row_of_any(row, grid, tried)
+  }
+}

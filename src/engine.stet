@@ -32,6 +32,7 @@ pub type Blocks = Map<Text, Contest<Action>>
 type Progress = spelled(Text) | borrow_from(Cell) | stuck(Obstacle)
 
 pub fn derive(blocks: Blocks, word: Word, cell: Cell) -> Derivation {
+  claim terminates
   claim result.word == word.name and result.cell == cell
   claim respects_listed_forms(word, cell, result.outcome)
   claim every name: Text { changes_by(result.steps, name) <= 1 }
@@ -48,6 +49,8 @@ fn follow_borrowings(blocks: Blocks, word: Word, start: Cell, edit steps: List<S
 
   var cell = start, tried = Set<Cell>()
   loop {
+    decreases word.untried_count(tried.keys() + [cell])
+    invariant not tried.has(cell)
     invariant identical(cell, start) or not word.listed_forms.has_match(word.situation(start))
     invariant every name: Text { changes_by(steps, name) == changes_by(old steps, name) }
 
@@ -57,6 +60,7 @@ fn follow_borrowings(blocks: Blocks, word: Word, start: Cell, edit steps: List<S
       :borrow_from(source) => {
         tried.add(cell)
         if dead_end(word, source, tried) is some(obstacle) { return :unresolved(obstacle) }
+        proof a_new_cell_leaves_fewer(word, tried.keys(), source)
         cell = source
       }
     }
@@ -129,6 +133,8 @@ fn apply_block(
   stage = Stage.block(name)
   var situation = copy start, tried = Set<Cell>()
   loop {
+    decreases word.untried_count(tried.keys() + [situation.cell])
+    invariant not tried.has(situation.cell)
     invariant identical(situation, start)
       or (rules.decide(start) is :winner(first) and first.effect is :like(_))
     invariant every block: Text { changes_by(steps, block) == changes_by(old steps, block) }
@@ -155,6 +161,7 @@ fn apply_block(
         steps.push(Step { stage, rule: rule.label, effect: :deferred(model) })
         tried.add(situation.cell)
         if dead_end(word, model, tried) is some(obstacle) { return :stuck(obstacle) }
+        proof a_new_cell_leaves_fewer(word, tried.keys(), model)
         situation.cell = model
       }
     }
@@ -169,6 +176,25 @@ fn dead_end(word: Word, cell: Cell, tried: Set<Cell>) -> Obstacle? {
 
 fn tied(stage: Stage, cell: Cell, labels: [Text]) -> Progress {
   :stuck(:tie(Tie { stage, cell, rules: labels }))
+}
+
+pub spec fn Word.untried_count(self, tried: [Cell]) -> Int {
+  opaque
+
+  claim result >= 0
+
+  @grids.sum(grid => grid.untried_count(tried))
+}
+
+pub proof fn a_new_cell_leaves_fewer(word: Word, tried: [Cell], cell: Cell) {
+  require word.has_cell(cell), not tried.has(cell)
+  claim word.untried_count(tried + [cell]) < word.untried_count(tried)
+
+  prove every grid in word.grids {
+    grid.untried_count(tried + [cell]) + Int(grid.has(cell)) <= grid.untried_count(tried)
+  } by {
+    cells.trying_a_cell_uses_it_up(grid, tried, cell)
+  }
 }
 
 // If a form is listed for the cell, the outcome is the narrowest such form, or a tie among them.

@@ -44,7 +44,7 @@ spec fn row_of(values: [Value], axes: [Alternatives]) -> [Value] {
 // The axes share no value, so they use up all of the cell's.
 proof fn row_has_every_value(grid: Grid, cell: Cell) {
   require grid.has(cell)
-  claim cell.values.all_distinct(value => value)
+  claim cell.values.all_distinct(value => value.feature)
   claim every value in cell.values { row_of(cell.values, grid.axes).has(value) }
 
   pigeonhole(row_of(cell.values, grid.axes), value => value, cell.values)
@@ -59,7 +59,6 @@ proof fn row_makes_its_cell(grid: Grid, cell: Cell, made: Cell) {
   permutation_has_same_items(made.values, row)
   prove row.all_distinct(value => value.feature)
   permutation_distinct(made.values, row, value => value.feature)
-  prove cell.values.all_distinct(value => value.feature)
   same_members_sorted(made.values, cell.values, (a, b) => a.feature < b.feature)
 }
 
@@ -86,5 +85,24 @@ proof fn combinations_are_the_cells(grid: Grid, cells: [Cell]) {
     row = row_of(cell.values, grid.axes)
     combinations_have(grid.axes, row)
     if rows.find(row) is some(at) { row_makes_its_cell(grid, cell, cells[at]) }
+  }
+}
+
+spec fn is_row_of(row: [Value], grid: Grid, cell: Cell) -> Bool {
+  grid.has(cell) and row_of(cell.values, grid.axes) == row
+}
+
+spec fn is_row_of_any(row: [Value], grid: Grid, cells: [Cell]) -> Bool {
+  any cell in cells { is_row_of(row, grid, cell) }
+}
+
+proof fn rows_differ(grid: Grid, a: Cell, b: Cell) {
+  require grid.has(a)
+  claim if is_row_of(row_of(a.values, grid.axes), grid, b) { a == b }
+
+  if is_row_of(row_of(a.values, grid.axes), grid, b) {
+    row_has_every_value(grid, a)
+    row_has_every_value(grid, b)
+    same_members_sorted(a.values, b.values, (x, y) => x.feature < y.feature)
   }
 }
