@@ -61,6 +61,7 @@ pub Action is Shown {
 // A language's features, classes, rules and words. Each name has to be added before it's used, and
 // an addition that fails changes nothing.
 pub type Grammar { vocabulary: Vocabulary, blocks: Blocks, lexicon: Map<Text, Word> }
+  claim every _, rules in @blocks { engine.ask_for_what_they_remove(rules) }
 
 pub fn Grammar.new() -> Grammar {
   Grammar { vocabulary: Vocabulary(), blocks: Map(), lexicon: Map() }
@@ -120,6 +121,8 @@ pub fn Grammar.add_rule(edit self, block: Str, when: Str, action: Action) fails 
 
 fn rule_entry(vocabulary: Vocabulary, when: Str, action: Action) -> Entry<engine.Action>
     fails Problem {
+  claim if succeeds { engine.asks_for_what_it_removes(result) }
+
   label = "{when}: {action}"
   var conditions = vocabulary.conditions(when)
   effect: engine.Action = match action {
@@ -202,6 +205,7 @@ fn Grammar.listing(self, word: Str, when: Str, spelling: Str) -> Entry<Text> fai
 // Returns a word's form for features such as "pl gen", which have to name one of its cells in
 // full. It fails with an Obstacle, such as a tie, rather than guess.
 pub fn Grammar.form(self, word: Str, features: Str) -> Text fails Problem | Obstacle {
+  claim never panics
   claim terminates
 
   // A listed form beats every stem and rule.
@@ -217,6 +221,7 @@ pub fn Grammar.form(self, word: Str, features: Str) -> Text fails Problem | Obst
 
 // Returns the steps that lead to a form, or to the obstacle in its way.
 pub fn Grammar.derive(self, word: Str, features: Str) -> Derivation fails Problem {
+  claim never panics
   claim terminates
 
   entry = @word(word)
@@ -227,6 +232,7 @@ pub fn Grammar.derive(self, word: Str, features: Str) -> Derivation fails Proble
 
 // Returns the derivation of every cell of a word. An obstacle in one doesn't hide the others.
 pub fn Grammar.paradigm(self, word: Str) -> Paradigm fails Problem {
+  claim never panics
   claim terminates
   claim succeeds == @has_word(word)
   claim if succeeds { result.has_each_cell_once(@lexicon[word]) }
@@ -236,6 +242,7 @@ pub fn Grammar.paradigm(self, word: Str) -> Paradigm fails Problem {
 
 // Checks the whole grammar, and returns each cell of each word that has an obstacle.
 pub fn Grammar.unresolved(self) -> List<Derivation> {
+  claim never panics
   claim terminates
 
   var rows = List<Derivation>()

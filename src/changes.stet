@@ -1,5 +1,5 @@
 // What a rule does to a word's spelling.
-import ./conditions { Conditions }
+import ./conditions { Conditions, Situation }
 
 // A change can't remove from both ends, since they could overlap in a short word.
 pub type Removal = nothing | beginning(Text) | ending(Text)
@@ -19,6 +19,8 @@ pub Change is Shown {
 
 // Returns none if the form lacks what's to be removed.
 pub fn Change.apply(self, form: Str) -> Text? {
+  claim (result is not none) == @remove.is_part_of(form)
+
   kept = try match @remove {
     :nothing => some(form)
     :beginning(beginning) => form.strip_prefix(beginning)
@@ -31,6 +33,13 @@ pub fn Change.apply(self, form: Str) -> Text? {
 // Narrows a rule's conditions to the forms that have what it removes. Returns none if that would
 // rule out one of the beginnings or endings that they name.
 pub fn narrowed_to_fit(take conditions: Conditions, removal: Removal) -> Conditions? {
+  claim if result is some(narrowed) {
+    every situation: Situation {
+      narrowed.matches(situation)
+        == ((old conditions).matches(situation) and removal.is_part_of(situation.form))
+    }
+  }
+
   match removal {
     :nothing => {}
     :beginning(removed) => for edit beginning in conditions.beginnings {
@@ -44,6 +53,14 @@ pub fn narrowed_to_fit(take conditions: Conditions, removal: Removal) -> Conditi
   }
 
   conditions
+}
+
+pub spec fn Removal.is_part_of(self, form: Str) -> Bool {
+  match self {
+    :nothing => true
+    :beginning(beginning) => form.starts_with(beginning)
+    :ending(ending) => form.ends_with(ending)
+  }
 }
 
 expect Change { prefix: "ge", suffix: "t" }.apply("mach") == "gemacht"

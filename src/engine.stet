@@ -3,7 +3,7 @@
 import ./cells { Cell, Grid, Redirect }
 import ./changes { Change }
 import ./conditions { Situation }
-import ./contest { Contest, order_is_ignored }
+import ./contest { Contest, Entry, order_is_ignored }
 import ./derivation { Derivation, Obstacle, Outcome, Stage, Step, Tie }
 
 // The name is also the stem, wherever none of `stems` matches.
@@ -32,6 +32,8 @@ pub type Blocks = Map<Text, Contest<Action>>
 type Progress = spelled(Text) | borrow_from(Cell) | stuck(Obstacle)
 
 pub fn derive(blocks: Blocks, word: Word, cell: Cell) -> Derivation {
+  proved require every _, rules in blocks { ask_for_what_they_remove(rules) }
+  claim never panics
   claim terminates
   claim result.word == word.name and result.cell == cell
   claim respects_listed_forms(word, cell, result.outcome)
@@ -44,6 +46,8 @@ pub fn derive(blocks: Blocks, word: Word, cell: Cell) -> Derivation {
 
 // The loop ends because it never tries a cell twice, and a word has only so many.
 fn follow_borrowings(blocks: Blocks, word: Word, start: Cell, edit steps: List<Step>) -> Outcome {
+  proved require every _, rules in blocks { ask_for_what_they_remove(rules) }
+  claim never panics
   claim respects_listed_forms(word, start, result)
   claim every name: Text { changes_by(steps, name) <= changes_by(old steps, name) + 1 }
 
@@ -68,6 +72,8 @@ fn follow_borrowings(blocks: Blocks, word: Word, start: Cell, edit steps: List<S
 }
 
 fn build(blocks: Blocks, word: Word, cell: Cell, edit steps: List<Step>) -> Progress {
+  proved require every _, rules in blocks { ask_for_what_they_remove(rules) }
+  claim never panics
   claim every block: Text { changes_by(steps, block) <= changes_by(old steps, block) + 1 }
   claim if result is :borrow_from(_) {
     every block: Text { changes_by(steps, block) == changes_by(old steps, block) }
@@ -122,6 +128,8 @@ fn apply_block(
   start: Situation,
   edit steps: List<Step>,
 ) -> Progress {
+  proved require ask_for_what_they_remove(rules)
+  claim never panics
   claim obeys_verdict(rules, start, result)
   claim (old steps).is_prefix_of(steps)
   claim every block: Text {
@@ -176,6 +184,20 @@ fn dead_end(word: Word, cell: Cell, tried: Set<Cell>) -> Obstacle? {
 
 fn tied(stage: Stage, cell: Cell, labels: [Text]) -> Progress {
   :stuck(:tie(Tie { stage, cell, rules: labels }))
+}
+
+// No rule matches a form that lacks what the rule removes.
+pub spec fn ask_for_what_they_remove(rules: Contest<Action>) -> Bool {
+  every rule: Entry<Action> {
+    if rules.has(rule) { asks_for_what_it_removes(rule) }
+  }
+}
+
+pub spec fn asks_for_what_it_removes(rule: Entry<Action>) -> Bool {
+  :change(change) = rule.effect else return true
+  every situation: Situation {
+    if rule.conditions.matches(situation) { change.remove.is_part_of(situation.form) }
+  }
 }
 
 pub spec fn Word.untried_count(self, tried: [Cell]) -> Int {

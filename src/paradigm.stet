@@ -8,6 +8,8 @@ import ./engine { Blocks, Word }
 pub data Paradigm { word: Text, rows: List<Derivation> }
 
 pub fn build(blocks: Blocks, word: Word) -> Paradigm {
+  proved require every _, rules in blocks { engine.ask_for_what_they_remove(rules) }
+  claim never panics
   claim result.word == word.name and result.has_each_cell_once(word)
 
   var cells = Set<Cell>()
