@@ -5,6 +5,7 @@ import ./changes { Change }
 import ./conditions { Situation }
 import ./contest { Contest, Entry, order_is_ignored }
 import ./derivation { Derivation, Obstacle, Outcome, Stage, Step, Tie }
+import ./meaning
 
 // The name is also the stem, wherever none of `stems` matches.
 pub data Word {
@@ -29,7 +30,7 @@ pub type Action = change(Change) | like(Redirect) | same_as(Redirect)
 pub type Blocks = Map<Text, Contest<Action>>
 
 // Where a block, or a pass through all of them, leaves the word.
-type Progress = spelled(Text) | borrow_from(Cell) | stuck(Obstacle)
+pub type Progress = spelled(Text) | borrow_from(Cell) | stuck(Obstacle)
 
 pub fn derive(blocks: Blocks, word: Word, cell: Cell) -> Derivation {
   proved require every _, rules in blocks { ask_for_what_they_remove(rules) }
@@ -130,6 +131,7 @@ fn apply_block(
 ) -> Progress {
   proved require ask_for_what_they_remove(rules)
   claim never panics
+  claim result == meaning.after_block(name, rules, word, start)
   claim obeys_verdict(rules, start, result)
   claim (old steps).is_prefix_of(steps)
   claim every block: Text {
@@ -143,9 +145,16 @@ fn apply_block(
   loop {
     decreases word.untried_count(tried.keys() + [situation.cell])
     invariant not tried.has(situation.cell)
+    invariant situation == Situation { ..start, cell: situation.cell }
+    invariant meaning.end_of_deferrals(rules, word, situation, tried.keys())
+      == meaning.end_of_deferrals(rules, word, start, [])
     invariant identical(situation, start)
       or (rules.decide(start) is :winner(first) and first.effect is :like(_))
     invariant every block: Text { changes_by(steps, block) == changes_by(old steps, block) }
+
+    // The chain of deferrals ends here, unless this cell's winner is a `like`.
+    prove meaning.deferral(rules, start.classes, start.form, situation.cell) is not none
+      or meaning.end_of_deferrals(rules, word, start, []) == :at(situation.cell)
 
     rule = match rules.decide(situation) {
       :no_match => return :spelled(start.form)
@@ -167,7 +176,10 @@ fn apply_block(
       :like(redirect) => {
         model = situation.cell.redirected(redirect)
         steps.push(Step { stage, rule: rule.label, effect: :deferred(model) })
+        prove meaning.deferral(rules, start.classes, start.form, situation.cell) == model
+        spec earlier = tried.keys()
         tried.add(situation.cell)
+        prove identical(tried.keys(), earlier + [situation.cell])
         if dead_end(word, model, tried) is some(obstacle) { return :stuck(obstacle) }
         proof a_new_cell_leaves_fewer(word, tried.keys(), model)
         situation.cell = model
@@ -235,7 +247,7 @@ pub spec fn changes_by(steps: [Step], block: Text) -> Int {
 }
 
 // A block does just what its winner says, does nothing if no rule matches, and stops at a tie. What
-// follows a deferral is left to the tests.
+// follows a deferral is in meaning.stet.
 spec fn obeys_verdict(rules: Contest<Action>, start: Situation, progress: Progress) -> Bool {
   match rules.decide(start) {
     :no_match => progress is :spelled(form) and form == start.form
