@@ -37,6 +37,7 @@ pub fn derive(blocks: Blocks, word: Word, cell: Cell) -> Derivation {
   claim never panics
   claim terminates
   claim result.word == word.name and result.cell == cell
+  claim result.outcome == meaning.outcome(blocks, word, cell)
   claim respects_listed_forms(word, cell, result.outcome)
   claim every name: Text { changes_by(result.steps, name) <= 1 }
 
@@ -49,6 +50,7 @@ pub fn derive(blocks: Blocks, word: Word, cell: Cell) -> Derivation {
 fn follow_borrowings(blocks: Blocks, word: Word, start: Cell, edit steps: List<Step>) -> Outcome {
   proved require every _, rules in blocks { ask_for_what_they_remove(rules) }
   claim never panics
+  claim result == meaning.outcome(blocks, word, start)
   claim respects_listed_forms(word, start, result)
   claim every name: Text { changes_by(steps, name) <= changes_by(old steps, name) + 1 }
 
@@ -56,6 +58,8 @@ fn follow_borrowings(blocks: Blocks, word: Word, start: Cell, edit steps: List<S
   loop {
     decreases word.untried_count(tried.keys() + [cell])
     invariant not tried.has(cell)
+    invariant meaning.end_of_borrowings(blocks, word, cell, tried.keys())
+      == meaning.end_of_borrowings(blocks, word, start, [])
     invariant identical(cell, start) or not word.listed_forms.has_match(word.situation(start))
     invariant every name: Text { changes_by(steps, name) == changes_by(old steps, name) }
 
@@ -63,7 +67,10 @@ fn follow_borrowings(blocks: Blocks, word: Word, start: Cell, edit steps: List<S
       :spelled(form) => return :form(form)
       :stuck(obstacle) => return :unresolved(obstacle)
       :borrow_from(source) => {
+        prove meaning.lender(blocks, word, cell) == source
+        spec earlier = tried.keys()
         tried.add(cell)
+        prove identical(tried.keys(), earlier + [cell])
         if dead_end(word, source, tried) is some(obstacle) { return :unresolved(obstacle) }
         proof a_new_cell_leaves_fewer(word, tried.keys(), source)
         cell = source
@@ -75,6 +82,7 @@ fn follow_borrowings(blocks: Blocks, word: Word, start: Cell, edit steps: List<S
 fn build(blocks: Blocks, word: Word, cell: Cell, edit steps: List<Step>) -> Progress {
   proved require every _, rules in blocks { ask_for_what_they_remove(rules) }
   claim never panics
+  claim result == meaning.own_form(blocks, word, cell)
   claim every block: Text { changes_by(steps, block) <= changes_by(old steps, block) + 1 }
   claim if result is :borrow_from(_) {
     every block: Text { changes_by(steps, block) == changes_by(old steps, block) }
@@ -101,6 +109,8 @@ fn build(blocks: Blocks, word: Word, cell: Cell, edit steps: List<Step>) -> Prog
   }
 
   for name, rules in blocks {
+    invariant meaning.after_blocks(_rest.entry_list(), word, situation)
+      == meaning.own_form(blocks, word, cell)
     invariant first_step <= steps.size and identical(steps[..first_step], old steps)
     invariant every block: Text {
       changes_by(steps, block)

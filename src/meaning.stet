@@ -3,8 +3,68 @@ import ./cells { Cell }
 import ./chains
 import ./conditions { Situation }
 import ./contest { Contest }
-import ./derivation { Tie }
-import ./engine { Action, Progress, Word }
+import ./derivation { Outcome, Tie }
+import ./engine { Action, Blocks, Progress, Word }
+
+pub type Block = MapEntry<Text, Contest<Action>>
+
+// A cell has the form of the one where its borrowings end.
+pub spec fn outcome(blocks: Blocks, word: Word, cell: Cell) -> Outcome {
+  opaque
+
+  last = match end_of_borrowings(blocks, word, cell, []) {
+    :at(source) => source
+    :stuck(obstacle) => return :unresolved(obstacle)
+  }
+
+  match own_form(blocks, word, last) {
+    :spelled(form) => :form(form)
+    :stuck(obstacle) => :unresolved(obstacle)
+    :borrow_from(_) => never
+  }
+}
+
+pub spec fn end_of_borrowings(
+  blocks: Blocks,
+  word: Word,
+  cell: Cell,
+  earlier: [Cell],
+) -> chains.End {
+  chains.end_of(word, cell, earlier, at => lender(blocks, word, at))
+}
+
+// The cell that this one borrows from, if it comes to a `same as`.
+pub spec fn lender(blocks: Blocks, word: Word, cell: Cell) -> Cell? {
+  :borrow_from(source) = own_form(blocks, word, cell) else return none
+  source
+}
+
+// A listed form comes first. Without one, the stem or else the word's name goes through the blocks.
+pub spec fn own_form(blocks: Blocks, word: Word, cell: Cell) -> Progress {
+  opaque
+
+  bare = Situation { classes: word.classes, cell, form: word.name }
+  match word.listed_forms.decide(bare) {
+    :winner(listed) => return :spelled(listed.effect)
+    :tie(labels) => return :stuck(:tie(Tie { stage: :listed_forms, cell, rules: labels }))
+    :no_match => {}
+  }
+
+  match word.stems.decide(bare) {
+    :winner(stem) =>
+      after_blocks(blocks.entry_list(), word, Situation { ..bare, form: stem.effect })
+    :tie(labels) => :stuck(:tie(Tie { stage: :stems, cell, rules: labels }))
+    :no_match => after_blocks(blocks.entry_list(), word, bare)
+  }
+}
+
+// Each block gets the form that the one before it left, until one borrows or is stuck.
+pub spec fn after_blocks(blocks: [Block], word: Word, start: Situation) -> Progress {
+  first = blocks.first() else return :spelled(start.form)
+  progress = after_block(first.key, first.value, word, start)
+  :spelled(form) = progress else return progress
+  after_blocks(blocks[1..], word, Situation { ..start, form })
+}
 
 // A block does what its winner says, in the cell where the deferrals end. It does nothing if no
 // rule matches there, and stops at a tie.
@@ -14,6 +74,8 @@ pub spec fn after_block(
   word: Word,
   start: Situation,
 ) -> Progress {
+  opaque
+
   cell = match end_of_deferrals(rules, word, start, []) {
     :at(last) => last
     :stuck(obstacle) => return :stuck(obstacle)
