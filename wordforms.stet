@@ -9,6 +9,7 @@ import ./src/conditions
 import ./src/contest
 import ./src/derivation
 import ./src/engine { Blocks }
+import ./src/meaning
 import ./src/notation
 import ./src/paradigm
 import ./src/problems
@@ -208,7 +209,24 @@ pub fn Grammar.form(self, word: Str, features: Str) -> Text fails Problem | Obst
   claim never panics
   claim terminates
 
+  // A request is refused only if it's mistaken, or for the obstacle that its cell really has.
+  claim (fails Problem) == not @is_request(word, features)
+  claim if @is_request(word, features) {
+    match meaning.outcome(@blocks, @lexicon[word], @vocabulary.cell(features)) {
+      :form(form) => succeeds and result == form
+      :unresolved(obstacle) => fails Obstacle(given) and given == obstacle
+    }
+  }
+
   // A listed form beats every stem and rule.
+  claim if @is_request(word, features) {
+    every listed: Frozen<Entry<Text>> {
+      if @lexicon[word].lists(listed, @vocabulary.cell(features)) {
+        succeeds and result == listed.effect
+      }
+    }
+  }
+
   claim if succeeds {
     engine.respects_listed_forms(@lexicon[word], @vocabulary.cell(features), :form(result))
   }
@@ -223,6 +241,10 @@ pub fn Grammar.form(self, word: Str, features: Str) -> Text fails Problem | Obst
 pub fn Grammar.derive(self, word: Str, features: Str) -> Derivation fails Problem {
   claim never panics
   claim terminates
+  claim succeeds == @is_request(word, features)
+  claim if succeeds {
+    result.cell == @vocabulary.cell(features) and engine.is_right(result, @blocks, @lexicon[word])
+  }
 
   entry = @word(word)
   cell = @vocabulary.cell(features)
@@ -236,6 +258,9 @@ pub fn Grammar.paradigm(self, word: Str) -> Paradigm fails Problem {
   claim terminates
   claim succeeds == @has_word(word)
   claim if succeeds { result.has_each_cell_once(@lexicon[word]) }
+  claim if succeeds {
+    every row in result.rows { engine.is_right(row, @blocks, @lexicon[word]) }
+  }
 
   paradigm.build(@blocks, @word(word))
 }
@@ -244,6 +269,13 @@ pub fn Grammar.paradigm(self, word: Str) -> Paradigm fails Problem {
 pub fn Grammar.unresolved(self) -> List<Derivation> {
   claim never panics
   claim terminates
+  claim every row in result {
+    row.outcome is :unresolved(_) and any _, word in @lexicon {
+      word.has_cell(row.cell) and engine.is_right(row, @blocks, word)
+    }
+  }
+
+  claim every _, word in @lexicon { has_each_obstacle(result, @blocks, word) }
 
   var rows = List<Derivation>()
   for _, word in @lexicon { rows.append(paradigm.build(@blocks, word).unresolved()) }
@@ -262,4 +294,19 @@ spec fn Grammar.differs_only_in(self, word: Str, earlier: Grammar) -> Bool {
     and every other: Text {
       other == word or identical(@lexicon.get(other), earlier.lexicon.get(other))
     }
+}
+
+// The grammar has the word, and the features name one of its cells.
+spec fn Grammar.is_request(self, word: Str, features: Str) -> Bool {
+  entry = @lexicon.get(word) else return false
+  cell = @vocabulary.cell(features) catch _ { return false }
+  entry.has_cell(cell)
+}
+
+spec fn has_each_obstacle(rows: [Derivation], blocks: Blocks, word: Word) -> Bool {
+  every cell: Cell {
+    if word.has_cell(cell) and meaning.outcome(blocks, word, cell) is :unresolved(_) {
+      any row in rows { row.cell == cell and engine.is_right(row, blocks, word) }
+    }
+  }
 }

@@ -34,6 +34,11 @@ pub fn Contest.decide(self, situation: Situation) -> Verdict<Effect> {
   claim if result is :winner(winner) { @is_narrowest(winner, situation) }
   claim if result is :tie(labels) { labels.size >= 2 and lacks_a_narrowest(@rivals(situation)) }
   claim if result is :tie(labels) { @names_the_unbeaten(labels, situation) }
+  claim every entry: Frozen<Entry<Effect>> {
+    if @is_narrowest(entry, situation) { result is :winner(winner) and identical(winner, entry) }
+  } by {
+    narrowest_is_a_rival(self, entry, situation)
+  }
 
   judge(@rivals(situation))
 }
@@ -158,6 +163,22 @@ proof fn narrowest_leads_alone<Effect: Owned>(rivals: [Frozen<Entry<Effect>>], a
 
   filter_none(rivals[..at], entry => not rivals.any(rival => rival.beats(entry)))
   filter_none(rivals[at + 1..], entry => not rivals.any(rival => rival.beats(entry)))
+}
+
+proof fn narrowest_is_a_rival<Effect: Owned>(
+  contest: Contest<Effect>,
+  narrowest: Frozen<Entry<Effect>>,
+  situation: Situation,
+) {
+  require contest.is_narrowest(narrowest, situation)
+  claim not lacks_a_narrowest(contest.rivals(situation))
+
+  rivals = contest.rivals(situation)
+  prove rivals.all_distinct(entry => entry)
+  prove any rival in rivals { identical(rival, narrowest) }
+  if rivals.find_where(rival => identical(rival, narrowest)) is some(at) {
+    prove beats_the_rest(rivals, at)
+  }
 }
 
 pub spec fn Contest.is_reordering_of(self, other: Contest<Effect>) -> Bool {

@@ -36,10 +36,7 @@ pub fn derive(blocks: Blocks, word: Word, cell: Cell) -> Derivation {
   proved require every _, rules in blocks { ask_for_what_they_remove(rules) }
   claim never panics
   claim terminates
-  claim result.word == word.name and result.cell == cell
-  claim result.outcome == meaning.outcome(blocks, word, cell)
-  claim respects_listed_forms(word, cell, result.outcome)
-  claim every name: Text { changes_by(result.steps, name) <= 1 }
+  claim result.cell == cell and is_right(result, blocks, word)
 
   var steps = List<Step>()
   outcome = follow_borrowings(blocks, word, cell, edit steps)
@@ -208,6 +205,16 @@ fn tied(stage: Stage, cell: Cell, labels: [Text]) -> Progress {
   :stuck(:tie(Tie { stage, cell, rules: labels }))
 }
 
+// All that's claimed of a derivation, whichever call returns it.
+pub spec fn is_right(row: Derivation, blocks: Blocks, word: Word) -> Bool {
+  opaque
+
+  row.word == word.name
+    and row.outcome == meaning.outcome(blocks, word, row.cell)
+    and respects_listed_forms(word, row.cell, row.outcome)
+    and every name: Text { changes_by(row.steps, name) <= 1 }
+}
+
 // No rule matches a form that lacks what the rule removes.
 pub spec fn ask_for_what_they_remove(rules: Contest<Action>) -> Bool {
   every rule: Entry<Action> {
@@ -239,6 +246,11 @@ pub proof fn a_new_cell_leaves_fewer(word: Word, tried: [Cell], cell: Cell) {
   } by {
     cells.trying_a_cell_uses_it_up(grid, tried, cell)
   }
+}
+
+// This is the narrowest of the forms that are listed for the cell.
+pub spec fn Word.lists(self, listed: Frozen<Entry<Text>>, cell: Cell) -> Bool {
+  @listed_forms.is_narrowest(listed, Situation { classes: @classes, cell, form: @name })
 }
 
 // If a form is listed for the cell, the outcome is the narrowest such form, or a tie among them.

@@ -11,6 +11,7 @@ pub fn build(blocks: Blocks, word: Word) -> Paradigm {
   proved require every _, rules in blocks { engine.ask_for_what_they_remove(rules) }
   claim never panics
   claim result.word == word.name and result.has_each_cell_once(word)
+  claim every row in result.rows { engine.is_right(row, blocks, word) }
 
   var cells = Set<Cell>()
   for grid in word.grids { cells.extend(grid.cells()) }
