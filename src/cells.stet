@@ -29,6 +29,14 @@ internal fn Cell.has_one_of(self, alternatives: [Value]) -> Bool {
 pub data Redirect { values: List<Value>, dropped_features: List<Size> = [] }
 
 internal fn Cell.redirected(self, redirect: Redirect) -> Cell {
+  claim every value: Value {
+    result.values.has(value)
+      == (redirect.values.has(value)
+        or (@values.has(value)
+          and not redirect.dropped_features.has(value.feature)
+          and every other in redirect.values { other.feature != value.feature }))
+  }
+
   kept = @values.filter(value => not redirect.touches(value.feature))
   Cell(kept + redirect.values)
 }

@@ -1,10 +1,10 @@
-// The package's promises about deferring, as they follow from meaning.stet.
+// The package's promises about deferring and borrowing, as they follow from meaning.stet.
 import ./cells { Cell }
 import ./chains
 import ./conditions { Situation }
 import ./contest { Contest }
-import ./engine { Action, Word }
-import ./meaning { after_block, deferral }
+import ./engine { Action, Blocks, Word }
+import ./meaning { after_block, deferral, lender, outcome }
 
 // After a `like`, the block does just what it would for the other cell.
 pub proof fn deferring_takes_the_other_cells_rule(
@@ -58,4 +58,38 @@ pub proof fn deferring_in_a_circle_is_reported(
     [],
     at => deferral(rules, start.classes, start.form, at),
   )
+}
+
+// A cell that borrows has its source's form. It lacks one only if the source does.
+pub proof fn a_borrowed_form_is_its_sources(blocks: Blocks, word: Word, cell: Cell, source: Cell) {
+  here = outcome(blocks, word, cell)
+  there = outcome(blocks, word, source)
+
+  require word.has_cell(cell), lender(blocks, word, cell) == source
+
+  claim if word.has_cell(source) {
+    here == there or (here is :unresolved(:circle(_)) and there is :unresolved(:circle(_)))
+  } else {
+    here == :unresolved(:missing_cell(source))
+  }
+
+  if word.has_cell(source) {
+    chains.a_cell_ends_as_its_target_does(word, cell, source, at => lender(blocks, word, at))
+  }
+}
+
+pub proof fn borrowing_in_a_circle_is_reported(
+  blocks: Blocks,
+  word: Word,
+  start: Cell,
+  circle: [Cell],
+) {
+  require circle.has(start)
+  require every cell in circle {
+    word.has_cell(cell) and lender(blocks, word, cell) is some(source) and circle.has(source)
+  }
+
+  claim outcome(blocks, word, start) is :unresolved(:circle(_))
+
+  chains.a_circle_is_reported(word, circle, start, [], at => lender(blocks, word, at))
 }
