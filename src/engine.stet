@@ -6,6 +6,7 @@ import ./conditions { Situation }
 import ./contest { Contest, Entry, order_is_ignored }
 import ./derivation { Derivation, Obstacle, Outcome, Stage, Step, Tie }
 import ./meaning
+import ./replay
 
 // The name is also the stem, wherever none of `stems` matches.
 pub data Word {
@@ -48,6 +49,7 @@ fn follow_borrowings(blocks: Blocks, word: Word, start: Cell, edit steps: List<S
   proved require every _, rules in blocks { ask_for_what_they_remove(rules) }
   claim never panics
   claim result == meaning.outcome(blocks, word, start)
+  claim if (old steps).is_empty() { replay.accounts_for(steps, blocks, word, start, result) }
   claim respects_listed_forms(word, start, result)
   claim every name: Text { changes_by(steps, name) <= changes_by(old steps, name) + 1 }
 
@@ -55,12 +57,20 @@ fn follow_borrowings(blocks: Blocks, word: Word, start: Cell, edit steps: List<S
   loop {
     decreases word.untried_count(tried.keys() + [cell])
     invariant not tried.has(cell)
+    invariant if (old steps).is_empty() { replay.lead_to(steps, blocks, word, start, cell) }
     invariant meaning.end_of_borrowings(blocks, word, cell, tried.keys())
       == meaning.end_of_borrowings(blocks, word, start, [])
     invariant identical(cell, start) or not word.listed_forms.has_match(word.situation(start))
     invariant every name: Text { changes_by(steps, name) == changes_by(old steps, name) }
 
-    match build(blocks, word, cell, edit steps) {
+    spec done = steps
+    progress = build(blocks, word, cell, edit steps)
+    prove identical(steps, done + steps[done.size..])
+    proof if (old steps).is_empty() {
+      replay.add_cell(done, steps[done.size..], blocks, word, start, cell)
+    }
+
+    match progress {
       :spelled(form) => return :form(form)
       :stuck(obstacle) => return :unresolved(obstacle)
       :borrow_from(source) => {
@@ -80,6 +90,8 @@ fn build(blocks: Blocks, word: Word, cell: Cell, edit steps: List<Step>) -> Prog
   proved require every _, rules in blocks { ask_for_what_they_remove(rules) }
   claim never panics
   claim result == meaning.own_form(blocks, word, cell)
+  claim (old steps).is_prefix_of(steps)
+  claim replay.record_cell(steps[(old steps).size..], blocks, word, cell, result)
   claim every block: Text { changes_by(steps, block) <= changes_by(old steps, block) + 1 }
   claim if result is :borrow_from(_) {
     every block: Text { changes_by(steps, block) == changes_by(old steps, block) }
@@ -109,18 +121,31 @@ fn build(blocks: Blocks, word: Word, cell: Cell, edit steps: List<Step>) -> Prog
     invariant meaning.after_blocks(_rest.entry_list(), word, situation)
       == meaning.own_form(blocks, word, cell)
     invariant first_step <= steps.size and identical(steps[..first_step], old steps)
+    invariant situation.cell == cell and situation.classes == word.classes
+    invariant replay.record_cell(steps[first_step..], blocks, word, cell, :spelled(situation.form))
+    invariant every step in steps[first_step..] {
+      not (step.stage is :block(block) and _rest.has(block))
+    }
+
     invariant every block: Text {
       changes_by(steps, block)
         <= changes_by(old steps, block) + (if _rest.has(block) { 0 } else { 1 })
     }
 
     block_start = steps.size
-    match apply_block(name, rules, word, situation, edit steps) {
+    spec done = steps[first_step..]
+    progress = apply_block(name, rules, word, situation, edit steps)
+    spec added = steps[block_start..]
+    prove identical(steps[first_step..], done + added)
+    proof replay.add_block(done, added, blocks, name, word, situation, progress)
+    match progress {
       :spelled(form) => situation.form = form
       :stuck(obstacle) => return :stuck(obstacle)
       :borrow_from(source) => {
         // The stem and the earlier blocks have no part in a borrowed form.
         steps.remove_range(first_step, block_start)
+        prove identical(steps[first_step..], added)
+        proof replay.borrowing_stands_alone(added, blocks, name, rules, word, situation, source)
         return :borrow_from(source)
       }
     }
@@ -141,6 +166,7 @@ fn apply_block(
   claim result == meaning.after_block(name, rules, word, start)
   claim obeys_verdict(rules, start, result)
   claim (old steps).is_prefix_of(steps)
+  claim replay.record_block(steps[(old steps).size..], name, rules, start, result)
   claim every block: Text {
     changes_by(steps, block)
       <= changes_by(old steps, block)
@@ -152,6 +178,8 @@ fn apply_block(
   loop {
     decreases word.untried_count(tried.keys() + [situation.cell])
     invariant not tried.has(situation.cell)
+    invariant (old steps).is_prefix_of(steps)
+    invariant replay.defer_to(steps[(old steps).size..], name, start, situation)
     invariant situation == Situation { ..start, cell: situation.cell }
     invariant meaning.end_of_deferrals(rules, word, situation, tried.keys())
       == meaning.end_of_deferrals(rules, word, start, [])
@@ -211,6 +239,7 @@ pub spec fn is_right(row: Derivation, blocks: Blocks, word: Word) -> Bool {
 
   row.word == word.name
     and row.outcome == meaning.outcome(blocks, word, row.cell)
+    and replay.accounts_for(row.steps, blocks, word, row.cell, row.outcome)
     and respects_listed_forms(word, row.cell, row.outcome)
     and every name: Text { changes_by(row.steps, name) <= 1 }
 }
