@@ -74,3 +74,21 @@ pub proof fn a_circle_is_reported(
     a_circle_is_reported(word, trap, target, earlier + [cell], next)
   }
 }
+
+pub proof fn same_links_have_the_same_end(
+  a: Word,
+  b: Word,
+  cell: Cell,
+  earlier: [Cell],
+  next_in_a: fn(Cell) -> Cell?,
+  next_in_b: fn(Cell) -> Cell?,
+) {
+  require identical(a.grids, b.grids), every at: Cell { next_in_a(at) == next_in_b(at) }
+  decreases a.untried_count(earlier + [cell])
+  claim end_of(a, cell, earlier, next_in_a) == end_of(b, cell, earlier, next_in_b)
+
+  if next_in_a(cell) is some(target) and a.has_cell(target) and not (earlier + [cell]).has(target) {
+    engine.a_new_cell_leaves_fewer(a, earlier + [cell], target)
+    same_links_have_the_same_end(a, b, target, earlier + [cell], next_in_a, next_in_b)
+  }
+}
