@@ -5,29 +5,15 @@ pub module
 
 import ./src/cells
 import ./src/changes
-import ./src/conditions
-import ./src/contest
+import ./src/conditions { Conditions }
+import ./src/contest { Contest, Entry }
 import ./src/derivation
-import ./src/engine { Blocks }
+import ./src/engine { Blocks, Word }
 import ./src/meaning
 import ./src/notation
 import ./src/paradigm
 import ./src/problems
 import ./src/vocabulary { Vocabulary }
-
-pub type Verdict<Effect> = contest.Verdict<Effect>
-
-pub type Situation = conditions.Situation
-
-pub type Conditions = conditions.Conditions
-
-pub type Entry<Effect> = contest.Entry<Effect>
-
-pub type Contest<Effect> = contest.Contest<Effect>
-
-pub type Grid = cells.Grid
-
-pub type Word = engine.Word
 
 pub type Cell = cells.Cell
 pub type Value = cells.Value
@@ -257,7 +243,7 @@ pub fn Grammar.paradigm(self, word: Str) -> Paradigm fails Problem {
   claim never panics
   claim terminates
   claim succeeds == @has_word(word)
-  claim if succeeds { result.has_each_cell_once(@lexicon[word]) }
+  claim if succeeds { paradigm.has_each_cell_once(result.rows, @lexicon[word]) }
   claim if succeeds {
     every row in result.rows { engine.is_right(row, @blocks, @lexicon[word]) }
   }

@@ -10,7 +10,7 @@ pub data Paradigm { word: Text, rows: List<Derivation> }
 pub fn build(blocks: Blocks, word: Word) -> Paradigm {
   proved require every _, rules in blocks { engine.ask_for_what_they_remove(rules) }
   claim never panics
-  claim result.word == word.name and result.has_each_cell_once(word)
+  claim result.word == word.name and has_each_cell_once(result.rows, word)
   claim every row in result.rows { engine.is_right(row, blocks, word) }
 
   var cells = Set<Cell>()
@@ -30,12 +30,12 @@ pub Paradigm is Shown {
   }
 }
 
-pub spec fn Paradigm.has_each_cell_once(self, word: Word) -> Bool {
-  @rows.all_distinct(row => row.cell)
-    and (every row in @rows { word.has_cell(row.cell) })
+pub spec fn has_each_cell_once(rows: [Derivation], word: Word) -> Bool {
+  rows.all_distinct(row => row.cell)
+    and (every row in rows { word.has_cell(row.cell) })
     and every cell: Cell {
       if word.has_cell(cell) {
-        any row in @rows { row.cell == cell }
+        any row in rows { row.cell == cell }
       }
     }
 }
