@@ -3,6 +3,8 @@
 
 pub module
 
+part proofs/additions
+
 import ./src/cells
 import ./src/changes
 import ./src/conditions { Conditions }

@@ -119,3 +119,18 @@ test "ties are listed for a table and for the grammar, beside the forms that are
 
   expect grammar.unresolved().map(row => "{row.word} {row.cell}") == ["cat pl gen", "city pl gen"]
 }
+
+test "a narrower rule, stem or listed form wins, whether it's added before or after a wider one" {
+  var grammar = english()
+  listings = each([("pl", "en"), ("pl gen", "ena")], [("pl gen", "ena"), ("pl", "en")])
+  for (when, ending) in listings {
+    grammar.add_form("ox", when, "ox{ending}")
+    grammar.add_stem("cat", when, "kitt{ending}")
+    grammar.add_rule("number", "{when} d* *ay", :change(Change { suffix: ending }))
+  }
+
+  expect ["ox", "cat", "day"].map(word => grammar.form(word, "pl plain"))
+    == ["oxen", "kittens", "dayen"]
+  expect ["ox", "cat", "day"].map(word => grammar.form(word, "pl gen"))
+    == ["oxena", "kittenas'", "dayena's"]
+}
