@@ -60,6 +60,11 @@ pub fn Grammar.new() -> Grammar {
 pub fn parse(text: Str) -> Grammar fails BadLine { notation.read_grammar(text) }
 
 pub fn Grammar.add_feature(edit self, name: Str, values: [Text]) fails Problem {
+  claim identical(
+    self,
+    if fails { old self } else { Grammar { ..old self, vocabulary: @vocabulary } },
+  )
+
   @vocabulary.add_feature(name, values)
 }
 
@@ -67,6 +72,11 @@ pub fn Grammar.add_feature(edit self, name: Str, values: [Text]) fails Problem {
 // those. It also has its parents' cells.
 pub fn Grammar.add_class(edit self, name: Str, parents: [Text] = [], cells: [Text] = [])
     fails Problem {
+  claim identical(
+    self,
+    if fails { old self } else { Grammar { ..old self, vocabulary: @vocabulary } },
+  )
+
   @vocabulary.add_class(name, parents, cells)
 }
 
@@ -111,6 +121,18 @@ pub fn Grammar.add_rule(edit self, block: Str, when: Str, action: Action) fails 
 fn rule_entry(vocabulary: Vocabulary, when: Str, action: Action) -> Entry<engine.Action>
     fails Problem {
   claim if succeeds { engine.asks_for_what_it_removes(result) }
+  claim if succeeds {
+    match action {
+      :change(change) => result.effect == :change(change)
+        and changes.narrowed_to_fit(vocabulary.conditions(when), change.remove) == result.conditions
+      :like(phrase) => result.effect == :like(vocabulary.redirect(phrase))
+      :same_as(phrase) => result.effect == :same_as(vocabulary.redirect(phrase))
+    }
+  }
+
+  claim if succeeds and action is not :change(_) {
+    result.conditions == vocabulary.conditions(when)
+  }
 
   label = "{when}: {action}"
   var conditions = vocabulary.conditions(when)

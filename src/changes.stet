@@ -20,6 +20,16 @@ pub Change is Shown {
 // Returns none if the form lacks what's to be removed.
 pub fn Change.apply(self, form: Str) -> Text? {
   claim (result is not none) == @remove.is_part_of(form)
+  claim if result is some(changed) {
+    changed
+      == @prefix
+        + (match @remove {
+          :nothing => form[..]
+          :beginning(beginning) => form[beginning.size..]
+          :ending(ending) => form[..form.size - ending.size]
+        })
+        + @suffix
+  }
 
   kept = try match @remove {
     :nothing => some(form)

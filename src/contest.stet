@@ -1,6 +1,7 @@
 // The competition that the narrowest match wins. The rules of a block compete in this way, and so
 // do a word's stems and its listed forms.
 import ./conditions { Conditions, Situation, has_a_leader }
+import ./narrowness
 
 // The label names the entry in derivations and ties.
 pub data Entry<Effect: Owned> { label: Text, conditions: Conditions, effect: Effect }
@@ -99,6 +100,9 @@ fn unbeaten<Effect: Owned>(rivals: [Frozen<Entry<Effect>>]) -> List<Frozen<Entry
 }
 
 fn Entry.beats(self, other: Entry<Effect>) -> Bool {
+  claim result == narrowness.allows_less(@conditions, other.conditions)
+
+  proof narrowness.narrower_means_allowing_less(@conditions, other.conditions)
   @conditions.is_narrower_than(other.conditions)
 }
 

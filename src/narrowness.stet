@@ -37,6 +37,12 @@ spec fn allows_no_more(narrow: Conditions, wide: Conditions) -> Bool {
     })
 }
 
+pub spec fn allows_less(a: Conditions, b: Conditions) -> Bool {
+  opaque
+
+  allows_no_more(a, b) and not allows_no_more(b, a)
+}
+
 pub proof fn matching_means_allowing_each_part(conditions: Conditions, situation: Situation) {
   claim conditions.matches(situation)
     == (allows_classes(conditions, situation.classes)
@@ -46,7 +52,7 @@ pub proof fn matching_means_allowing_each_part(conditions: Conditions, situation
 }
 
 pub proof fn narrower_means_allowing_less(a: Conditions, b: Conditions) {
-  claim a.is_narrower_than(b) == (allows_no_more(a, b) and not allows_no_more(b, a))
+  claim a.is_narrower_than(b) == allows_less(a, b)
 
   entailment_is_sound(a, b)
   entailment_is_sound(b, a)
