@@ -8,6 +8,8 @@ fn main() {
   timed("a table of 65,536 cells", large_table)
   timed("65,535 deferrals in a row", () => long_chain("like"))
   timed("65,535 borrowings in a row", () => long_chain("same as"))
+  timed("a circle of 65,536 deferrals", () => long_circle("like"))
+  timed("a circle of 65,536 borrowings", () => long_circle("same as"))
 }
 
 fn timed<E>(name: Str, is_right: fn() -> Bool fails E) fails E {
@@ -55,13 +57,22 @@ fn large_table() -> Bool {
   rows.size == 65_536 and rows.count(row => row.outcome == :form("ws")) == 32_768
 }
 
-// Each cell leads to the next number, and only the last has an ending.
-fn long_chain(referral: Str) -> Bool {
-  var text = "{counter()}rule {numbered("on", bit_count)}: *s\n"
+// Each cell leads to the next number, and the last has an action of its own.
+fn count_up(referral: Str, last_action: Str) -> wordforms.Derivation {
+  var text = "{counter()}rule {numbered("on", bit_count)}: {last_action}\n"
   for bit in 0..bit_count {
     text.add("rule {numbered("on", bit)} off{bit}: {referral} {numbered("off", bit)} on{bit}\n")
   }
 
-  derivation = wordforms.parse(text).derive("w", numbered("off", bit_count))
+  wordforms.parse(text).derive("w", numbered("off", bit_count))
+}
+
+fn long_chain(referral: Str) -> Bool {
+  derivation = count_up(referral, "*s")
   derivation.steps.size == 65_536 and derivation.outcome == :form("ws")
+}
+
+fn long_circle(referral: Str) -> Bool {
+  derivation = count_up(referral, "{referral} {numbered("off", bit_count)}")
+  derivation.steps.size == 65_536 and derivation.outcome == :unresolved(:circle(derivation.cell))
 }
