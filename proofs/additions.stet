@@ -129,7 +129,6 @@ proof fn blocks_are_reordered(
     b.extends_blocks(base, shuffled)
   claim order.have_reordered_rules(a.blocks.entry_list(), b.blocks.entry_list())
 
-  permutation_has_same_items(additions, shuffled)
   x = a.blocks.entry_list()
   y = b.blocks.entry_list()
   prove every at in 0..x.size { x[at].value.is_reordering_of(y[at].value) } by {
@@ -149,7 +148,8 @@ proof fn listings_are_reordered(
   require a.extends_word(base, additions, word), b.extends_word(base, shuffled, word)
   claim b.has_word(word) and order.have_reordered_listings(a.lexicon[word], b.lexicon[word])
 
-  permutation_has_same_items(additions, shuffled)
   contest.same_entries_are_a_reordering(a.lexicon[word].stems, b.lexicon[word].stems)
+
+  // Listed forms are stored in the same way.
   contest.same_entries_are_a_reordering(a.lexicon[word].listed_forms, b.lexicon[word].listed_forms)
 }

@@ -115,7 +115,5 @@ pub proof fn trying_a_cell_uses_it_up(grid: Grid, tried: [Cell], cell: Cell) {
     prove every other in tried { not is_row_of(row, grid, other) } by {
       rows_differ(grid, cell, other)
     }
-
-    prove is_row_of_any(row, grid, tried + [cell]) and not is_row_of_any(row, grid, tried)
   }
 }

@@ -49,7 +49,6 @@ proof fn the_first_cell_is_ignored(
   if next(cell) is some(target) and word.has_cell(target) and not (earlier + [cell]).has(target) {
     engine.a_new_cell_leaves_fewer(word, earlier + [cell], target)
     the_first_cell_is_ignored(word, first, target, earlier + [cell], next)
-    prove [first] + earlier + [cell] == [first] + (earlier + [cell])
   }
 }
 

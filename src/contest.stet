@@ -179,10 +179,6 @@ proof fn narrowest_is_a_rival<Effect: Owned>(
 
   rivals = contest.rivals(situation)
   prove rivals.all_distinct(entry => entry)
-  prove any rival in rivals { identical(rival, narrowest) }
-  if rivals.find_where(rival => identical(rival, narrowest)) is some(at) {
-    prove beats_the_rest(rivals, at)
-  }
 }
 
 pub spec fn Contest.is_reordering_of(self, other: Contest<Effect>) -> Bool {
@@ -197,18 +193,7 @@ pub proof fn same_entries_are_a_reordering<Effect: Owned>(a: Contest<Effect>, b:
 
   prove every entry in a.entries + b.entries {
     a.entries.count_of(entry) == b.entries.count_of(entry)
-  } by {
-    prove a.has(entry) == b.has(entry)
-    count_of_identical(a.entries, entry)
-    count_of_identical(b.entries, entry)
-    occurs_at_most_once(a.entries, entry)
-    occurs_at_most_once(b.entries, entry)
   }
-}
-
-proof fn occurs_at_most_once<T: Exact>(items: [T], wanted: T) {
-  require items.all_distinct(item => item)
-  claim items.count_of(wanted) <= 1
 }
 
 // Reordering the entries changes neither the winner nor the report of a tie.

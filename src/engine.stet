@@ -120,8 +120,8 @@ fn build(blocks: Blocks, word: Word, cell: Cell, edit steps: List<Step>) -> Prog
   for name, rules in blocks {
     invariant meaning.after_blocks(_rest.entry_list(), word, situation)
       == meaning.own_form(blocks, word, cell)
-    invariant first_step <= steps.size and identical(steps[..first_step], old steps)
-    invariant situation.cell == cell and situation.classes == word.classes
+
+    // The steps so far give the form so far, and none is from a block that's still to come.
     invariant replay.record_cell(steps[first_step..], blocks, word, cell, :spelled(situation.form))
     invariant every step in steps[first_step..] {
       not (step.stage is :block(block) and _rest.has(block))
@@ -136,7 +136,6 @@ fn build(blocks: Blocks, word: Word, cell: Cell, edit steps: List<Step>) -> Prog
     spec done = steps[first_step..]
     progress = apply_block(name, rules, word, situation, edit steps)
     spec added = steps[block_start..]
-    prove identical(steps[first_step..], done + added)
     proof replay.add_block(done, added, blocks, name, word, situation, progress)
     match progress {
       :spelled(form) => situation.form = form
@@ -172,6 +171,9 @@ fn apply_block(
       <= changes_by(old steps, block)
         + (if block == name and result is :spelled(_) { 1 } else { 0 })
   }
+
+  // Without this hint, the claim about after_block needs a long search.
+  proof unfold meaning.after_block(name, rules, word, start)
 
   stage = Stage.block(name)
   var situation = copy start, tried = Set<Cell>()

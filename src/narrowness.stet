@@ -54,14 +54,10 @@ pub proof fn matching_means_allowing_each_part(conditions: Conditions, situation
 pub proof fn narrower_means_allowing_less(a: Conditions, b: Conditions) {
   claim a.is_narrower_than(b) == allows_less(a, b)
 
-  entailment_is_sound(a, b)
-  entailment_is_sound(b, a)
   entailment_is_complete(a, b)
-  entailment_is_complete(b, a)
-}
 
-proof fn entailment_is_sound(narrow: Conditions, wide: Conditions) {
-  claim if narrow.entails(wide) { allows_no_more(narrow, wide) }
+  // Otherwise one of two equal rules could be called narrower.
+  entailment_is_complete(b, a)
 }
 
 // Each part is tried on the least that `narrow` allows.
@@ -69,7 +65,6 @@ proof fn entailment_is_complete(narrow: Conditions, wide: Conditions) {
   claim if allows_no_more(narrow, wide) { narrow.entails(wide) }
 
   if allows_no_more(narrow, wide) {
-    prove allows_classes(wide, narrow.classes)
     prove every edge in narrow.beginnings {
       allows_beginning(narrow, edge) and allows_beginning(wide, edge)
     }
@@ -82,7 +77,6 @@ proof fn entailment_is_complete(narrow: Conditions, wide: Conditions) {
     } by {
       others = values_avoiding(narrow.values, wanted)
       prove not allows_values(wide, others)
-      prove not allows_values(narrow, others)
     }
   }
 }

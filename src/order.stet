@@ -49,6 +49,8 @@ proof fn own_forms_agree(a: Blocks, b: Blocks, word: Word, twin: Word, cell: Cel
 
   bare = word.situation(cell)
   order_is_ignored(word.listed_forms, twin.listed_forms, bare)
+
+  // The same stem wins, so the blocks start from the same form.
   order_is_ignored(word.stems, twin.stems, bare)
   form = if word.stems.decide(bare) is :winner(stem) { stem.effect } else { word.name }
   passes_agree(a.entry_list(), b.entry_list(), word, twin, Situation { ..bare, form })

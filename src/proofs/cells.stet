@@ -54,11 +54,7 @@ proof fn row_makes_its_cell(grid: Grid, cell: Cell, made: Cell) {
   require grid.has(cell), is_permutation(made.values, row_of(cell.values, grid.axes))
   claim made == cell
 
-  row = row_of(cell.values, grid.axes)
   row_has_every_value(grid, cell)
-  permutation_has_same_items(made.values, row)
-  prove row.all_distinct(value => value.feature)
-  permutation_distinct(made.values, row, value => value.feature)
   same_members_sorted(made.values, cell.values, (a, b) => a.feature < b.feature)
 }
 
@@ -76,7 +72,6 @@ proof fn combinations_are_the_cells(grid: Grid, cells: [Cell]) {
   combinations_fit(grid.axes)
   prove every at in 0..cells.size { grid.has(cells[at]) } by {
     permutation_has_same_items(cells[at].values, rows[at])
-    permutation_size(cells[at].values, rows[at])
   }
 
   prove every cell: Cell {

@@ -69,13 +69,11 @@ pub proof fn add_block(
   claim every step in added { step.stage == :block(name) }
 
   if are_deferrals(added, name) {
+    // Deferrals alone leave the word as it was.
     add_deferrals(done, added, blocks, word, start.cell)
   } else {
     earlier = added[..added.size - 1]
     add_deferrals(done, earlier, blocks, word, start.cell)
-    prove identical((done + added)[..done.size + added.size - 1], done + earlier)
-    prove as_deferred(start, done + earlier, :block(name))
-      == as_deferred(start, earlier, :block(name))
   }
 }
 
@@ -90,8 +88,6 @@ pub proof fn borrowing_stands_alone(
 ) {
   require record_block(steps, name, rules, start, :borrow_from(source))
   claim record_cell(steps, blocks, word, start.cell, :borrow_from(source))
-
-  add_deferrals([], steps[..steps.size - 1], blocks, word, start.cell)
 }
 
 proof fn add_deferrals(done: [Step], added: [Step], blocks: Blocks, word: Word, cell: Cell) {
