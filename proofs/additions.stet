@@ -2,7 +2,7 @@
 // Nothing runs these functions. They make the real calls, since a claim can't edit a grammar.
 part of wordforms
 
-import /src/order
+import ../src/order
 
 type Addition = rule(Text, Text, Action) | stem(Text, Text, Text) | form(Text, Text, Text)
 
