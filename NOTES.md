@@ -19,6 +19,7 @@
 - A rule that defers changes no spelling, so it isn't the block's one rule. The rule that it leads to is.
 - `like` keeps the word's own stem and form so far, and ignores a form that's listed for the other cell.
 - A rule that defers and also wins in the cell that it leads to is a circle.
+- A circle is named by the first cell that comes up twice.
 - A derivation stops at its first obstacle, even if a later block would have borrowed the form.
 - A borrowed form's derivation leaves out the stem and blocks that came before the borrowing.
 - Narrowness goes by the conditions as written, and not by which words exist, so adding a word never changes another. `past` isn't narrower than `verb`, even if only verbs have a past.

@@ -102,12 +102,24 @@ One rule is *narrower* than another if it asks for all that the other does, and 
 Spellings are compared exactly, so use one letter case and one Unicode normal form throughout.
 
 ## What's proved
-- When `form` answers for a cell that the word has a listed form for, the answer is the narrowest such listed form, whatever the rules say.
-- A derivation has at most one respelling step from each block.
-- A block's winner matches, and is narrower than every other match. If some rules match and none is the narrowest, there's a tie, and only then. A narrower rule never matches what the wider one doesn't.
-- A block applies its winner's change and no other, leaves the form alone if nothing matches, and stops at a tie. What it does after a `like` is only tested.
-- Reordering a block's rules changes neither its winner nor its tie, for any word, cell and form.
+These hold for every grammar. They start from what your phrases were read as, since reading is only tested.
 
-The rest is only tested. Random grammars are compared with a slow, separate model, and shuffled to see that whole derivations stay the same. That covers reading and storing definitions, matching conditions, spelling a change, passing a form from block to block, deferring and borrowing, which rules a tie names, and that a circle is reported and doesn't hang. Whether a form has what a rule removes is also checked on every call.
+- **Listed forms.** If you ask for a cell that has a listed form, you get the narrowest such form, whatever the rules say. The only thing that can stop it is a tie among the listed forms.
+- **One rule from each block.** A derivation has at most one respelling step from each block. Each such step is what that block's winner makes of the form so far, and redoing the steps from the word's name gives the form that's returned.
+- **Winners and ties.** A winner matches, and is narrower than every other match. If some rules match and none is the narrowest, there's a tie, and only then. It names just the matches that no other is narrower than, and you get no form.
+- **Narrowness.** A rule is narrower than another exactly when the other allows all the classes, values, beginnings and endings that it does, and more. Those four are compared one at a time.
+- **Order.** Adding the same rules, stems and listed forms to a grammar in any order gives every cell of every word the same form, or the same obstacle.
+- **Deferring and borrowing.** After a `like`, a block does just what it would for the other cell. A cell that borrows has exactly its source's form, and lacks one only if the source does. A circle is reported, and so is a cell that the word lacks.
+- **Requests.** `form`, `derive`, `paradigm` and `unresolved` always end, never panic, and agree on each cell's form or obstacle. A request for a word's own cell is refused only by `form`, and only for that cell's obstacle. A table has each of the word's cells once, and `unresolved` misses no obstacle.
+- **Additions.** Adding a rule, a stem or a listed form stores it, and changes nothing else. An addition that's refused changes nothing.
 
-test/large.stet tries 100,000 words, 10,000 rules in a block and a table of 65,536 cells. Each takes under a second when built. Every rule is tested for each form, so time grows with the number of rules.
+src/meaning.stet says in a page what a grammar means, and each form and obstacle is proved to be the one that it gives.
+
+## What's only tested
+- Reading: `parse`, what a phrase names, what a class inherits, and which definitions are accepted.
+- A derivation's `deferred` and `borrowed` steps, and that its steps stay the same when rules are reordered.
+- The order of the rows that are returned, a rule's label, and how everything is printed.
+
+Besides examples, random grammars are compared with a slow, separate model, step by step, and are shuffled to see that whole derivations stay the same.
+
+test/large.stet tries 100,000 words, 10,000 rules in a block, and a table and a circle of 65,536 cells. Each takes about a second or less when built. Every rule is tested for each form, so time grows with the number of rules.
