@@ -172,9 +172,6 @@ fn apply_block(
         + (if block == name and result is :spelled(_) { 1 } else { 0 })
   }
 
-  // Without this hint, the claim about after_block needs a long search.
-  proof unfold meaning.after_block(name, rules, word, start)
-
   stage = Stage.block(name)
   var situation = copy start, tried = Set<Cell>()
   loop {
@@ -191,7 +188,8 @@ fn apply_block(
 
     // The chain of deferrals ends here, unless this cell's winner is a `like`.
     prove meaning.deferral(rules, start.classes, start.form, situation.cell) is not none
-      or meaning.end_of_deferrals(rules, word, start, []) == :at(situation.cell)
+      or meaning.after_block(name, rules, word, start)
+        == meaning.after_verdict(name, rules, situation)
 
     rule = match rules.decide(situation) {
       :no_match => return :spelled(start.form)
@@ -217,7 +215,12 @@ fn apply_block(
         spec earlier = tried.keys()
         tried.add(situation.cell)
         prove identical(tried.keys(), earlier + [situation.cell])
-        if dead_end(word, model, tried) is some(obstacle) { return :stuck(obstacle) }
+        if dead_end(word, model, tried) is some(obstacle) {
+          // The chain from the first cell stops for the same reason.
+          prove meaning.end_of_deferrals(rules, word, start, []) == :stuck(obstacle)
+          return :stuck(obstacle)
+        }
+
         proof a_new_cell_leaves_fewer(word, tried.keys(), model)
         situation.cell = model
       }

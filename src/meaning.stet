@@ -76,12 +76,17 @@ pub spec fn after_block(
 ) -> Progress {
   opaque
 
-  cell = match end_of_deferrals(rules, word, start, []) {
-    :at(last) => last
-    :stuck(obstacle) => return :stuck(obstacle)
+  match end_of_deferrals(rules, word, start, []) {
+    :at(cell) => after_verdict(name, rules, Situation { ..start, cell })
+    :stuck(obstacle) => :stuck(obstacle)
   }
+}
 
-  match rules.decide(Situation { ..start, cell }) {
+pub spec fn after_verdict(name: Text, rules: Contest<Action>, start: Situation) -> Progress {
+  require deferral(rules, start.classes, start.form, start.cell) is none
+
+  cell = start.cell
+  match rules.decide(start) {
     :no_match => :spelled(start.form)
     :tie(labels) => :stuck(:tie(Tie { stage: :block(name), cell, rules: labels }))
     :winner(rule) => match rule.effect {
