@@ -176,9 +176,6 @@ proof fn narrowest_is_a_rival<Effect: Owned>(
 ) {
   require contest.is_narrowest(narrowest, situation)
   claim not lacks_a_narrowest(contest.rivals(situation))
-
-  rivals = contest.rivals(situation)
-  prove rivals.all_distinct(entry => entry)
 }
 
 pub spec fn Contest.is_reordering_of(self, other: Contest<Effect>) -> Bool {

@@ -143,7 +143,6 @@ fn build(blocks: Blocks, word: Word, cell: Cell, edit steps: List<Step>) -> Prog
       :borrow_from(source) => {
         // The stem and the earlier blocks have no part in a borrowed form.
         steps.remove_range(first_step, block_start)
-        prove identical(steps[first_step..], added)
         proof replay.borrowing_stands_alone(added, blocks, name, rules, word, situation, source)
         return :borrow_from(source)
       }
