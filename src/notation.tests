@@ -114,3 +114,14 @@ test "damaged text is read or refused, and never causes a panic" (
 
   _ = grammar.unresolved()
 }
+
+const nouns = """
+  feature number: sg pl
+  class noun: number
+  block ending
+  """
+
+test "a colon in a condition isn't taken for the start of the action" {
+  rule = each("pl *a:: *t", "pl *:n: *kin", "*a: pl: *t", "pl *a:|*e:: like sg", "pl *a::*t")
+  expect read_grammar("{nouns}\nrule {rule}") fails BadLine { problem: :expected(_), .. }
+}
