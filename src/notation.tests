@@ -1,3 +1,5 @@
+import random
+
 const verbs = """
   # German, in part
   feature tense: present past participle
@@ -124,4 +126,52 @@ const nouns = """
 test "a colon in a condition isn't taken for the start of the action" {
   rule = each("pl *a:: *t", "pl *:n: *kin", "*a: pl: *t", "pl *a:|*e:: like sg", "pl *a::*t")
   expect read_grammar("{nouns}\nrule {rule}") fails BadLine { problem: :expected(_), .. }
+}
+
+fn random_spelling(edit rng: random.Rng, pieces: [Text]) -> Text {
+  List.filled_by(1 + rng.below(3), _ => pieces[rng.below(pieces.size)]).join("")
+}
+
+fn random_conditions(edit rng: random.Rng, pieces: [Text]) -> Text {
+  var terms: List<Text> = [
+    "pl",
+    List.filled_by(1 + rng.below(2), _ => "*{random_spelling(edit rng, pieces)}").join("|"),
+    List.filled_by(1 + rng.below(2), _ => "{random_spelling(edit rng, pieces)}*").join("|"),
+  ]
+
+  rng.shuffle(edit terms)
+  terms[..rng.below(4)].join(" ")
+}
+
+fn random_action(edit rng: random.Rng, pieces: [Text]) -> Action {
+  first = random_spelling(edit rng, pieces)
+  second = random_spelling(edit rng, pieces)
+  match rng.below(6) {
+    0 => :like("sg")
+    1 => :same_as("sg")
+    2 => :change(Change { suffix: first })
+    3 => :change(Change { prefix: first, suffix: second })
+    4 => :change(Change { remove: :beginning(first), prefix: second })
+    else => :change(Change { remove: :ending(first), suffix: second })
+  }
+}
+
+fn with_rule(when: Str, action: Action) -> Grammar {
+  var grammar = read_grammar(nouns)
+  grammar.add_rule("ending", when, action)
+  grammar
+}
+
+test "a rule's line does just what its call does, or is refused for a sign in it" (seed: u64) {
+  var rng = random.new(seed)
+  for sign in ["", ":", "->", "|", "#"] {
+    for _ in 0..20 {
+      pieces: List<Text> = ["a", "é", "sg", "-", if sign.is_empty() { "'" } else { sign }]
+      when = random_conditions(edit rng, pieces)
+      action = random_action(edit rng, pieces)
+      called: Grammar? = with_rule(when, action) catch _ { none }
+      written: Grammar? = read_grammar("{nouns}\nrule {when}: {action}") catch _ { none }
+      expect written == called or (written is none and not sign.is_empty())
+    }
+  }
 }
