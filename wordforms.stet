@@ -294,6 +294,11 @@ pub fn Grammar.unresolved(self) -> List<Derivation> {
 
 pub fn Grammar.has_word(self, name: Str) -> Bool { @lexicon.has(name) }
 
+internal fn Grammar.can_read_conditions(self, when: Str) -> Bool {
+  _ = @vocabulary.conditions(when) catch _ { return false }
+  true
+}
+
 fn Grammar.word(self, name: Str) -> read Word fails Problem {
   @lexicon.get(name) else fail :unknown(:word, name)
 }

@@ -58,6 +58,10 @@ fn read_line(edit grammar: Grammar, section: Section, line: Str) -> Section fail
     "rule" => {
       :block(block) = section else fail :expected("a block above this rule")
       action = body else fail :expected("rule CONDITIONS: ACTION")
+      if has_second_reading(grammar, line, before_colon.size) {
+        fail :expected("conditions without a colon in them")
+      }
+
       grammar.add_rule(block, head, read_action(action.trim()))
       section
     }
@@ -103,6 +107,20 @@ fn read_class(edit grammar: Grammar, head: Str, body: Str?) fails Problem {
   grammar.add_class(name, names(parents), cells)
 }
 
+// Whether a later colon could end a rule's conditions too. "rule pl *a:: *t" would otherwise give
+// the prefix ": " to the words in "a".
+fn has_second_reading(grammar: Grammar, line: Str, first_colon: Size) -> Bool {
+  for at, byte in line.bytes {
+    if byte != ':' or at <= first_colon { continue }
+    (_, when) = first_word(line[..at])
+    if not grammar.can_read_conditions(when) { continue }
+    _ = read_action(line[at + 1..].trim()) catch _ { continue }
+    return true
+  }
+
+  false
+}
+
 fn read_action(text: Str) -> Action fails Problem {
   if text.has('*') { return :change(read_change(text)) }
   words = names(text)
@@ -114,6 +132,8 @@ fn read_action(text: Str) -> Action fails Problem {
 }
 
 fn read_change(text: Str) -> Change fails Problem {
+  // A second arrow would otherwise end up in the word.
+  if text.count("->") > 1 { fail :expected("at most one -> in a change") }
   (before_arrow, after_arrow) = text.cut_text("->")
   (prefix, suffix) = around_star(after_arrow else text)
   remove: Removal = if after_arrow is none { :nothing } else { read_removal(before_arrow) }

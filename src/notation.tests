@@ -81,6 +81,7 @@ test "a malformed line is reported with its number" {
     "rule past: **",
     "rule past: *en -> t",
     "rule past: a*b -> *",
+    "rule past: *en -> *t -> te",
     "stem past: a",
     "form past: a",
     "past: *t",
@@ -126,6 +127,19 @@ const nouns = """
 test "a colon in a condition isn't taken for the start of the action" {
   rule = each("pl *a:: *t", "pl *:n: *kin", "*a: pl: *t", "pl *a:|*e:: like sg", "pl *a::*t")
   expect read_grammar("{nouns}\nrule {rule}") fails BadLine { problem: :expected(_), .. }
+}
+
+test "an action may hold colons, if its line has just one reading" {
+  (rule, plural) = each(
+    ("pl *a: *:n", "aha:n"),
+    ("pl:*:n", "aha:n"),
+    ("pl *a: o:*", "o:aha"),
+    ("pl a*: a* -> a:*", "a:ha"),
+    ("pl: many: *", "many: aha"),
+    ("*a : pl: *", "pl: aha"),
+  )
+
+  expect read_grammar("{nouns}\nrule {rule}\nword aha: noun").form("aha", "pl") == plural
 }
 
 fn random_spelling(edit rng: random.Rng, pieces: [Text]) -> Text {
