@@ -189,3 +189,7 @@ test "a rule's line does just what its call does, or is refused for a sign in it
     }
   }
 }
+
+test "a change can't remove one of several endings" {
+  expect read_grammar("{nouns}\nrule pl: *f|fe -> *ves") fails BadLine { problem: :expected(_), .. }
+}
