@@ -193,3 +193,21 @@ test "a rule's line does just what its call does, or is refused for a sign in it
 test "a change can't remove one of several endings" {
   expect read_grammar("{nouns}\nrule pl: *f|fe -> *ves") fails BadLine { problem: :expected(_), .. }
 }
+
+test "a pattern that's removed picks the same words as it does in a condition" (seed: u64) {
+  var rng = random.new(seed)
+  for _ in 0..50 {
+    pattern = List.filled_by(2, _ => random_spelling(edit rng, ["a", "a", "é", "|", "*"])).join("")
+    var removing = read_grammar("{nouns}\nrule: {pattern} -> *") catch _ {
+      expect pattern.has('|') or pattern.count("*") != 1 or pattern.trim_chars("*") == pattern
+      continue
+    }
+
+    var asking = read_grammar("{nouns}\nrule {pattern}: *")
+    for word in Set<Text>.of(["a", "aé", "éa", pattern.replace("*", "")]) {
+      removing.add_word(word, ["noun"])
+      asking.add_word(word, ["noun"])
+      expect removing.derive(word, "pl").steps.size == asking.derive(word, "pl").steps.size
+    }
+  }
+}
