@@ -141,6 +141,11 @@ fn read_change(text: Str) -> Change fails Problem {
 }
 
 fn read_removal(pattern: Str) -> Removal fails Problem {
+  // "*f|fe" would otherwise be read as one ending, which no word has.
+  if pattern.has('|') {
+    fail :expected("one beginning or ending to remove, with no |")
+  }
+
   match around_star(pattern) {
     ("", "") => :nothing
     ("", ending) => :ending(ending)
