@@ -134,3 +134,9 @@ test "a narrower rule, stem or listed form wins, whether it's added before or af
   expect ["ox", "cat", "day"].map(word => grammar.form(word, "pl gen"))
     == ["oxena", "kittenas'", "dayena's"]
 }
+
+test "a stem or a listed form can't name a feature in place of a value" {
+  var grammar = parse("feature plural: no yes\nclass noun: plural\nword ox: noun")
+  expect grammar.add_form("ox", "plural", "oxen") fails :unknown(:value, "plural")
+  expect grammar.add_stem("ox", "plural", "oxen") fails :unknown(:value, "plural")
+}
