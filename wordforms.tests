@@ -140,3 +140,30 @@ test "a stem or a listed form can't name a feature in place of a value" {
   expect grammar.add_form("ox", "plural", "oxen") fails :unknown(:value, "plural")
   expect grammar.add_stem("ox", "plural", "oxen") fails :unknown(:value, "plural")
 }
+
+test "a listing is accepted, and applies, just where a rule with its values does" {
+  terms = ["", "sg", "pl", "gen", "plain|gen", "past", "pl|gen", "number", "case", "tense", "dual"]
+  when = "{each(terms)} {each(terms)}"
+  var ruled = english(), listed = english()
+  ruled.add_block("mark")
+  ruled.add_rule("mark", when, :change(Change { prefix: "!" })) catch _ {}
+  marked = marked_cells(ruled)
+
+  is_stem = each(true, false)
+  (if is_stem {
+    listed.add_stem("ox", when, "!")
+  } else {
+    listed.add_form("ox", when, "!")
+  }) catch _ {
+    expect marked.is_empty()
+    return
+  }
+
+  expect not marked.is_empty() and marked_cells(listed) == marked
+}
+
+fn marked_cells(grammar: Grammar) -> List<Cell> {
+  grammar.paradigm("ox").rows
+    .filter(row => row.outcome.text().starts_with("!"))
+    .map(row => row.cell)
+}
