@@ -204,11 +204,11 @@ fn Grammar.listing(self, word: Str, when: Str, spelling: Str) -> Entry<Text> fai
   claim if succeeds {
     @has_word(word)
       and result.effect == spelling
-      and result.conditions == Conditions { values: @vocabulary.grid(when).axes }
+      and result.conditions == Conditions { values: @vocabulary.values(when) }
   }
 
   grids = @word(word).grids
-  values = @vocabulary.grid(when).axes
+  values = @vocabulary.values(when)
   if not grids.any(grid => grid.has_cell_with(values)) { fail :no_such_cell(word, when) }
   Entry { label: "{when}: {spelling}", conditions: Conditions { values }, effect: spelling }
 }

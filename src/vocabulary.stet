@@ -121,6 +121,13 @@ pub fn Vocabulary.conditions(self, phrase: Str) -> Conditions fails Problem {
   }
 }
 
+// Reads a phrase such as "pl nom|acc".
+pub fn Vocabulary.values(self, phrase: Str) -> List<Alternatives> fails Problem {
+  var values = List<Alternatives>()
+  for term in phrase.words() { add_axis(edit values, @alternatives(term), term) }
+  values
+}
+
 // Reads a phrase such as "present|past person", where a feature stands for all its values.
 pub fn Vocabulary.grid(self, phrase: Str) -> Grid fails Problem {
   var axes = List<Alternatives>()
