@@ -211,3 +211,7 @@ test "a pattern that's removed picks the same words as it does in a condition" (
     }
   }
 }
+
+test "a stray colon after a subclass doesn't give it another cell" {
+  expect read_grammar("{nouns}\nclass strong is noun:") fails BadLine { problem: :expected(_), .. }
+}
