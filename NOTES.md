@@ -26,5 +26,5 @@
 - A rule, stem or listed form that's written twice, letter for letter, counts once.
 - A stem or a listed form may name only feature values, and is refused if it fits none of the word's cells. Its spelling may be empty.
 - A rule is refused if it has two terms about one feature or one end of the word, or names an edge that lacks what it removes, as `*x: *y -> *ies` does.
-- A word needs at least one cell. `class adverb:` gives one cell with no features, which is asked for by `""`.
+- A word needs at least one cell. `class adverb:` gives one cell with no features, which is asked for by `""`. Such a bare colon is refused on a class whose parents inflect, as in `class strong is verb:`.
 - Two words or two blocks can't share a name. Give homonyms different names, and each a `stem:` with no values.

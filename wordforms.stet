@@ -299,6 +299,11 @@ internal fn Grammar.can_read_conditions(self, when: Str) -> Bool {
   true
 }
 
+// Whether any of the classes has a cell with features.
+internal fn Grammar.inflects(self, classes: [Text]) -> Bool fails Problem {
+  @vocabulary.lineage(classes).grids.any(grid => not grid.axes.is_empty())
+}
+
 fn Grammar.word(self, name: Str) -> read Word fails Problem {
   @lexicon.get(name) else fail :unknown(:word, name)
 }

@@ -99,9 +99,13 @@ fn read_class(edit grammar: Grammar, head: Str, body: Str?) fails Problem {
     for phrase in phrases.split(',') { cells.push(phrase) }
   }
 
-  // A stray comma would otherwise add a cell that has no features.
+  // A stray comma or colon would otherwise add a cell that has no features.
   if cells.size > 1 and cells.any(phrase => phrase.is_blank()) {
     fail :expected("cells on both sides of a comma")
+  }
+
+  if cells.any(phrase => phrase.is_blank()) and grammar.inflects(names(parents)) {
+    fail :expected("cells after the colon, or no colon")
   }
 
   grammar.add_class(name, names(parents), cells)
