@@ -61,3 +61,7 @@ test "conditions that are misspelled or can't be met are refused" {
     _
   )
 }
+
+test "a value that's repeated among alternatives gives its cells once" {
+  expect latin().grid("sg|sg nom|gen|nom").cells() == [Cell([sg, nom]), Cell([sg, gen])]
+}
