@@ -50,6 +50,9 @@ pub fn Redirect.touches(self, feature: Size) -> Bool {
 pub type Grid { pub readonly axes: List<Alternatives> }
   claim share_no_feature(@axes)
 
+  // So listing a grid's cells builds each of them just once.
+  claim every axis in @axes { axis.all_distinct(value => value) }
+
 pub fn Grid.new(take axes: List<Alternatives>) -> Grid {
   proved require share_no_feature(axes)
 
