@@ -53,10 +53,14 @@ pub type Grid { pub readonly axes: List<Alternatives> }
   // So listing a grid's cells builds each of them just once.
   claim every axis in @axes { axis.all_distinct(value => value) }
 
-pub fn Grid.new(take axes: List<Alternatives>) -> Grid {
+// A value that's repeated on an axis counts once.
+pub fn Grid.new(axes: [Alternatives]) -> Grid {
   proved require share_no_feature(axes)
+  claim result.axes.size == axes.size and every at, axis in axes {
+    every value: Value { result.axes[at].has(value) == axis.has(value) }
+  }
 
-  Grid { axes }
+  Grid { axes: axes.map(axis => Set.of(axis).into_list()) }
 }
 
 pub fn Grid.has(self, cell: Cell) -> Bool {
