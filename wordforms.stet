@@ -151,14 +151,19 @@ fn rule_entry(vocabulary: Vocabulary, when: Str, action: Action) -> Entry<engine
 
 // The name is also the word's stem, in each cell that it's given no other stem for.
 pub fn Grammar.add_word(edit self, name: Str, classes: [Text]) fails Problem {
+  claim succeeds
+    == (not (old self).has_word(name)
+      and (old @vocabulary).lineage(classes) returns inherited
+      and not inherited.grids.is_empty())
   claim if succeeds {
     @lexicon.get(name) is some(word)
       and word.name == name
+      and word.classes == @vocabulary.lineage(classes).classes
+      and word.grids == @vocabulary.lineage(classes).grids
       and word.stems.is_empty()
       and word.listed_forms.is_empty()
   }
 
-  claim if (old self).has_word(name) { fails }
   claim if fails { identical(self, old self) } else { @differs_only_in(name, old self) }
 
   if @lexicon.has(name) { fail :already_defined(name) }

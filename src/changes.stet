@@ -43,6 +43,17 @@ pub fn Change.apply(self, form: Str) -> Text? {
 // Narrows a rule's conditions to the forms that have what it removes. Returns none if that would
 // rule out one of the beginnings or endings that they name.
 pub fn narrowed_to_fit(take conditions: Conditions, removal: Removal) -> Conditions? {
+  // Each edge that the rule names has to agree with the removal, as far as the shorter one goes.
+  claim (result is not none) == match removal {
+    :nothing => true
+    :beginning(removed) => every edge in (old conditions).beginnings {
+      edge.starts_with(removed) or removed.starts_with(edge)
+    }
+    :ending(removed) => every edge in (old conditions).endings {
+      edge.ends_with(removed) or removed.ends_with(edge)
+    }
+  }
+
   claim if result is some(narrowed) {
     every situation: Situation {
       narrowed.matches(situation)
