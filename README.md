@@ -113,12 +113,13 @@ These hold for every grammar. They start from what your phrases were read as, si
 - **Order.** Adding the same rules, stems and listed forms to a grammar in any order gives every cell of every word the same form, or the same obstacle.
 - **Deferring and borrowing.** After a `like`, a block does just what it would for the other cell. A cell that borrows has exactly its source's form, and lacks one only if the source does. A circle is reported, and so is a cell that the word lacks.
 - **Requests.** `form`, `derive`, `paradigm` and `unresolved` always end, never panic, and agree on each cell's form or obstacle. A request for a word's own cell is refused only by `form`, and only for that cell's obstacle. A table has each of the word's cells once, and `unresolved` misses no obstacle.
+- **Inheritance.** A class has just its parents' ancestry and cells, besides its own, and a word has just those of its classes. Adding a class changes the meaning of no other name.
 - **Additions.** Adding a rule, a stem or a listed form stores it, and changes nothing else. An addition that's refused changes nothing.
 
 src/meaning.stet says in a page what a grammar means, and each form and obstacle is proved to be the one that it gives.
 
 ## What's only tested
-- Reading: `parse`, what a phrase names, what a class inherits, and which definitions are accepted.
+- Reading: `parse`, `add_feature`, what a phrase names, and which definitions are accepted.
 - A derivation's `deferred` and `borrowed` steps, and that its steps stay the same when rules are reordered.
 - The order of the rows that are returned, a rule's label, and how everything is printed.
 

@@ -72,6 +72,10 @@ pub fn Grammar.add_feature(edit self, name: Str, values: [Text]) fails Problem {
 // those. It also has its parents' cells.
 pub fn Grammar.add_class(edit self, name: Str, parents: [Text] = [], cells: [Text] = [])
     fails Problem {
+  claim if succeeds {
+    @vocabulary.adds_only_class(name, parents, cells, old @vocabulary)
+  }
+
   claim identical(
     self,
     if fails { old self } else { Grammar { ..old self, vocabulary: @vocabulary } },

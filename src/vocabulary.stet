@@ -35,10 +35,12 @@ pub fn Vocabulary.add_feature(edit self, name: Str, value_names: [Text]) fails P
 
 // The parents have to exist already, so no class can be its own ancestor.
 pub fn Vocabulary.add_class(edit self, name: Str, parents: [Text], cells: [Text]) fails Problem {
+  claim if succeeds { @adds_only_class(name, parents, cells, old self) }
+
   @check_new_name(name)
   var lineage = @lineage(parents)
   lineage.classes.push(name)
-  for phrase in cells { lineage.grids.push_unique(Frozen.of(@grid(phrase))) }
+  add_grids(edit lineage.grids, cells.map(phrase => Frozen.of(@grid(phrase))))
   @meanings[name] = :class(lineage)
 }
 
@@ -53,14 +55,41 @@ fn Vocabulary.check_new_name(self, name: Str) fails Problem {
 }
 
 pub fn Vocabulary.lineage(self, class_names: [Text]) -> Lineage fails Problem {
+  claim succeeds == every name in class_names { @meanings.get(name) is some(:class(_)) }
+  claim if succeeds {
+    every class: Text {
+      result.classes.has(class) == any name in class_names { @is_a(name, class) }
+    }
+  }
+
+  claim if succeeds {
+    every grid: Frozen<Grid> {
+      result.grids.has(grid) == any name in class_names { @has_grid(name, grid) }
+    }
+  }
+
   var classes = Set<Text>(), grids = List<Frozen<Grid>>()
-  for name in class_names {
+  for at, name in class_names {
+    invariant every class: Text {
+      classes.has(class) == any done in class_names[..at] { @is_a(done, class) }
+    }
+
+    invariant every grid: Frozen<Grid> {
+      grids.has(grid) == any done in class_names[..at] { @has_grid(done, grid) }
+    }
+
     some(:class(parent)) = @meanings.get(name) else fail :unknown(:class, name)
     classes.extend(parent.classes)
-    for grid in parent.grids { grids.push_unique(grid) }
+    add_grids(edit grids, parent.grids)
   }
 
   Lineage { classes: classes.into_list(), grids }
+}
+
+fn add_grids(edit grids: List<Frozen<Grid>>, more: [Frozen<Grid>]) {
+  claim every grid: Frozen<Grid> { grids.has(grid) == ((old grids).has(grid) or more.has(grid)) }
+
+  for grid in more { grids.push_unique(grid) }
 }
 
 // Reads a phrase such as "pl gen".
@@ -169,6 +198,36 @@ fn edges(term: Str, strip_star: fn(Str) -> Text?) -> List<Text> fails Problem {
     if edge.has('*') { fail Problem.bad_alternatives(term) }
     edge
   })
+}
+
+// The new class is itself and all that its parents are. It has their cells and its own, and every
+// other name means what it did.
+pub spec fn Vocabulary.adds_only_class(
+  self,
+  name: Text,
+  parents: [Text],
+  cells: [Text],
+  earlier: Vocabulary,
+) -> Bool {
+  (every class: Text {
+    @is_a(name, class) == (class == name or any parent in parents { earlier.is_a(parent, class) })
+  })
+    and (every grid: Frozen<Grid> {
+      @has_grid(name, grid)
+        == ((any parent in parents { earlier.has_grid(parent, grid) })
+          or any phrase in cells { earlier.grid(phrase) returns own and own == grid.value })
+    })
+    and every other: Text {
+      other == name or identical(@meanings.get(other), earlier.meanings.get(other))
+    }
+}
+
+spec fn Vocabulary.is_a(self, class: Text, ancestor: Text) -> Bool {
+  @meanings.get(class) is some(:class(lineage)) and lineage.classes.has(ancestor)
+}
+
+spec fn Vocabulary.has_grid(self, class: Text, grid: Frozen<Grid>) -> Bool {
+  @meanings.get(class) is some(:class(lineage)) and lineage.grids.has(grid)
 }
 
 spec fn is_one_feature(values: [Value]) -> Bool {
