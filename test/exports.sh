@@ -1,0 +1,13 @@
+#!/bin/sh
+# Checks that callers see just these types, since `stet check --fix` can export a private one.
+set -eu
+
+expected="Action BadLine Cell Change Derivation Grammar Kind Obstacle Outcome Paradigm Problem"
+expected="$expected Removal Stage Step StepEffect Tie Value"
+exported=$(awk '$1 == "pub" && ($2 == "type" || $2 == "data") { print $3 }' wordforms.stet |
+  LC_ALL=C sort | paste -sd ' ' -)
+
+if [ "$exported" != "$expected" ]; then
+  echo "wordforms.stet exports: $exported" >&2
+  exit 1
+fi
