@@ -111,8 +111,8 @@ These hold for every grammar. They start from what your phrases were read as, si
 - **Winners and ties.** A winner matches, and is narrower than every other match. If some rules match and none is the narrowest, there's a tie, and only then. It names just the matches that no other is narrower than, and you get no form.
 - **Narrowness.** A rule is narrower than another exactly when the other allows all the classes, values, beginnings and endings that it does, and more. Those four are compared one at a time.
 - **Order.** Adding the same rules, stems and listed forms to a grammar in any order gives every cell of every word the same form, or the same obstacle.
-- **Deferring and borrowing.** After a `like`, a block does just what it would for the other cell. A cell that borrows has exactly its source's form, and lacks one only if the source does. A circle is reported, and so is a cell that the word lacks.
-- **Requests.** `form`, `derive`, `paradigm` and `unresolved` always end, never panic, and agree on each cell's form or obstacle. A request for a word's own cell is refused only by `form`, and only for that cell's obstacle. A table has each of the word's cells once, and `unresolved` misses no obstacle.
+- **Deferring and borrowing.** After a `like`, a block does just what it would for the other cell. A cell that gets as far as a `same as` has exactly its source's form, and lacks one only if the source does. An obstacle among its stems or in an earlier block stops it first. A circle is reported, and so is a cell that the word lacks.
+- **Requests.** `form`, `derive`, `paradigm` and `unresolved` always end, never panic while memory lasts, and agree on each cell's form or obstacle. A request for a word's own cell is refused only by `form`, and only for that cell's obstacle. A table has each of the word's cells once, and `unresolved` misses no obstacle.
 - **Inheritance.** A class has just its parents' ancestry and cells, besides its own, and a word has just those of its classes. Adding a class changes the meaning of no other name.
 - **Additions.** Adding a rule, a stem or a listed form stores it, and changes nothing else. An addition that's refused changes nothing.
 
@@ -123,6 +123,6 @@ src/meaning.stet says in a page what a grammar means, and each form and obstacle
 - A derivation's `deferred` and `borrowed` steps, and that its steps stay the same when rules are reordered.
 - The order of the rows that are returned, a rule's label, and how everything is printed.
 
-Besides examples, random grammars are compared with a slow, separate model, step by step, and are shuffled to see that whole derivations stay the same.
+Besides examples, random grammars are compared with a slow, separate model, step by step, and are shuffled to see that whole derivations stay the same. Random rules are read as text and compared with their calls, and random families of classes are checked for their cells and rules.
 
-test/large.stet tries 100,000 words, 10,000 rules in a block, and a table and a circle of 65,536 cells. Each takes about a second or less when built. Every rule is tested for each form, so time grows with the number of rules.
+test/large.stet tries 100,000 words, 10,000 rules in a block, and a table and a circle of 65,536 cells. Each takes about a second or less when built. Every rule is tested for each form, so time grows with the number of rules. The time to load a block grows with the square of its rules, and is about 5 s for 40,000. The same goes for one word's listed forms, and for one class's phrases of cells, which are compared again for each word.
