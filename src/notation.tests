@@ -215,3 +215,41 @@ test "a pattern that's removed picks the same words as it does in a condition" (
 test "a stray colon after a subclass doesn't give it another cell" {
   expect read_grammar("{nouns}\nclass strong is noun:") fails BadLine { problem: :expected(_), .. }
 }
+
+fn plural_of_city(action: Str) -> Text {
+  read_grammar("{nouns}\n  rule pl: {action}\nword city: noun").form("city", "pl")
+}
+
+test "a mistyped change is refused" {
+  action = each(
+    "*y => ies",
+    "*y > ies",
+    "*y → ies",
+    "*y -> *i > es",
+    "*s|es",
+    "*y -> *ies|ys",
+    "same as sg *s",
+    "like sg *s",
+  )
+
+  expect plural_of_city(action) fails BadLine { line_number: 4, problem: :expected(_) }
+}
+
+test "a change that only resembles a slip is read" {
+  (action, plural) = each(
+    ("*y -> *ies", "cities"),
+    ("more *", "more city"),
+    ("like*", "likecity"),
+    ("same as*", "same ascity"),
+    ("*-like", "city-like"),
+    ("*=que", "city=que"),
+  )
+
+  expect plural_of_city(action) == plural
+}
+
+test "a call takes a spelling that a line can't" {
+  var grammar = with_rule("pl", :change(Change { suffix: "s|es" }))
+  grammar.add_word("city", ["noun"])
+  expect grammar.form("city", "pl") == "citys|es"
+}
