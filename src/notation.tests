@@ -253,3 +253,31 @@ test "a call takes a spelling that a line can't" {
   grammar.add_word("city", ["noun"])
   expect grammar.form("city", "pl") == "citys|es"
 }
+
+test "a line is refused just if its change would take the notation for letters" (seed: u64) {
+  var rng = random.new(seed)
+  for sign in ["|", "→", ">", "=>", "->"] {
+    pieces: List<Text> = ["a", "é", "-", "=", "<", "←", "like", "a like a", "same a", sign]
+    for keyword in ["", "", "", "like ", "like\t", "same as ", "same \tas\t"] {
+      for _ in 0..4 {
+        removed = random_spelling(edit rng, pieces)
+        change = Change {
+          remove: [Removal.nothing, :beginning(removed), :ending(removed)][rng.below(3)],
+          prefix: if rng.below(2) == 0 { "" } else { random_spelling(edit rng, pieces) },
+          suffix: random_spelling(edit rng, pieces),
+        }
+
+        called = with_rule("pl", :change(change))
+        text = "{nouns}\nrule pl: {keyword}{change}"
+        has_sign = change.prefix.contains(sign)
+          or change.suffix.contains(sign)
+          or (change.remove is not :nothing and removed.contains(sign))
+        if keyword.is_empty() and not has_sign {
+          expect read_grammar(text) == called
+        } else {
+          expect read_grammar(text) fails BadLine { line_number: 4, problem: :expected(_) }
+        }
+      }
+    }
+  }
+}
