@@ -5,7 +5,6 @@
 - **Does a condition on the class outrank one on the features?** We say no. One rule is narrower than another only if it asks for all that the other does, and more. So `neuter` against `noun pl` is a tie.
 - **Is it a tie if the two winners would spell the same word, or have the same conditions?** We say yes to both, since neither is narrower. So `form pl: sheep` and `form gen: sheep` leave `pl gen` without a form.
 - **May `like` lead to a cell that the word lacks?** We say no, and report a missing cell. So a verb with only active cells can't take passive endings by `like passive`. The block's rule for that cell could be applied anyway, but then a mistaken cell would go unnoticed.
-- **Should an action with a `*` be refused if it looks like a slip?** We take all that's around the `*` as letters, so that `more *` works. So `same as sg *s` adds the prefix "same as sg ", and `*y => ies` adds the ending "y => ies". Refusing those would need a way to quote spellings.
 
 ## Rules that must always hold
 1. An irregular form that I list always beats the general rules.
@@ -28,6 +27,7 @@
 - A rule, stem or listed form that's written twice, letter for letter, counts once.
 - A stem or a listed form may name only feature values, and is refused if it fits none of the word's cells. Its spelling may be empty.
 - A rule is refused if it has two terms about one feature or one end of the word, or names an edge that lacks what it removes, as `*x: *y -> *ies` does.
+- Any run of blanks may part `same` from `as`, so `same  as sg *s` is refused as `same as sg *s` is.
 - A word needs at least one cell. `class adverb:` gives one cell with no features, which is asked for by `""`. Such a bare colon is refused on a class whose parents inflect, as in `class strong is verb:`.
 - A printed table shows a control character as U+FFFD, and leaves out direction marks. Its `rows` have the exact forms.
 - Two words or two blocks can't share a name. Give homonyms different names, and each a `stem:` with no values.

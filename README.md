@@ -96,7 +96,7 @@ All of a rule's conditions have to hold. A rule with none matches everything.
 | `like dat` | `:like("dat")` | Does what this block would do for the cell that has those values instead. |
 | `same as participle -person` | `:same_as("participle -person")` | Takes that cell's whole form, even a listed one. Here or after `like`, `-person` drops a feature. |
 
-In text, a condition can't hold a colon, a change's spellings can't hold `->`, and what it removes can't hold `|`. Use `add_rule` if those are letters of your words. A line that two colons could divide, such as `rule pl *a:: *t`, is refused. If you mean the first, put a space before it.
+In text, a condition can't hold a colon. An action with a `*` can't hold `|`, `→` or a `>` that isn't part of its one `->`, and can't begin with `like` or `same as` and then a blank. So slips such as `*y => ies` and `same as sg *s` are refused. If those are letters of your words, use `add_rule`, which takes any spelling. A line that two colons could divide, such as `rule pl *a:: *t`, is refused. If you mean the first, put a space before it.
 
 ## Which rule wins
 One rule is *narrower* than another if it asks for all that the other does, and more: a further condition, a subclass, fewer alternatives, or a longer ending or beginning. The winner has to be narrower than every other rule that matches. Conditions aren't counted, so `neuter pl` ties with `third pl acc`. To settle that, add a rule for `third neuter pl acc`. If no rule matches, the block does nothing. A word's stems compete in the same way, and so do its listed forms.

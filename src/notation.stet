@@ -57,12 +57,14 @@ fn read_line(edit grammar: Grammar, section: Section, line: Str) -> Section fail
     }
     "rule" => {
       :block(block) = section else fail :expected("a block above this rule")
-      action = body else fail :expected("rule CONDITIONS: ACTION")
+      written = body else fail :expected("rule CONDITIONS: ACTION")
       if has_second_reading(grammar, line, before_colon.size) {
         fail :expected("conditions without a colon in them")
       }
 
-      grammar.add_rule(block, head, read_action(action.trim()))
+      action = read_action(written.trim())
+      if action is :change(_) { check_for_slips(written) }
+      grammar.add_rule(block, head, action)
       section
     }
     "word" => {
@@ -132,6 +134,19 @@ fn read_action(text: Str) -> Action fails Problem {
     ["like", _, ..] => :like(words[1..].join(" "))
     ["same", "as", _, ..] => :same_as(words[2..].join(" "))
     else => fail :expected("a change such as *s, or like VALUES, or same as VALUES")
+  }
+}
+
+// Refuses a change that would take the notation's own signs or keywords for letters. This isn't
+// part of `read_action`, since a line's second reading counts even if it has a slip.
+fn check_for_slips(change: Str) fails Problem {
+  if change.has('|') { fail :expected("one spelling in a change, with no |") }
+  if change.contains("→") or change.count(">") > change.count("->") {
+    fail :expected("a change such as *y -> *ies, with no → and no other >")
+  }
+
+  if names(change) is ["like", ..] | ["same", "as", ..] {
+    fail :expected("like VALUES or same as VALUES, with no *")
   }
 }
 

@@ -43,7 +43,7 @@ test "an action is shown as it was written" {
     "*",
     "*s",
     "more *",
-    "like *",
+    "like*",
     "*:n",
     "ki* -> vi*",
     "*y -> *",
@@ -230,6 +230,7 @@ test "a mistyped change is refused" {
     "*y -> *ies|ys",
     "same as sg *s",
     "like sg *s",
+    "like *",
   )
 
   expect plural_of_city(action) fails BadLine { line_number: 4, problem: :expected(_) }
@@ -246,6 +247,27 @@ test "a change that only resembles a slip is read" {
   )
 
   expect plural_of_city(action) == plural
+}
+
+test "a line with two readings is refused even if the second has a slip" {
+  rule = each("pl *a:: like sg *s", "pl *a:: same as sg *s")
+  expect read_grammar("{nouns}\nrule {rule}") fails BadLine { problem: :expected(_), .. }
+}
+
+test "outside a change, those signs and keywords are still letters" {
+  grammar = read_grammar("""
+    feature person: 1>2 2→1 3>3
+    class verb: person
+    block ending
+      rule 1>2: like 2→1
+      rule 2→1 *>|*→: *s  # *y => *ies|ys
+    word see: verb
+      stem: like a|b→>
+      form 3>3: same as *a|b→>
+    """)
+
+  expect grammar.form("see", "1>2") == "like a|b→>s"
+  expect grammar.form("see", "3>3") == "same as *a|b→>"
 }
 
 test "a call takes a spelling that a line can't" {

@@ -29,10 +29,10 @@ fn many_words() -> Bool {
 
 fn many_rules() -> Bool {
   var text = "{nouns}"
-  for n in 0..10_000 { text.add("rule pl: *{n} -> *<{n}>\n") }
+  for n in 0..10_000 { text.add("rule pl: *{n} -> *[{n}]\n") }
   for n in 0..1000 { text.add("word w{n}: noun\n") }
   grammar = wordforms.parse(text)
-  grammar.unresolved().is_empty() and grammar.form("w987", "pl") == "w<987>"
+  grammar.unresolved().is_empty() and grammar.form("w987", "pl") == "w[987]"
 }
 
 fn wide_tie() -> Bool {
