@@ -1,10 +1,7 @@
 # Notes
 
 ## Open questions about the spec
-- **Does a rule that defers take the other cell's whole form, or only its rule in that block?** The spec can be read both ways, so there are both: `same as` borrows the finished form, and `like` takes just this block's rule.
-- **Does a condition on the class outrank one on the features?** We say no. One rule is narrower than another only if it asks for all that the other does, and more. So `neuter` against `noun pl` is a tie.
-- **Is it a tie if the two winners would spell the same word, or have the same conditions?** We say yes to both, since neither is narrower. So `form pl: sheep` and `form gen: sheep` leave `pl gen` without a form.
-- **May `like` lead to a cell that the word lacks?** We say no, and report a missing cell. So a verb with only active cells can't take passive endings by `like passive`. The block's rule for that cell could be applied anyway, but then a mistaken cell would go unnoticed.
+None.
 
 ## Rules that must always hold
 1. An irregular form that I list always beats the general rules.
@@ -13,14 +10,18 @@
 4. If rules match and none is the narrowest, I'm told of the tie, and never given a guess.
 5. Reordering the rules inside a block never changes a word.
 6. A borrowed form is exactly the form of the cell that it's borrowed from.
-7. Rules that defer in a circle, or to a cell that the word lacks, are reported, and never hang my program.
+7. Rules that defer or borrow in a circle are reported, wherever it runs, and never hang my program.
+8. A `like` that leads outside my word's cells and finds no rule is reported. So is a `same as` that leads outside them.
 
 ## Other rules
+- A class doesn't outrank a feature, so `neuter` against `noun pl` is a tie.
+- Two winners of which neither is narrower tie, even if they spell alike or have the same conditions. So `form pl: sheep` and `form gen: sheep` leave `pl gen` without a form.
 - A request has to name one of the word's cells in full. One with a feature too few or too many is refused.
 - A rule that defers changes no spelling, so it isn't the block's one rule. The rule that it leads to is.
 - `like` keeps the word's own stem and form so far, and ignores a form that's listed for the other cell.
-- A rule that defers and also wins in the cell that it leads to is a circle.
-- A circle is named by the first cell that comes up twice.
+- A rule that defers and also wins where it leads is a circle, even outside the word's cells. So a deponent needs `rule deponent active: like passive`, and not `rule deponent: like passive`.
+- A circle is named by the first combination that comes up twice, which needn't be a cell of the word.
+- After a `like`, a further `like` or `same as` starts from the combination that it led to.
 - A derivation stops at its first obstacle, even if a later block would have borrowed the form.
 - A borrowed form's derivation leaves out the stem and blocks that came before the borrowing.
 - Narrowness goes by the conditions as written, and not by which words exist, so adding a word never changes another. `past` isn't narrower than `verb`, even if only verbs have a past.
