@@ -63,7 +63,7 @@ A *cell* is one combination of feature values, such as `"pl gen"`, in any order.
 | `unresolved()` | Every derivation, of any word, that has an obstacle. A paradigm has this call too. |
 | `has_word(word)` | Whether the word has been added. |
 
-An `Obstacle` is a `:tie`, a `:circle` of rules that lead to each other, or a `:missing_cell` that a rule leads to and the word lacks. A mistake in a call, such as an unknown word or cell, fails with a `Problem`. `parse` fails with a `BadLine`, which adds the line's number.
+An `Obstacle` is a `:tie`, a `:circle` of rules that lead to each other, or a `:missing_cell`. That's a combination that the word lacks, where a `same as` leads, or where a `like` leads and finds no rule. A mistake in a call, such as an unknown word or cell, fails with a `Problem`. `parse` fails with a `BadLine`, which adds the line's number.
 
 ## Writing a grammar
 Write it as text for `parse`, or start from `Grammar()` and make the calls, or mix the two. Define each name before you use it. Indentation doesn't matter, and a `#` at the start of a line or after a space begins a comment.
@@ -93,8 +93,8 @@ All of a rule's conditions have to hold. A rule with none matches everything.
 | `*s`, `more *`, `ge*t` | `:change(Change { prefix: "ge", suffix: "t" })` | Adds an ending, a beginning or both. |
 | `*y -> *ies`, `ki* -> vi*` | `:change(Change { remove: :ending("y"), suffix: "ies" })` | Alters one end. What it removes counts as a condition. |
 | `*` | `:change(Change {})` | Changes nothing, and so keeps wider rules from applying. |
-| `like dat` | `:like("dat")` | Does what this block would do for the cell that has those values instead. |
-| `same as participle -person` | `:same_as("participle -person")` | Takes that cell's whole form, even a listed one. Here or after `like`, `-person` drops a feature. |
+| `like dat` | `:like("dat")` | Does what this block would do with those values instead, even if the word has no such cell. |
+| `same as participle -person` | `:same_as("participle -person")` | Takes that cell's whole form, even a listed one. The word has to have the cell. Here or after `like`, `-person` drops a feature. |
 
 In text, a condition can't hold a colon. An action with a `*` can't hold `|`, `→` or a `>` that isn't part of its one `->`, and can't begin with `like` or `same as` and then a blank. So slips such as `*y => ies` and `same as sg *s` are refused. If those are letters of your words, use `add_rule`, which takes any spelling. A line that two colons could divide, such as `rule pl *a:: *t`, is refused. If you mean the first, put a space before it.
 

@@ -37,6 +37,11 @@ internal fn Cell.redirected(self, redirect: Redirect) -> Cell {
           and every other in redirect.values { other.feature != value.feature }))
   }
 
+  // Each value comes from the cell or from the redirect, and never from both.
+  claim every value: Value {
+    result.values.count_of(value) <= max(@values.count_of(value), redirect.values.count_of(value))
+  }
+
   kept = @values.filter(value => not redirect.touches(value.feature))
   Cell(kept + redirect.values)
 }

@@ -112,6 +112,9 @@ pub spec fn Contest.has(self, entry: Entry<Effect>) -> Bool {
   any stored in @entries { identical(stored.value, entry) }
 }
 
+// Only proofs can see the entries, and order.stet shows that no outcome depends on their order.
+pub spec fn Contest.all_entries(self) -> [Frozen<Entry<Effect>>] { @entries }
+
 // This contest has the entry and all of the earlier contest's, and nothing else.
 pub spec fn Contest.adds_only(self, entry: Entry<Effect>, earlier: Contest<Effect>) -> Bool {
   every other: Entry<Effect> {

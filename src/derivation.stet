@@ -13,6 +13,7 @@ pub type Stage = listed_forms | stems | block(Text)
 pub type StepEffect = spelled(Text) | deferred(Cell) | borrowed(Cell)
 
 // The last two mean that a rule led to a cell that had been tried already, or that the word lacks.
+// After a `like`, such a cell is only missing if no rule of the block matches there.
 pub type Obstacle = tie(Tie) | circle(Cell) | missing_cell(Cell)
 
 // The rules are sorted, so a tie reads the same whatever order they were written in.

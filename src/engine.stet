@@ -6,6 +6,7 @@ import ./conditions { Situation }
 import ./contest { Contest, Entry, order_is_ignored }
 import ./derivation { Derivation, Obstacle, Outcome, Stage, Step, Tie }
 import ./meaning
+import ./regions
 import ./replay
 
 // The name is also the stem, wherever none of `stems` matches.
@@ -23,8 +24,8 @@ pub fn Word.situation(self, cell: Cell) -> Situation {
   Situation { classes: @classes, cell, form: @name }
 }
 
-// `like` does what this block would do for another cell, and `same_as` takes that cell's whole
-// form.
+// `like` does what this block would do for another cell, which the word needn't have. `same_as`
+// takes the whole form of one that it has.
 pub type Action = change(Change) | like(Redirect) | same_as(Redirect)
 
 // Each block's rules, by its name, in the order that the blocks apply.
@@ -34,6 +35,7 @@ pub type Blocks = Map<Text, Contest<Action>>
 pub type Progress = spelled(Text) | borrow_from(Cell) | stuck(Obstacle)
 
 pub fn derive(blocks: Blocks, word: Word, cell: Cell) -> Derivation {
+  proved require word.has_cell(cell)
   proved require every _, rules in blocks { ask_for_what_they_remove(rules) }
   claim never panics
   claim terminates
@@ -46,6 +48,7 @@ pub fn derive(blocks: Blocks, word: Word, cell: Cell) -> Derivation {
 
 // The loop ends because it never tries a cell twice, and a word has only so many.
 fn follow_borrowings(blocks: Blocks, word: Word, start: Cell, edit steps: List<Step>) -> Outcome {
+  proved require word.has_cell(start)
   proved require every _, rules in blocks { ask_for_what_they_remove(rules) }
   claim never panics
   claim result == meaning.outcome(blocks, word, start)
@@ -56,7 +59,7 @@ fn follow_borrowings(blocks: Blocks, word: Word, start: Cell, edit steps: List<S
   var cell = start, tried = Set<Cell>()
   loop {
     decreases word.untried_count(tried.keys() + [cell])
-    invariant not tried.has(cell)
+    invariant word.has_cell(cell) and not tried.has(cell)
     invariant if (old steps).is_empty() { replay.lead_to(steps, blocks, word, start, cell) }
     invariant meaning.end_of_borrowings(blocks, word, cell, tried.keys())
       == meaning.end_of_borrowings(blocks, word, start, [])
@@ -78,7 +81,8 @@ fn follow_borrowings(blocks: Blocks, word: Word, start: Cell, edit steps: List<S
         spec earlier = tried.keys()
         tried.add(cell)
         prove identical(tried.keys(), earlier + [cell])
-        if dead_end(word, source, tried) is some(obstacle) { return :unresolved(obstacle) }
+        if tried.has(source) { return :unresolved(:circle(source)) }
+        if not word.has_cell(source) { return :unresolved(:missing_cell(source)) }
         proof a_new_cell_leaves_fewer(word, tried.keys(), source)
         cell = source
       }
@@ -87,6 +91,7 @@ fn follow_borrowings(blocks: Blocks, word: Word, start: Cell, edit steps: List<S
 }
 
 fn build(blocks: Blocks, word: Word, cell: Cell, edit steps: List<Step>) -> Progress {
+  proved require word.has_cell(cell)
   proved require every _, rules in blocks { ask_for_what_they_remove(rules) }
   claim never panics
   claim result == meaning.own_form(blocks, word, cell)
@@ -152,6 +157,7 @@ fn build(blocks: Blocks, word: Word, cell: Cell, edit steps: List<Step>) -> Prog
   :spelled(situation.form)
 }
 
+// The loop ends because it never tries a cell twice, and the block's rules can reach only so many.
 fn apply_block(
   name: Str,
   rules: Contest<Action>,
@@ -159,7 +165,7 @@ fn apply_block(
   start: Situation,
   edit steps: List<Step>,
 ) -> Progress {
-  proved require ask_for_what_they_remove(rules)
+  proved require word.has_cell(start.cell), ask_for_what_they_remove(rules)
   claim never panics
   claim result == meaning.after_block(name, rules, word, start)
   claim obeys_verdict(rules, start, result)
@@ -173,14 +179,16 @@ fn apply_block(
 
   stage = Stage.block(name)
   var situation = copy start, tried = Set<Cell>()
+  spec reach = meaning.reach(rules, start.cell)
   loop {
-    decreases word.untried_count(tried.keys() + [situation.cell])
-    invariant not tried.has(situation.cell)
+    decreases reach.untried_count(tried.keys() + [situation.cell])
+    invariant reach.has(situation.cell) and not tried.has(situation.cell)
     invariant (old steps).is_prefix_of(steps)
     invariant replay.defer_to(steps[(old steps).size..], name, start, situation)
     invariant situation == Situation { ..start, cell: situation.cell }
-    invariant meaning.end_of_deferrals(rules, word, situation, tried.keys())
-      == meaning.end_of_deferrals(rules, word, start, [])
+    invariant meaning.end_of_deferrals(rules, start, situation.cell, tried.keys())
+      == meaning.end_of_deferrals(rules, start, start.cell, [])
+    invariant if tried.is_empty() { identical(situation, start) }
     invariant identical(situation, start)
       or (rules.decide(start) is :winner(first) and first.effect is :like(_))
     invariant every block: Text { changes_by(steps, block) == changes_by(old steps, block) }
@@ -188,10 +196,12 @@ fn apply_block(
     // The chain of deferrals ends here, unless this cell's winner is a `like`.
     prove meaning.deferral(rules, start.classes, start.form, situation.cell) is not none
       or meaning.after_block(name, rules, word, start)
-        == meaning.after_verdict(name, rules, situation)
+        == meaning.after_verdict(name, rules, word, situation)
 
     rule = match rules.decide(situation) {
-      :no_match => return :spelled(start.form)
+      // The first cell is always the word's own, so its grids are only searched after a `like`.
+      :no_match if tried.is_empty() or word.has_cell(situation.cell) => return :spelled(start.form)
+      :no_match => return :stuck(:missing_cell(situation.cell))
       :tie(labels) => return tied(stage, situation.cell, labels)
       :winner(winner) => winner
     }
@@ -214,23 +224,18 @@ fn apply_block(
         spec earlier = tried.keys()
         tried.add(situation.cell)
         prove identical(tried.keys(), earlier + [situation.cell])
-        if dead_end(word, model, tried) is some(obstacle) {
+        if tried.has(model) {
           // The chain from the first cell stops for the same reason.
-          prove meaning.end_of_deferrals(rules, word, start, []) == :stuck(obstacle)
-          return :stuck(obstacle)
+          prove meaning.end_of_deferrals(rules, start, start.cell, []) == :stuck(:circle(model))
+          return :stuck(:circle(model))
         }
 
-        proof a_new_cell_leaves_fewer(word, tried.keys(), model)
+        proof meaning.deferrals_stay_in_reach(rules, start)
+        proof regions.a_new_cell_leaves_fewer(reach, tried.keys(), model)
         situation.cell = model
       }
     }
   }
-}
-
-fn dead_end(word: Word, cell: Cell, tried: Set<Cell>) -> Obstacle? {
-  if tried.has(cell) { return :circle(cell) }
-  if not word.has_cell(cell) { return :missing_cell(cell) }
-  none
 }
 
 fn tied(stage: Stage, cell: Cell, labels: [Text]) -> Progress {

@@ -116,7 +116,7 @@ test "a circle is reported, even if the first cell isn't on it" {
     == :unresolved(:circle(Cell([sg, acc])))
 }
 
-test "a rule that leads to a cell that the word lacks is reported" {
+test "a rule that leads to a cell that the word lacks, and no rule matches, is reported" {
   plural_only = Word { ..noun("ev"), grids: [Frozen.of(Grid([[pl], [nom]]))] }
   blocks = with_case_rules([([pl], each(like(sg), same_as(sg)))])
   expect derive(blocks, plural_only, Cell([pl, nom])).outcome

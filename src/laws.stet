@@ -4,9 +4,10 @@ import ./chains
 import ./conditions { Situation }
 import ./contest { Contest }
 import ./engine { Action, Blocks, Word }
-import ./meaning { after_block, deferral, lender, outcome }
+import ./meaning { after_block, deferral, lender, outcome, reach }
 
-// After a `like`, the block does just what it would for the other cell.
+// After a `like`, the block does just what it would for the other cell, even one that the word
+// lacks.
 pub proof fn deferring_takes_the_other_cells_rule(
   name: Text,
   rules: Contest<Action>,
@@ -17,22 +18,26 @@ pub proof fn deferring_takes_the_other_cells_rule(
   here = after_block(name, rules, word, start)
   there = after_block(name, rules, word, Situation { ..start, cell: model })
 
-  require word.has_cell(start.cell), deferral(rules, start.classes, start.form, start.cell) == model
+  require deferral(rules, start.classes, start.form, start.cell) == model
 
-  claim if word.has_cell(model) {
-    here == there or (here is :stuck(:circle(_)) and there is :stuck(:circle(_)))
-  } else {
-    here == :stuck(:missing_cell(model))
-  }
+  claim here == there or (here is :stuck(:circle(_)) and there is :stuck(:circle(_)))
 
-  if word.has_cell(model) {
-    chains.a_cell_ends_as_its_target_does(
-      word,
-      start.cell,
-      model,
-      at => deferral(rules, start.classes, start.form, at),
-    )
-  }
+  meaning.deferrals_stay_in_reach(rules, start)
+  meaning.deferrals_stay_in_reach(rules, Situation { ..start, cell: model })
+  chains.a_cell_ends_as_its_target_does(
+    reach(rules, start.cell),
+    start.cell,
+    model,
+    at => deferral(rules, start.classes, start.form, at),
+  )
+  chains.same_links_have_the_same_end(
+    reach(rules, start.cell),
+    reach(rules, model),
+    model,
+    [],
+    at => deferral(rules, start.classes, start.form, at),
+    at => deferral(rules, start.classes, start.form, at),
+  )
 }
 
 pub proof fn deferring_in_a_circle_is_reported(
@@ -44,15 +49,14 @@ pub proof fn deferring_in_a_circle_is_reported(
 ) {
   require circle.has(start.cell)
   require every cell in circle {
-    word.has_cell(cell)
-      and deferral(rules, start.classes, start.form, cell) is some(model)
-      and circle.has(model)
+    deferral(rules, start.classes, start.form, cell) is some(model) and circle.has(model)
   }
 
   claim after_block(name, rules, word, start) is :stuck(:circle(_))
 
+  meaning.deferrals_stay_in_reach(rules, start)
   chains.a_circle_is_reported(
-    word,
+    reach(rules, start.cell),
     circle,
     start.cell,
     [],
@@ -74,7 +78,12 @@ pub proof fn a_borrowed_form_is_its_sources(blocks: Blocks, word: Word, cell: Ce
   }
 
   if word.has_cell(source) {
-    chains.a_cell_ends_as_its_target_does(word, cell, source, at => lender(blocks, word, at))
+    chains.a_cell_ends_as_its_target_does(
+      :cells_of(word),
+      cell,
+      source,
+      at => lender(blocks, word, at),
+    )
   }
 }
 
@@ -91,5 +100,5 @@ pub proof fn borrowing_in_a_circle_is_reported(
 
   claim outcome(blocks, word, start) is :unresolved(:circle(_))
 
-  chains.a_circle_is_reported(word, circle, start, [], at => lender(blocks, word, at))
+  chains.a_circle_is_reported(:cells_of(word), circle, start, [], at => lender(blocks, word, at))
 }

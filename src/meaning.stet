@@ -1,10 +1,11 @@
 // Says, for proofs, what a grammar means. The engine is proved to agree with it.
-import ./cells { Cell }
+import ./cells { Cell, Redirect, Value }
 import ./chains
 import ./conditions { Situation }
 import ./contest { Contest }
 import ./derivation { Outcome, Tie }
 import ./engine { Action, Blocks, Progress, Word }
+import ./regions { Region }
 
 pub type Block = MapEntry<Text, Contest<Action>>
 
@@ -30,7 +31,7 @@ pub spec fn end_of_borrowings(
   cell: Cell,
   earlier: [Cell],
 ) -> chains.End {
-  chains.end_of(word, cell, earlier, at => lender(blocks, word, at))
+  chains.end_of(:cells_of(word), cell, earlier, at => lender(blocks, word, at))
 }
 
 // The cell that this one borrows from, if it comes to a `same as`.
@@ -66,8 +67,8 @@ pub spec fn after_blocks(blocks: [Block], word: Word, start: Situation) -> Progr
   after_blocks(blocks[1..], word, Situation { ..start, form })
 }
 
-// A block does what its winner says, in the cell where the deferrals end. It does nothing if no
-// rule matches there, and stops at a tie.
+// A block does what its winner says, in the cell where the deferrals end, and stops at a tie. If
+// no rule matches there, it does nothing in one of the word's cells, and any other is missing.
 pub spec fn after_block(
   name: Text,
   rules: Contest<Action>,
@@ -76,18 +77,24 @@ pub spec fn after_block(
 ) -> Progress {
   opaque
 
-  match end_of_deferrals(rules, word, start, []) {
-    :at(cell) => after_verdict(name, rules, Situation { ..start, cell })
+  match end_of_deferrals(rules, start, start.cell, []) {
+    :at(cell) => after_verdict(name, rules, word, Situation { ..start, cell })
     :stuck(obstacle) => :stuck(obstacle)
   }
 }
 
-pub spec fn after_verdict(name: Text, rules: Contest<Action>, start: Situation) -> Progress {
+pub spec fn after_verdict(
+  name: Text,
+  rules: Contest<Action>,
+  word: Word,
+  start: Situation,
+) -> Progress {
   require deferral(rules, start.classes, start.form, start.cell) is none
 
   cell = start.cell
   match rules.decide(start) {
-    :no_match => :spelled(start.form)
+    :no_match if word.has_cell(cell) => :spelled(start.form)
+    :no_match => :stuck(:missing_cell(cell))
     :tie(labels) => :stuck(:tie(Tie { stage: :block(name), cell, rules: labels }))
     :winner(rule) => match rule.effect {
       :change(change) => :spelled(change.apply(start.form) else start.form)
@@ -97,18 +104,65 @@ pub spec fn after_verdict(name: Text, rules: Contest<Action>, start: Situation) 
   }
 }
 
+// The deferrals began at `start`, and have come as far as `cell`.
 pub spec fn end_of_deferrals(
   rules: Contest<Action>,
-  word: Word,
   start: Situation,
+  cell: Cell,
   earlier: [Cell],
 ) -> chains.End {
-  chains.end_of(word, start.cell, earlier, at => deferral(rules, start.classes, start.form, at))
+  chains.end_of(
+    reach(rules, start.cell),
+    cell,
+    earlier,
+    at => deferral(rules, start.classes, start.form, at),
+  )
 }
 
 // The cell that this one defers to, if its winner is a `like`.
 pub spec fn deferral(rules: Contest<Action>, classes: List<Text>, form: Text, cell: Cell) -> Cell? {
   :winner(rule) = rules.decide(Situation { classes, cell, form }) else return none
   :like(redirect) = rule.effect else return none
-  cell.redirected(redirect)
+  redirected_if_it_fits(cell, redirect) else cell
+}
+
+// To a proof, this is none if the cell would outgrow memory. The engine gives no answer then.
+fn redirected_if_it_fits(cell: Cell, redirect: Redirect) -> Cell? { cell.redirected(redirect) }
+
+// Deferrals can only combine the first cell's values with those that the block's `like`s set.
+pub spec fn reach(rules: Contest<Action>, first: Cell) -> Region {
+  opaque
+
+  claim result.has(first)
+
+  :made_of(first.values + values_set_by(rules))
+}
+
+spec fn values_set_by(rules: Contest<Action>) -> [Value] {
+  rules.all_entries().flat_map(rule => values_set(rule.effect))
+}
+
+spec fn values_set(action: Action) -> [Value] {
+  :like(redirect) = action else return []
+  redirect.values
+}
+
+// So `reach` shows that a chain of deferrals ends, and never cuts one short.
+pub proof fn deferrals_stay_in_reach(rules: Contest<Action>, start: Situation) {
+  region = reach(rules, start.cell)
+
+  claim every cell: Cell {
+    if region.has(cell) and deferral(rules, start.classes, start.form, cell) is some(model) {
+      region.has(model)
+    }
+  } by {
+    if rules.decide(Situation { ..start, cell }) is :winner(rule)
+        and rule.effect is :like(redirect) {
+      regions.a_part_is_drawn_from_the_whole(
+        rules.all_entries(),
+        rule,
+        entry => values_set(entry.effect),
+      )
+    }
+  }
 }

@@ -21,8 +21,8 @@ pub proof fn reordering_keeps_the_outcome(
   }
 
   chains.same_links_have_the_same_end(
-    word,
-    twin,
+    :cells_of(word),
+    :cells_of(twin),
     cell,
     [],
     at => lender(a, word, at),
@@ -85,9 +85,11 @@ proof fn blocks_agree(
     engine.rule_order_is_ignored(a, b, Situation { ..start, cell })
   }
 
+  meaning.deferrals_stay_in_reach(a, start)
+  meaning.deferrals_stay_in_reach(b, start)
   chains.same_links_have_the_same_end(
-    word,
-    twin,
+    meaning.reach(a, start.cell),
+    meaning.reach(b, start.cell),
     start.cell,
     [],
     at => deferral(a, start.classes, start.form, at),

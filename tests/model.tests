@@ -131,11 +131,13 @@ fn moved(take cell: Cell, phrase: Str) -> Cell {
   cell
 }
 
-fn Word.check_target(self, target: Cell, path: [Cell]) fails Stuck {
+fn Word.check_has(self, target: Cell) fails Stuck {
   if not @cells().has(target) {
     fail Stuck { reason: "a rule leads to ({target.name()}), which the word lacks" }
   }
+}
 
+fn check_is_new(target: Cell, path: [Cell]) fails Stuck {
   if path.has(target) {
     fail Stuck { reason: "rules lead in a circle, back to ({target.name()})" }
   }
@@ -159,7 +161,12 @@ fn Language.form(self, word: Word, cell: Cell, borrowers: [Cell], edit steps: Li
 
   for number, rules in @blocks {
     var model = cell, path = List<Cell>(), deferrals = List<Text>()
-    while winner("block {number}", rules, Sample { ..bare, cell: model, form }) is some(rule) {
+    loop {
+      rule = winner("block {number}", rules, Sample { ..bare, cell: model, form }) else {
+        word.check_has(model)
+        break
+      }
+
       step = "block {number} [{rule.label()}]"
       match rule.action {
         :like(phrase) => {
@@ -168,14 +175,15 @@ fn Language.form(self, word: Word, cell: Cell, borrowers: [Cell], edit steps: Li
           deferral = "{step} defers to ({model.name()})"
           deferrals.push(deferral)
           steps.push(deferral)
-          word.check_target(model, path)
+          check_is_new(model, path)
           continue
         }
         :same_as(phrase) => {
           source = moved(model, phrase)
           steps = borrowers_steps + deferrals
           steps.push("{step} borrows from ({source.name()})")
-          word.check_target(source, borrowers + [cell])
+          word.check_has(source)
+          check_is_new(source, borrowers + [cell])
           return @form(word, source, borrowers + [cell], edit steps)
         }
         :wrap(prefix, suffix) => form = "{prefix}{form}{suffix}"
