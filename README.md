@@ -111,7 +111,8 @@ These hold for every grammar. They start from what your phrases were read as, si
 - **Winners and ties.** A winner matches, and is narrower than every other match. If some rules match and none is the narrowest, there's a tie, and only then. It names just the matches that no other is narrower than, and you get no form.
 - **Narrowness.** A rule is narrower than another exactly when the other allows all the classes, values, beginnings and endings that it does, and more. Those four are compared one at a time.
 - **Order.** Adding the same rules, stems and listed forms to a grammar in any order gives every cell of every word the same form, or the same obstacle.
-- **Deferring and borrowing.** After a `like`, a block does just what it would for the other cell. A cell that gets as far as a `same as` has exactly its source's form, and lacks one only if the source does. An obstacle among its stems or in an earlier block stops it first. A circle is reported, and so is a cell that the word lacks.
+- **Deferring.** After a `like`, a block does just what it would for the other combination, whether or not the word has it. If one or more `like`s end outside the word's cells and no rule matches there, that's a missing cell, and they cause no other. A circle is reported wherever it runs.
+- **Borrowing.** A cell that gets as far as a `same as` has exactly its source's form, and lacks one only if the source does. An obstacle among its stems or in an earlier block stops it first. A circle is reported, and so is a cell that the word lacks.
 - **Requests.** `form`, `derive`, `paradigm` and `unresolved` always end, never panic while memory lasts, and agree on each cell's form or obstacle. A request for a word's own cell is refused only by `form`, and only for that cell's obstacle. A table has each of the word's cells once, and `unresolved` misses no obstacle.
 - **Inheritance.** A class has just its parents' ancestry and cells, besides its own, and a word has just those of its classes. Adding a class changes the meaning of no other name.
 - **Additions.** Adding a rule, a stem or a listed form stores it, and changes nothing else. An addition that's refused changes nothing.

@@ -177,6 +177,11 @@ fn apply_block(
         + (if block == name and result is :spelled(_) { 1 } else { 0 })
   }
 
+  // A `like` is never refused where the word has the cell, or where some rule matches.
+  claim if result is :stuck(:missing_cell(cell)) {
+    not word.has_cell(cell) and not rules.has_match(Situation { ..start, cell })
+  }
+
   stage = Stage.block(name)
   var situation = copy start, tried = Set<Cell>()
   spec reach = meaning.reach(rules, start.cell)

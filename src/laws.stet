@@ -40,6 +40,33 @@ pub proof fn deferring_takes_the_other_cells_rule(
   )
 }
 
+// A word never passes a block unchanged because its `like`s led to nothing, however many there are.
+pub proof fn deferring_to_no_cell_and_no_rule_is_reported(
+  name: Text,
+  rules: Contest<Action>,
+  word: Word,
+  start: Situation,
+  way: [Cell],
+  last: Cell,
+) {
+  path = [start.cell] + way + [last]
+
+  require every at in 1..path.size {
+    deferral(rules, start.classes, start.form, path[at - 1]) == path[at]
+  }
+
+  require not word.has_cell(last), not rules.has_match(Situation { ..start, cell: last })
+
+  claim after_block(name, rules, word, start) == :stuck(:missing_cell(last))
+
+  deferring_takes_the_other_cells_rule(name, rules, word, start, path[1])
+  if way.first() is some(cell) {
+    next = Situation { ..start, cell }
+    prove [cell] + way[1..] + [last] == path[1..]
+    deferring_to_no_cell_and_no_rule_is_reported(name, rules, word, next, way[1..], last)
+  }
+}
+
 pub proof fn deferring_in_a_circle_is_reported(
   name: Text,
   rules: Contest<Action>,
