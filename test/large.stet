@@ -10,6 +10,8 @@ fn main() {
   timed("65,535 borrowings in a row", () => long_chain("same as"))
   timed("a circle of 65,536 deferrals", () => long_circle("like"))
   timed("a circle of 65,536 borrowings", () => long_circle("same as"))
+  timed("65,535 deferrals outside a word's cells", () => long_chain("like", "zero"))
+  timed("a circle of 65,536 through a word's only cell", () => long_circle("like", "zero"))
 }
 
 fn timed<E>(name: Str, is_right: fn() -> Bool fails E) fails E {
@@ -44,10 +46,11 @@ fn wide_tie() -> Bool {
 
 const bit_count = 16
 
-// A word whose cells are the numbers of that many bits.
-fn counter() -> Text {
+// A counter's cells are the numbers of that many bits, and a zero has just the first of them.
+fn counter(class: Str = "counter") -> Text {
   features = List.filled_by(bit_count, bit => "feature bit{bit}: off{bit} on{bit}\n").join("")
-  "{features}class counter: {numbered("bit", bit_count)}\nword w: counter\nblock count\n"
+  classes = "class counter: {numbered("bit", bit_count)}\nclass zero: {numbered("off", bit_count)}"
+  "{features}{classes}\nword w: {class}\nblock count\n"
 }
 
 fn numbered(name: Str, count: Size) -> Text { List.filled_by(count, n => "{name}{n}").join(" ") }
@@ -58,8 +61,8 @@ fn large_table() -> Bool {
 }
 
 // Each cell leads to the next number, and the last has an action of its own.
-fn count_up(referral: Str, last_action: Str) -> wordforms.Derivation {
-  var text = "{counter()}rule {numbered("on", bit_count)}: {last_action}\n"
+fn count_up(referral: Str, last_action: Str, class: Str) -> wordforms.Derivation {
+  var text = "{counter(class)}rule {numbered("on", bit_count)}: {last_action}\n"
   for bit in 0..bit_count {
     text.add("rule {numbered("on", bit)} off{bit}: {referral} {numbered("off", bit)} on{bit}\n")
   }
@@ -67,12 +70,12 @@ fn count_up(referral: Str, last_action: Str) -> wordforms.Derivation {
   wordforms.parse(text).derive("w", numbered("off", bit_count))
 }
 
-fn long_chain(referral: Str) -> Bool {
-  derivation = count_up(referral, "*s")
+fn long_chain(referral: Str, class: Str = "counter") -> Bool {
+  derivation = count_up(referral, "*s", class)
   derivation.steps.size == 65_536 and derivation.outcome == :form("ws")
 }
 
-fn long_circle(referral: Str) -> Bool {
-  derivation = count_up(referral, "{referral} {numbered("off", bit_count)}")
+fn long_circle(referral: Str, class: Str = "counter") -> Bool {
+  derivation = count_up(referral, "{referral} {numbered("off", bit_count)}", class)
   derivation.steps.size == 65_536 and derivation.outcome == :unresolved(:circle(derivation.cell))
 }

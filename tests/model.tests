@@ -395,3 +395,27 @@ test "the random grammars reach each kind of step and obstacle" {
   expect rows.count(row => row.outcome is :unresolved(:circle(_))) >= 10
   expect rows.count(row => row.outcome is :unresolved(:missing_cell(_))) >= 10
 }
+
+test "the random grammars go on from outside a word's cells, to each kind of end" {
+  var rng = random.new(1), ends = List<Text>()
+  for _ in 0..2000 {
+    language = random_language(edit rng)
+    grammar = language.grammar()
+    for word in language.words {
+      cells = word.cells().map(cell => cell.name())
+      for row in grammar.paradigm(word.name).rows {
+        if not row.steps.any(
+          step => step.effect is :deferred(cell) and not cells.has(cell.text())
+        ) {
+          continue
+        }
+
+        ends.push(if row.outcome is :form(_) { "a form" } else { row.outcome.text() })
+      }
+    }
+  }
+
+  for sign in ["a form", "a tie", "a circle", "lacks"] {
+    expect ends.count(end => end.contains(sign)) >= 10
+  }
+}
