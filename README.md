@@ -98,8 +98,38 @@ All of a rule's conditions have to hold. A rule with none matches everything.
 
 In text, a condition can't hold a colon. An action with a `*` can't hold `|`, `→` or a `>` that isn't part of its one `->`, and can't begin with `like` or `same as` and then a blank. So slips such as `*y => ies` and `same as sg *s` are refused. If those are letters of your words, use `add_rule`, which takes any spelling. A line that two colons could divide, such as `rule pl *a:: *t`, is refused. If you mean the first, put a space before it.
 
+## Taking the rules of a cell that a word lacks
+A Latin deponent verb has only active cells, and takes the passive endings:
+
+```stet
+import local/wordforms
+
+const latin = """
+  feature voice: active passive
+  feature person: p1 p2 p3
+  class deponent: active person
+
+  block ending
+    rule passive p1: *a -> *or
+    rule passive p2: *ris
+    rule passive p3: *tur
+    rule deponent active: like passive
+
+  word horta: deponent
+  """
+
+fn main() { Console.print("{wordforms.parse(latin).paradigm("horta")}") }
+```
+```text
+active p1  hortor
+active p2  hortaris
+active p3  hortatur
+```
+
+The block's rules compete in `passive p1` as they would in any cell, with the word's own classes and its form so far. The winner may change the form, defer again or borrow. If no rule matches there, it's a missing cell, so write `rule passive: *` if you mean no change. Later blocks go on with `active p1`, and the word gains no cell.
+
 ## Which rule wins
-One rule is *narrower* than another if it asks for all that the other does, and more: a further condition, a subclass, fewer alternatives, or a longer ending or beginning. The winner has to be narrower than every other rule that matches. Conditions aren't counted, so `neuter pl` ties with `third pl acc`. To settle that, add a rule for `third neuter pl acc`. If no rule matches, the block does nothing. A word's stems compete in the same way, and so do its listed forms.
+One rule is *narrower* than another if it asks for all that the other does, and more: a further condition, a subclass, fewer alternatives, or a longer ending or beginning. The winner has to be narrower than every other rule that matches. Conditions aren't counted, so `neuter pl` ties with `third pl acc`. To settle that, add a rule for `third neuter pl acc`. If no rule matches in one of the word's cells, the block does nothing. A word's stems compete in the same way, and so do its listed forms.
 
 Spellings are compared exactly, so use one letter case and one Unicode normal form throughout.
 
