@@ -62,7 +62,6 @@ pub proof fn deferring_to_no_cell_and_no_rule_is_reported(
   deferring_takes_the_other_cells_rule(name, rules, word, start, path[1])
   if way.first() is some(cell) {
     next = Situation { ..start, cell }
-    prove [cell] + way[1..] + [last] == path[1..]
     deferring_to_no_cell_and_no_rule_is_reported(name, rules, word, next, way[1..], last)
   }
 }

@@ -49,7 +49,6 @@ pub proof fn a_new_cell_leaves_fewer(region: Region, tried: [Cell], cell: Cell) 
     :made_of(pool) => {
       a_draw_is_no_larger(cell.values, pool)
       rows_have(pool.size, pool, cell.values)
-      prove not is_tried(cell.values, tried) and is_tried(cell.values, tried + [cell])
     }
   }
 }
@@ -72,12 +71,8 @@ proof fn a_draw_is_no_larger(values: [Value], pool: [Value]) {
   require is_drawn_from(values, pool)
   claim values.size <= pool.size
 
-  if values.last() is some(last) {
-    count_of_positive(values, last)
-    count_of_positive(pool, last)
-    if pool.find(last) is some(at) {
-      a_draw_is_no_larger(values[..values.size - 1], pool.without(at))
-    }
+  if values.last() is some(last) and pool.find(last) is some(at) {
+    a_draw_is_no_larger(values[..values.size - 1], pool.without(at))
   }
 }
 
