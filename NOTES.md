@@ -10,7 +10,7 @@ None.
 4. If rules match and none is the narrowest, I'm told of the tie, and never given a guess.
 5. Reordering the rules inside a block never changes a word.
 6. A borrowed form is exactly the form of the cell that it's borrowed from.
-7. Rules that defer or borrow in a circle are reported, wherever it runs, and never hang my program.
+7. A circle of rules that defer or borrow is reported, wherever it runs, and never hangs my program.
 8. A `like` that leads outside my word's cells and finds no rule is reported. So is a `same as` that leads outside them.
 
 ## Other rules

@@ -156,4 +156,4 @@ src/meaning.stet says in a page what a grammar means, and each form and obstacle
 
 Besides examples, random grammars are compared with a slow, separate model, step by step, and are shuffled to see that whole derivations stay the same. Random rules are read as text and compared with their calls, and random families of classes are checked for their cells and rules.
 
-test/large.stet tries 100,000 words, 10,000 rules in a block, a table of 65,536 cells, and circles as long, inside a word's cells and outside them. Each takes about a second or less when built. Every rule is tested for each form, so time grows with the number of rules. A chain of `like`s takes time and memory for each combination that it visits, and rules that are written to count can visit them all, however few cells the word has. The time to load a block grows with the square of its rules, and is about 5 s for 40,000. The same goes for one word's listed forms, and for one class's phrases of cells, which are compared again for each word.
+test/large.stet tries 100,000 words, 10,000 rules in a block, a table of 65,536 cells, and circles as long, inside a word's cells and outside them. Each takes about a second or less when built. Every rule is tested for each form, so time grows with the number of rules. A chain of `like`s takes time and memory for each combination that it visits, and rules that are written to count can visit them all, however few cells the word has. Four million took 20 s and 10 GB. The time to load a block grows with the square of its rules, and is about 5 s for 40,000. The same goes for one word's listed forms, and for one class's phrases of cells, which are compared again for each word.
