@@ -1,7 +1,7 @@
 # Notes
 
 ## Open questions about the spec
-None.
+- Should a rule be refused if its terms about different places can't all hold, as in `rule *a: last<V>=e -> i`? For now it loads and never matches. What a change removes is only checked against the term about the same end or the same set, since those are compared apart.
 
 ## Rules that must always hold
 1. An irregular form that I list always beats the general rules.
@@ -12,6 +12,8 @@ None.
 6. A borrowed form is exactly the form of the cell that it's borrowed from.
 7. A circle of rules that defer or borrow is reported, wherever it runs, and never hangs my program.
 8. A `like` that leads outside my word's cells and finds no rule is reported. So is a `same as` that leads outside them.
+9. A condition with sets matches, wins and ties exactly as its alternatives would if I spelled them out.
+10. A change leaves every letter outside what it removes as it was, and in order.
 
 ## Other rules
 - A class doesn't outrank a feature, so `neuter` against `noun pl` is a tie.
@@ -27,7 +29,13 @@ None.
 - Narrowness goes by the conditions as written, and not by which words exist, so adding a word never changes another. `past` isn't narrower than `verb`, even if only verbs have a past.
 - A rule, stem or listed form that's written twice, letter for letter, counts once.
 - A stem or a listed form may name only feature values, and is refused if it fits none of the word's cells. Its spelling may be empty.
-- A rule is refused if it has two terms about one feature or one end of the word, or names an edge that lacks what it removes, as `*x: *y -> *ies` does.
+- A rule is refused if it has two terms about one feature, one end of the word or the last letter of one set. It's also refused if one of its alternatives can never have what it removes, as in `*x: *y -> *ies`.
+- `last<V>=<V>` is narrower than no such term, since a form may have no letter from V. Two sets with the same letters and different names are different sets to a `last` term.
+- The `<V>` in `last<V>=` only names the place, so it doesn't count as a set on the left of the arrow. `last<V>=<V> -> <V><V>` loads, and `last<V>=a -> <V>` is refused.
+- A term or an action that begins like `last<V>=` is about a last letter, and is refused if it has a `*`. But a value or a class that's named so keeps its meaning.
+- A call's conditions are read as a line's are, so a stray `<` is refused there too. To ask for a `<`, put it in a set.
+- A set's name is no part of an arrow or a slip, so `*<V-> -> *` removes a letter of the set `V-`.
+- A `letters` line doesn't end the block or the word above it, so a set can stand beside the rules that use it.
 - Any run of blanks may part `same` from `as`, so `same  as sg *s` is refused as `same as sg *s` is.
 - A word needs at least one cell. `class adverb:` gives one cell with no features, which is asked for by `""`. Such a bare colon is refused on a class whose parents inflect, as in `class strong is verb:`.
 - A printed table shows a control character as U+FFFD, and leaves out direction marks. Its `rows` have the exact forms.
