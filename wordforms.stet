@@ -68,6 +68,16 @@ pub fn Grammar.add_feature(edit self, name: Str, values: [Text]) fails Problem {
   @vocabulary.add_feature(name, values)
 }
 
+// Defines a set, which a rule writes as <NAME>. Each letter is one Unicode code point.
+pub fn Grammar.add_letters(edit self, name: Str, letters: [Text]) fails Problem {
+  claim identical(
+    self,
+    if fails { old self } else { Grammar { ..old self, vocabulary: @vocabulary } },
+  )
+
+  @vocabulary.add_letters(name, letters)
+}
+
 // Each of `cells` is a phrase such as "number case", which gives the class every combination of
 // those. It also has its parents' cells.
 pub fn Grammar.add_class(edit self, name: Str, parents: [Text] = [], cells: [Text] = [])

@@ -46,6 +46,11 @@ fn read_line(edit grammar: Grammar, section: Section, line: Str) -> Section fail
       grammar.add_feature(head, names(values))
       :top
     }
+    "letters" => {
+      members = body else fail :expected("letters NAME: LETTERS")
+      grammar.add_letters(head, names(members))
+      section
+    }
     "class" => {
       read_class(edit grammar, head, body)
       :top
@@ -85,7 +90,7 @@ fn read_line(edit grammar: Grammar, section: Section, line: Str) -> Section fail
       grammar.add_form(word, head, form.trim())
       section
     }
-    else => fail :expected("feature, class, block, rule, word, stem or form")
+    else => fail :expected("feature, letters, class, block, rule, word, stem or form")
   }
 }
 

@@ -1,10 +1,13 @@
-// A grammar's features, values and classes, and the phrases that are made of their names.
+// A grammar's features, values, classes and letter sets, and the phrases that are made of their
+// names.
 import ./cells { Alternatives, Cell, Grid, Redirect, Value }
 import ./conditions { Conditions }
+import ./letters { Letters }
 import ./problems { Problem }
 
-// All three kinds of name share one map, so a phrase needn't say which kind it means.
-pub type Vocabulary { meanings: Map<Text, Meaning>, feature_count: Size }
+// Features, values and classes share one map, so a phrase needn't say which kind it means. A set's
+// name is always in angle brackets, so it can't be taken for one of those.
+pub type Vocabulary { meanings: Map<Text, Meaning>, feature_count: Size, sets: Map<Text, Letters> }
 
 type Meaning = feature(Feature) | value(Value) | class(Lineage)
 
@@ -15,8 +18,11 @@ type Feature { number: Size, values: List<Value> }
 pub data Lineage { classes: List<Text>, grids: List<Frozen<Grid>> }
 
 const reserved = ascii_set("|*:,#")
+const reserved_in_sets = ascii_set("<>=")
 
-pub fn Vocabulary.new() -> Vocabulary { Vocabulary { meanings: Map(), feature_count: 0 } }
+pub fn Vocabulary.new() -> Vocabulary {
+  Vocabulary { meanings: Map(), feature_count: 0, sets: Map() }
+}
 
 pub fn Vocabulary.add_feature(edit self, name: Str, value_names: [Text]) fails Problem {
   @check_new_name(name)
@@ -44,14 +50,30 @@ pub fn Vocabulary.add_class(edit self, name: Str, parents: [Text], cells: [Text]
   @meanings[name] = :class(lineage)
 }
 
+pub fn Vocabulary.add_letters(edit self, name: Str, members: [Text]) fails Problem {
+  check_name(name)
+  if name.find_in(reserved_in_sets) is not none { fail :bad_set_name(name) }
+  if @sets.has(name) { fail :already_defined(name) }
+  set = Letters.of(members.map(member => only_letter(member))) else fail :no_letters(name)
+  @sets[name] = set
+}
+
+fn only_letter(member: Str) -> Char fails Problem {
+  [letter] = member.char_list() else fail :bad_letter(member)
+  letter
+}
+
 fn Vocabulary.check_new_name(self, name: Str) fails Problem {
+  check_name(name)
+  if @meanings.has(name) { fail :already_defined(name) }
+}
+
+fn check_name(name: Str) fails Problem {
   if name.is_empty()
       or name.starts_with("-")
       or name.bytes.any(byte => byte.is_space() or reserved.has(byte)) {
     fail :bad_name(name)
   }
-
-  if @meanings.has(name) { fail :already_defined(name) }
 }
 
 pub fn Vocabulary.lineage(self, class_names: [Text]) -> Lineage fails Problem {
@@ -217,6 +239,7 @@ pub spec fn Vocabulary.adds_only_class(
         == ((any parent in parents { earlier.has_grid(parent, grid) })
           or any phrase in cells { earlier.grid(phrase) returns own and own == grid.value })
     })
+    and identical(@sets, earlier.sets)
     and every other: Text {
       other == name or identical(@meanings.get(other), earlier.meanings.get(other))
     }
