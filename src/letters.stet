@@ -24,6 +24,29 @@ pub fn Letters.has(self, letter: Char) -> Bool {
   @members.get(@members.partition_point(member => member < letter)) == letter
 }
 
+pub fn Letters.is_within(self, other: Letters) -> Bool { @members.all(letter => other.has(letter)) }
+
+pub fn Letters.overlaps(self, other: Letters) -> Bool { @members.any(letter => other.has(letter)) }
+
+pub fn Letters.shared_with(self, other: Letters) -> Letters {
+  proved require @overlaps(other)
+  claim every letter: Char { result.has(letter) == (@has(letter) and other.has(letter)) }
+  claim @is_within(other) or result.members.size < @members.size
+
+  Letters { members: @members.filter(letter => other.has(letter)) }
+}
+
+pub fn Letters.without(self, other: Letters) -> Letters {
+  proved require not @is_within(other)
+  claim every letter: Char {
+    result.has(letter) == (@has(letter) and not other.has(letter))
+  }
+
+  claim not @overlaps(other) or result.members.size < @members.size
+
+  Letters { members: @members.filter(letter => not other.has(letter)) }
+}
+
 test "a set has just its letters" (letters: List<Char>, other: Char) {
   set = Letters.of(letters) else {
     expect letters.is_empty()

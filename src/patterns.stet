@@ -1,0 +1,102 @@
+// Spellings in which each letter may be any of a set, and how they compare.
+part proofs/patterns
+
+import ./letters { Letters }
+
+// The slots run inward from a place in the word, so an ending's first slot is its last letter. A
+// plain letter is a set of one.
+pub data Pattern { slots: List<Letters> = [] }
+
+// The word's letters run inward too, and may go on past the pattern.
+pub spec fn Pattern.fits(self, word: [Char]) -> Bool {
+  @slots.size <= word.size and every at, slot in @slots { slot.members.has(word[at]) }
+}
+
+pub spec fn any_fits(patterns: [Pattern], word: [Char]) -> Bool {
+  any pattern in patterns { pattern.fits(word) }
+}
+
+// Every word that fits one of `narrow` also fits one of `wide`.
+pub spec fn allow_no_more(narrow: [Pattern], wide: [Pattern]) -> Bool {
+  opaque
+
+  every word: List<Char> {
+    if any_fits(narrow, word) { any_fits(wide, word) }
+  }
+}
+
+// The answer is the same as if every set were spelled out, however the two sides divide them.
+pub fn are_covered(narrow: [Pattern], wide: [Pattern]) -> Bool {
+  claim result == allow_no_more(narrow, wide)
+
+  narrow.all(pattern => pattern.is_covered_by(wide))
+}
+
+fn Pattern.is_covered_by(self, wide: [Pattern]) -> Bool {
+  claim result == @has_no_word_outside(wide)
+
+  proof is_covered_if_within_one(self, wide)
+  proof is_uncovered_if_it_meets_none(self, wide)
+
+  // Plain spellings are always settled here, with nothing to copy.
+  if wide.any(other => @is_within(other)) { return true }
+  wide.any(other => @meets(other)) and pieces_are_covered(self, wide)
+}
+
+// Splits the pattern wherever one of `wide` has only part of a slot, until each piece is within one
+// of them, or some piece meets none. So no set is spelled out further than `wide` divides it.
+fn pieces_are_covered(whole: Pattern, wide: [Pattern]) -> Bool {
+  claim never panics
+  claim terminates
+  claim result == whole.has_no_word_outside(wide)
+
+  var piece = copy whole, pending = List<Pattern>()
+  loop {
+    decreases piece.effort() + pending.sum(later => later.effort())
+    invariant whole.has_no_word_outside(wide)
+      == (piece.has_no_word_outside(wide)
+        and every later in pending { later.has_no_word_outside(wide) })
+    invariant have_few_pending(piece, pending, wide)
+
+    proof is_covered_if_within_one(piece, wide)
+    proof is_uncovered_if_it_meets_none(piece, wide)
+    if wide.any(other => piece.is_within(other)) {
+      piece = pending.pop() else return true
+    } else {
+      divider = wide.find_where(other => piece.meets(other)) else return false
+      (inside, outside) = piece.split_by(wide[divider])
+      proof halves_are_covered_as_the_whole_is(piece, inside, outside, wide)
+      proof splitting_keeps_few_pending(piece, inside, outside, pending, wide, divider)
+      pending.push(inside)
+      piece = outside
+    }
+  }
+}
+
+fn Pattern.is_within(self, other: Pattern) -> Bool {
+  other.slots.size <= @slots.size and every at, slot in other.slots { @slots[at].is_within(slot) }
+}
+
+// Whether one of this pattern's spellings fits the other as it is, with no more letters.
+fn Pattern.meets(self, other: Pattern) -> Bool {
+  other.slots.size <= @slots.size and every at, slot in other.slots { @slots[at].overlaps(slot) }
+}
+
+// Splits one slot into the letters that the divider has there, and those that it lacks.
+fn Pattern.split_by(self, divider: Pattern) -> (Pattern, Pattern) {
+  proved require @meets(divider), not @is_within(divider)
+  claim @has_halves(result.0, result.1)
+  claim result.0.is_part_of(self) and result.1.is_part_of(self) and not result.1.meets(divider)
+  claim result.0.effort() + result.1.effort() < @effort()
+
+  for at, slot in divider.slots {
+    if @slots[at].is_within(slot) { continue }
+    var inside = copy self, outside = copy self
+    inside.slots[at] = @slots[at].shared_with(slot)
+    outside.slots[at] = @slots[at].without(slot)
+    proof halves_take_less_effort(self, inside, outside)
+    return (inside, outside)
+  }
+
+  never
+}
