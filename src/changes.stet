@@ -1,5 +1,6 @@
 // What a rule does to a word's spelling.
 import ./conditions { Conditions, Situation }
+import ./places { Place }
 
 // A change can't remove from both ends, since they could overlap in a short word.
 pub type Removal = nothing | beginning(Text) | ending(Text)
@@ -46,12 +47,9 @@ pub fn narrowed_to_fit(take conditions: Conditions, removal: Removal) -> Conditi
   // Each edge that the rule names has to agree with the removal, as far as the shorter one goes.
   claim (result is not none) == match removal {
     :nothing => true
-    :beginning(removed) => every edge in (old conditions).beginnings {
-      edge.starts_with(removed) or removed.starts_with(edge)
-    }
-    :ending(removed) => every edge in (old conditions).endings {
-      edge.ends_with(removed) or removed.ends_with(edge)
-    }
+    :beginning(removed) =>
+      (old conditions).terms.can_all_have(:beginning, Place.beginning.plain(removed))
+    :ending(removed) => (old conditions).terms.can_all_have(:ending, Place.ending.plain(removed))
   }
 
   claim if result is some(narrowed) {
@@ -61,16 +59,10 @@ pub fn narrowed_to_fit(take conditions: Conditions, removal: Removal) -> Conditi
     }
   }
 
-  match removal {
-    :nothing => {}
-    :beginning(removed) => for edit beginning in conditions.beginnings {
-      if removed.starts_with(beginning) { beginning = removed }
-      if not beginning.starts_with(removed) { return none }
-    }
-    :ending(removed) => for edit ending in conditions.endings {
-      if removed.ends_with(ending) { ending = removed }
-      if not ending.ends_with(removed) { return none }
-    }
+  conditions.terms = try match removal {
+    :nothing => some(conditions.terms)
+    :beginning(removed) => conditions.terms.narrowed_to(:beginning, Place.beginning.plain(removed))
+    :ending(removed) => conditions.terms.narrowed_to(:ending, Place.ending.plain(removed))
   }
 
   conditions

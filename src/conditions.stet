@@ -1,32 +1,30 @@
 // What a rule asks for, and what makes one rule narrower than another.
 import ./cells { Alternatives, Cell }
+import ./terms { Terms }
 
 // A word on its way through the blocks. `form` is its spelling so far.
 pub data Situation { classes: List<Text>, cell: Cell, form: Text }
 
-// A situation has to have all of the classes, a value from each set of alternatives, one of the
-// beginnings and one of the endings. A class is always listed along with its ancestors, which is
-// what makes a subclass narrower than its parent.
+// A situation has to have all of the classes, a value from each set of alternatives, and a form
+// that all the terms hold for. A class is always listed along with its ancestors, which is what
+// makes a subclass narrower than its parent.
 pub data Conditions {
   classes: List<Text> = [],
   values: List<Alternatives> = [],
-  beginnings: List<Text> = [""],
-  endings: List<Text> = [""],
+  terms: Terms = Terms(),
 }
 
 pub fn Conditions.matches(self, situation: Situation) -> Bool {
   @values.all(alternatives => situation.cell.has_one_of(alternatives))
     and @classes.all(class => situation.classes.has(class))
-    and @beginnings.any(beginning => situation.form.starts_with(beginning))
-    and @endings.any(ending => situation.form.ends_with(ending))
+    and @terms.hold_for(situation.form)
 }
 
 // Whether these conditions ask for all that the others do.
 pub fn Conditions.entails(self, other: Conditions) -> Bool {
   other.values.all(wide => @values.any(narrow => narrow.all(value => wide.has(value))))
     and other.classes.all(class => @classes.has(class))
-    and @beginnings.all(long => other.beginnings.any(short => long.starts_with(short)))
-    and @endings.all(long => other.endings.any(short => long.ends_with(short)))
+    and @terms.entail(other.terms)
 }
 
 pub fn Conditions.is_narrower_than(self, other: Conditions) -> Bool {

@@ -1,4 +1,4 @@
-import ./samples { acc, gen, nom, pl, sg }
+import ./samples { acc, edges, gen, nom, pl, sg }
 
 fn city() -> Situation {
   Situation { classes: ["noun"], cell: Cell([pl, nom]), form: "city" }
@@ -9,15 +9,19 @@ test "conditions match only if every one of them holds" {
   full = Conditions {
     classes: ["noun"],
     values: [[pl], [acc, nom]],
-    beginnings: ["b", "c"],
-    endings: ["x", "ty"],
+    terms: edges(beginnings: ["b", "c"], endings: ["x", "ty"]),
   }
 
   expect full.matches(city())
   expect not Conditions { ..full, classes: ["noun", "neuter"] }.matches(city())
   expect not Conditions { ..full, values: [[sg], [nom]] }.matches(city())
-  expect not Conditions { ..full, beginnings: ["y"] }.matches(city())
-  expect not Conditions { ..full, endings: ["c", "velocity"] }.matches(city())
+  expect not Conditions { ..full, terms: edges(beginnings: ["y"], endings: ["x", "ty"]) }.matches(
+    city()
+  )
+  expect not Conditions {
+    ..full,
+    terms: edges(beginnings: ["b", "c"], endings: ["c", "velocity"]),
+  }.matches(city())
 }
 
 test "more conditions, fewer alternatives and longer edges are each narrower" {
@@ -26,8 +30,14 @@ test "more conditions, fewer alternatives and longer edges are each narrower" {
     (Conditions { values: [[pl], [gen]] }, Conditions { values: [[gen]] }),
     (Conditions { values: [[nom]] }, Conditions { values: [[nom, acc]] }),
     (Conditions { classes: ["noun", "neuter"] }, Conditions { classes: ["noun"] }),
-    (Conditions { endings: ["ay", "ey"] }, Conditions { endings: ["y"] }),
-    (Conditions { beginnings: ["be"] }, Conditions { beginnings: ["b", "v"] }),
+    (
+      Conditions { terms: edges(endings: ["ay", "ey"]) },
+      Conditions { terms: edges(endings: ["y"]) },
+    ),
+    (
+      Conditions { terms: edges(beginnings: ["be"]) },
+      Conditions { terms: edges(beginnings: ["b", "v"]) },
+    ),
   )
 
   expect narrow.is_narrower_than(wide) and not wide.is_narrower_than(narrow)
@@ -37,9 +47,16 @@ test "neither is narrower if each asks for something of its own, or both ask the
   (a, b) = each(
     (Conditions { values: [[pl], [gen]] }, Conditions { classes: ["noun"] }),
     (Conditions { values: [[nom, acc]] }, Conditions { values: [[acc, gen]] }),
-    (Conditions { endings: ["ay", "o"] }, Conditions { endings: ["y"] }),
+    (
+      Conditions { terms: edges(endings: ["ay", "o"]) },
+      Conditions { terms: edges(endings: ["y"]) },
+    ),
     (Conditions { values: [[pl], [gen]] }, Conditions { values: [[gen], [pl]] }),
-    (Conditions { endings: ["y", "ay"] }, Conditions { endings: ["y"] }),
+    (Conditions { terms: edges(endings: ["s", ""]) }, Conditions {}),
+    (
+      Conditions { terms: edges(endings: ["y", "ay"]) },
+      Conditions { terms: edges(endings: ["y"]) },
+    ),
   )
 
   expect not a.is_narrower_than(b) and not b.is_narrower_than(a)

@@ -5,6 +5,18 @@ pub type Letters { pub readonly members: List<Char> }
   claim not @members.is_empty()
   claim @members.sorted((a, b) => a < b)
 
+pub data NamedSet { name: Text, letters: Letters }
+
+// One letter of a spelling, as it's written.
+pub type Symbol = letter(Char) | set(NamedSet)
+
+pub fn Symbol.letters(self) -> Letters {
+  match self {
+    :letter(letter) => Letters.only(letter)
+    :set(set) => set.letters
+  }
+}
+
 // A letter that's repeated counts once. Returns none if there are no letters.
 pub fn Letters.of(letters: [Char]) -> Letters? {
   claim (result is none) == letters.is_empty()
@@ -17,6 +29,8 @@ pub fn Letters.of(letters: [Char]) -> Letters? {
   members.dedup()
   Letters { members }
 }
+
+pub fn Letters.only(letter: Char) -> Letters { Letters { members: [letter] } }
 
 pub fn Letters.has(self, letter: Char) -> Bool {
   claim result == @members.has(letter)

@@ -2,6 +2,8 @@
 // allow. So a tie is never due to a narrower rule that went unnoticed.
 import ./cells { Alternatives, Cell, Value }
 import ./conditions { Conditions, Situation }
+import ./places { Place }
+import ./terms
 
 spec fn allows_classes(conditions: Conditions, classes: [Text]) -> Bool {
   every class in conditions.classes { classes.has(class) }
@@ -13,15 +15,7 @@ spec fn allows_values(conditions: Conditions, values: [Value]) -> Bool {
   }
 }
 
-spec fn allows_beginning(conditions: Conditions, form: Text) -> Bool {
-  any beginning in conditions.beginnings { form.starts_with(beginning) }
-}
-
-spec fn allows_ending(conditions: Conditions, form: Text) -> Bool {
-  any ending in conditions.endings { form.ends_with(ending) }
-}
-
-// Whatever classes, values, beginning or ending `narrow` allows, `wide` allows too.
+// Whatever classes, values or letters at some place `narrow` allows, `wide` allows too.
 spec fn allows_no_more(narrow: Conditions, wide: Conditions) -> Bool {
   (every classes: List<Text> {
     if allows_classes(narrow, classes) { allows_classes(wide, classes) }
@@ -29,12 +23,7 @@ spec fn allows_no_more(narrow: Conditions, wide: Conditions) -> Bool {
     and (every values: List<Value> {
       if allows_values(narrow, values) { allows_values(wide, values) }
     })
-    and (every form: Text {
-      if allows_beginning(narrow, form) { allows_beginning(wide, form) }
-    })
-    and (every form: Text {
-      if allows_ending(narrow, form) { allows_ending(wide, form) }
-    })
+    and narrow.terms.allow_no_more_than(wide.terms)
 }
 
 pub spec fn allows_less(a: Conditions, b: Conditions) -> Bool {
@@ -47,8 +36,9 @@ pub proof fn matching_means_allowing_each_part(conditions: Conditions, situation
   claim conditions.matches(situation)
     == (allows_classes(conditions, situation.classes)
       and allows_values(conditions, situation.cell.values)
-      and allows_beginning(conditions, situation.form)
-      and allows_ending(conditions, situation.form))
+      and every place: Place { conditions.terms.allow(place, place.view(situation.form)) })
+
+  terms.holding_means_allowing_each_place(conditions.terms, situation.form)
 }
 
 pub proof fn narrower_means_allowing_less(a: Conditions, b: Conditions) {
@@ -65,11 +55,6 @@ proof fn entailment_is_complete(narrow: Conditions, wide: Conditions) {
   claim if allows_no_more(narrow, wide) { narrow.entails(wide) }
 
   if allows_no_more(narrow, wide) {
-    prove every edge in narrow.beginnings {
-      allows_beginning(narrow, edge) and allows_beginning(wide, edge)
-    }
-
-    prove every edge in narrow.endings { allows_ending(narrow, edge) and allows_ending(wide, edge) }
     prove every wanted in wide.values {
       any alternatives in narrow.values {
         every value in alternatives { wanted.has(value) }

@@ -25,6 +25,48 @@ pub spec fn allow_no_more(narrow: [Pattern], wide: [Pattern]) -> Bool {
   }
 }
 
+// Returns none if one of the patterns has no word in common with the other.
+pub fn each_shared_with(patterns: [Pattern], other: Pattern) -> List<Pattern>? {
+  claim (result is not none) == every pattern in patterns { pattern.can_fit_with(other) }
+  claim if result is some(shared) {
+    every word: List<Char> {
+      any_fits(shared, word) == (any_fits(patterns, word) and other.fits(word))
+    }
+  }
+
+  var shared = List<Pattern>()
+  for at, pattern in patterns {
+    invariant every word: List<Char> {
+      any_fits(shared, word) == (any_fits(patterns[..at], word) and other.fits(word))
+    }
+
+    shared.push(try pattern.shared_with(other))
+  }
+
+  shared
+}
+
+fn Pattern.shared_with(self, other: Pattern) -> Pattern? {
+  claim (result is not none) == @can_fit_with(other)
+  claim if result is some(shared) {
+    every word: List<Char> { shared.fits(word) == (@fits(word) and other.fits(word)) }
+  }
+
+  long = if @slots.size < other.slots.size { other } else { self }
+  short = if @slots.size < other.slots.size { self } else { other }
+  if not long.meets(short) { return none }
+  var shared = copy long
+  for at, slot in short.slots { shared.slots[at] = long.slots[at].shared_with(slot) }
+  prove @fits(shared.first_spelling()) and other.fits(shared.first_spelling())
+  shared
+}
+
+pub spec fn Pattern.can_fit_with(self, other: Pattern) -> Bool {
+  opaque
+
+  any word: List<Char> { @fits(word) and other.fits(word) }
+}
+
 // The answer is the same as if every set were spelled out, however the two sides divide them.
 pub fn are_covered(narrow: [Pattern], wide: [Pattern]) -> Bool {
   claim result == allow_no_more(narrow, wide)

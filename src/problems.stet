@@ -15,7 +15,7 @@ pub type Problem =
   | cannot_remove(Text)
   | expected(Text)
 
-pub type Kind = feature | value | class | condition | block | word
+pub type Kind = feature | value | class | set | condition | block | word
 
 pub Problem is Shown {
   fn text(self) -> Text {

@@ -2,8 +2,10 @@
 // names.
 import ./cells { Alternatives, Cell, Grid, Redirect, Value }
 import ./conditions { Conditions }
-import ./letters { Letters }
+import ./letters { Letters, NamedSet, Symbol }
+import ./places { Place }
 import ./problems { Problem }
+import ./terms { Term, Terms }
 
 // Features, values and classes share one map, so a phrase needn't say which kind it means. A set's
 // name is always in angle brackets, so it can't be taken for one of those.
@@ -144,17 +146,12 @@ pub fn Vocabulary.redirect(self, phrase: Str) -> Redirect fails Problem {
   redirect
 }
 
-// Reads a phrase such as "noun pl nom|acc *s|*x".
+// Reads a phrase such as "noun pl nom|acc *s|*<C>y".
 pub fn Vocabulary.conditions(self, phrase: Str) -> Conditions fails Problem {
-  var classes = List<Text>(), values = List<Alternatives>()
-  var beginnings: List<Text>? = none, endings: List<Text>? = none
+  var classes = List<Text>(), values = List<Alternatives>(), form_terms = Terms()
   for term in phrase.words() {
-    if term.starts_with("*") {
-      if endings is not none { fail :repeated(term) }
-      endings = edges(term, pattern => pattern.strip_prefix("*"))
-    } else if term.has('*') {
-      if beginnings is not none { fail :repeated(term) }
-      beginnings = edges(term, pattern => pattern.strip_suffix("*"))
+    if term.has('*') {
+      if not form_terms.add(@edge_term(term)) { fail :repeated(term) }
     } else if term.has('|') or @meanings.get(term) is some(:value(_)) {
       add_axis(edit values, @alternatives(term), term)
     } else if @meanings.get(term) is some(:class(_)) {
@@ -164,12 +161,7 @@ pub fn Vocabulary.conditions(self, phrase: Str) -> Conditions fails Problem {
     }
   }
 
-  Conditions {
-    classes: @lineage(classes).classes,
-    values,
-    beginnings: beginnings else [""],
-    endings: endings else [""],
-  }
+  Conditions { classes: @lineage(classes).classes, values, terms: form_terms }
 }
 
 // Reads a phrase such as "pl nom|acc".
@@ -214,12 +206,37 @@ fn add_axis(edit axes: List<Alternatives>, take axis: Alternatives, term: Str) f
   axes.push(axis)
 }
 
-fn edges(term: Str, strip_star: fn(Str) -> Text?) -> List<Text> fails Problem {
-  term.split('|').map(pattern => {
-    edge = strip_star(pattern) else fail Problem.bad_alternatives(term)
-    if edge.has('*') { fail Problem.bad_alternatives(term) }
-    edge
+// Reads a term such as "*s|*x" or "a*|e*".
+fn Vocabulary.edge_term(self, term: Str) -> Term fails Problem {
+  place: Place = if term.starts_with("*") { :ending } else { :beginning }
+  spellings = term.split('|').map(starred => {
+    bare = if place is :ending { starred.strip_prefix("*") } else { starred.strip_suffix("*") }
+    spelling = bare else fail Problem.bad_alternatives(term)
+    if spelling.has('*') { fail Problem.bad_alternatives(term) }
+    place.pattern(@symbols(spelling))
   })
+
+  Term { place, spellings }
+}
+
+// Reads a spelling such as "<C>y", in which every < has to begin a set.
+pub fn Vocabulary.symbols(self, spelling: Str) -> List<Symbol> fails Problem {
+  var symbols = List<Symbol>(), rest = spelling
+  while rest.next_char() is some(letter) {
+    if letter == '<' {
+      (name, after) = rest.cut('>')
+      rest = after else fail :expected("a > after the < in \"{spelling}\"")
+      symbols.push(:set(@set(name)))
+    } else {
+      symbols.push(:letter(letter))
+    }
+  }
+
+  symbols
+}
+
+pub fn Vocabulary.set(self, name: Str) -> NamedSet fails Problem {
+  NamedSet { name, letters: @sets.get(name) else fail :unknown(:set, name) }
 }
 
 // The new class is itself and all that its parents are. It has their cells and its own, and every

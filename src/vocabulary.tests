@@ -1,4 +1,4 @@
-import ./samples { acc, gen, nom, pl, sg }
+import ./samples { acc, edges, gen, nom, pl, sg }
 
 fn latin() -> Vocabulary {
   var vocabulary = Vocabulary()
@@ -44,11 +44,10 @@ test "a redirect sets values and drops features" {
 
 test "conditions name classes, values, beginnings and endings" {
   expect latin().conditions("") == Conditions {}
-  expect latin().conditions("neuter pl nom|acc *s|*x é*") == Conditions {
+  expect latin().conditions("neuter pl nom|acc é* *s|*x") == Conditions {
     classes: ["noun", "neuter"],
     values: [[pl], [nom, acc]],
-    beginnings: ["é"],
-    endings: ["s", "x"],
+    terms: edges(beginnings: ["é"], endings: ["s", "x"]),
   }
 }
 

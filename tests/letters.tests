@@ -55,3 +55,53 @@ test "a set can be defined among a block's rules" {
   grammar = english_with("letters X: x\nrule present: *s\nword fix: verb")
   expect grammar.form("fix", "present") == "fixs"
 }
+
+fn verb(lines: Str, word: Str, tense: Str) -> Text {
+  english_with("{lines}\nword {word}: verb").derive(word, tense).outcome.text()
+}
+
+test "a set stands for any one of its letters, afresh at each use" {
+  rules = "letters W: é 𐌰\nrule present <V>*|h*|<W>b*: 1*\nrule present *<W><W>: *2"
+  expect ["eat", "hit", "ébb", "sit", "sé𐌰", "séé", "sé", "é"].map(
+    word => verb(rules, word, "present")
+  ) == ["1eat", "1hit", "1ébb", "sit", "sé𐌰2", "séé2", "sé", "é"]
+}
+
+test "a set ties with its alternatives, and loses to fewer of them" {
+  expect verb("rule past *<V>y: *1\nrule past *ay|*ey|*iy|*oy|*uy: *2", "play", "past")
+    == "unresolved: a tie in block ending for (past) between [past *<V>y: *1]"
+      + " and [past *ay|*ey|*iy|*oy|*uy: *2]"
+  expect verb("rule past *<V>y: *1\nrule past *ay|*ey|*oy|*uy: *2", "play", "past") == "play2"
+}
+
+test "a set is narrower than two others that have its letters between them" {
+  rules = "rule present *<N>: *1\nrule present *<V>|*<D>: *2"
+  expect verb(rules, "rain", "present") == "rain1" and verb(rules, "stop", "present") == "stop2"
+}
+
+test "a longer run of sets is narrower" {
+  rules = "rule present *<C><C><C><C><C><C>: *6\nrule present *<C><C><C><C><C>: *5"
+  expect verb(rules, "tsktsk", "present") == "tsktsk6"
+  expect verb(rules, "warmths", "present") == "warmths5"
+}
+
+test "a < in a condition has to begin a set" {
+  (line, problem) = each(
+    ("rule past *<W>: *ed", `unknown set "W"`),
+    ("rule past <>*: *ed", `unknown set ""`),
+    ("rule past *<<V>: *ed", `unknown set "<V"`),
+    ("rule past *<V: *ed", `expected a > after the < in "<V"`),
+  )
+
+  expect refusal(line) == "line 10: {problem}"
+}
+
+test "a set can hold the notation's own signs" {
+  expect verb("letters Sign: < * |\nrule present *<Sign>>: *s", "a<>", "present") == "a<>s"
+}
+
+test "a rule asks for just those spellings that have what it removes" {
+  rules = "rule present *<D>: *t -> *1\nrule present *p|*t: *2"
+  expect verb(rules, "sit", "present") == "si1" and verb(rules, "stop", "present") == "stop2"
+  expect refusal("rule past *<V>: *t -> *").ends_with("asks for words that lack what it removes")
+}

@@ -21,7 +21,7 @@ proof fn is_uncovered_if_it_meets_none(piece: Pattern, wide: [Pattern]) {
   prove every other in wide { piece.meets(other) or not other.fits(word) }
 }
 
-pub spec fn Pattern.first_spelling(self) -> List<Char> {
+spec fn Pattern.first_spelling(self) -> List<Char> {
   claim result.size == @slots.size and @fits(result)
 
   @slots.map(slot => slot.members[0])

@@ -1,0 +1,113 @@
+// What a rule asks of the form so far.
+import ./patterns { Pattern, allow_no_more, any_fits, are_covered }
+import ./places { Place }
+
+// The form has to have one of the spellings at the place.
+pub data Term { place: Place, spellings: List<Pattern> }
+
+pub type Terms { pub readonly list: List<Term> }
+  claim @list.all_distinct(term => term.place)
+
+pub fn Terms.new() -> Terms { Terms { list: [] } }
+
+// Returns false, and adds nothing, if there's a term about that place already.
+pub fn Terms.add(edit self, take term: Term) -> Bool {
+  if @list.any(other => other.place == term.place) { return false }
+  @list.push(term)
+  true
+}
+
+pub fn Terms.hold_for(self, form: Str) -> Bool {
+  claim result == every term in @list { any_fits(term.spellings, term.place.view(form)) }
+
+  @list.all(term => term.place.has_one_of(form, term.spellings))
+}
+
+// Each place is compared apart from the others.
+pub fn Terms.entail(self, other: Terms) -> Bool {
+  claim result == @allow_no_more_than(other)
+
+  proof entailment_is_exact(self, other)
+  other.list.all(wide => wide.asks_nothing() or @list.any(narrow => narrow.entails(wide)))
+}
+
+// As in `*s|*`.
+fn Term.asks_nothing(self) -> Bool { @spellings.any(spelling => spelling.slots.is_empty()) }
+
+fn Term.entails(self, other: Term) -> Bool {
+  @place == other.place and are_covered(@spellings, other.spellings)
+}
+
+// Asks for just those spellings that have what a rule removes. Returns none if one of the
+// alternatives at that place can never have it.
+pub fn Terms.narrowed_to(self, place: Place, removed: Pattern) -> Terms? {
+  claim (result is not none) == @can_all_have(place, removed)
+  claim if result is some(narrowed) {
+    every at: Place {
+      every word: List<Char> {
+        narrowed.allow(at, word) == (@allow(at, word) and (at != place or removed.fits(word)))
+      }
+    }
+  }
+
+  var list = copy @list
+  if list.find_where(term => term.place == place) is some(at) {
+    list[at].spellings = try patterns.each_shared_with(list[at].spellings, removed)
+  } else if not removed.slots.is_empty() {
+    list.push(Term { place, spellings: [removed] })
+  }
+
+  Terms { list }
+}
+
+pub spec fn Terms.can_all_have(self, place: Place, removed: Pattern) -> Bool {
+  every term in @list {
+    term.place != place or every spelling in term.spellings { spelling.can_fit_with(removed) }
+  }
+}
+
+// Whether a word may have these letters, as they're seen from the place.
+pub spec fn Terms.allow(self, place: Place, word: [Char]) -> Bool {
+  every term in @list { term.place != place or any_fits(term.spellings, word) }
+}
+
+pub spec fn Terms.allow_no_more_than(self, other: Terms) -> Bool {
+  opaque
+
+  every place: Place {
+    every word: List<Char> {
+      if @allow(place, word) { other.allow(place, word) }
+    }
+  }
+}
+
+pub proof fn holding_means_allowing_each_place(terms: Terms, form: Str) {
+  claim terms.hold_for(form) == every place: Place { terms.allow(place, place.view(form)) }
+}
+
+proof fn entailment_is_exact(narrow: Terms, wide: Terms) {
+  claim narrow.allow_no_more_than(wide) == every term in wide.list {
+    term.asks_nothing() or any own in narrow.list {
+      own.place == term.place and allow_no_more(own.spellings, term.spellings)
+    }
+  }
+
+  if narrow.allow_no_more_than(wide) {
+    prove every term in wide.list {
+      term.asks_nothing() or any own in narrow.list {
+        own.place == term.place and allow_no_more(own.spellings, term.spellings)
+      }
+    } by {
+      if narrow.list.first_where(own => own.place == term.place) is some(own) {
+        prove every word: List<Char> {
+          narrow.allow(term.place, word) == any_fits(own.spellings, word)
+        }
+
+        prove allow_no_more(own.spellings, term.spellings)
+      } else {
+        nothing = List<Char>()
+        prove narrow.allow(term.place, nothing) and wide.allow(term.place, nothing)
+      }
+    }
+  }
+}
