@@ -15,6 +15,7 @@ import ./src/meaning
 import ./src/notation
 import ./src/paradigm
 import ./src/problems
+import ./src/rewrites { Rewrite }
 import ./src/vocabulary { Vocabulary }
 
 pub type Cell = cells.Cell
@@ -33,14 +34,15 @@ pub type BadLine = notation.BadLine
 pub type Problem = problems.Problem
 pub type Kind = problems.Kind
 
-// What a rule does. `like` does what the rule's block would do for another cell, and `same_as`
-// takes that cell's whole form. Both say how the other cell differs, as in "participle -person".
-pub type Action = change(Change) | like(Text) | same_as(Text)
+// What a rule does. `change` takes any spelling as it is, and `change_with_sets` reads <NAME> as a
+// set. `like` does what the rule's block would do for another cell, and `same_as` takes that cell's
+// whole form. Both say how the other cell differs, as in "participle -person".
+pub type Action = change(Change) | change_with_sets(Change) | like(Text) | same_as(Text)
 
 pub Action is Shown {
   fn text(self) -> Text {
     match self {
-      :change(change) => change.text()
+      :change(change) | :change_with_sets(change) => change.text()
       :like(phrase) => "like {phrase}"
       :same_as(phrase) => "same as {phrase}"
     }
@@ -135,32 +137,41 @@ pub fn Grammar.add_rule(edit self, block: Str, when: Str, action: Action) fails 
 fn rule_entry(vocabulary: Vocabulary, when: Str, action: Action) -> Entry<engine.Action>
     fails Problem {
   claim if succeeds { engine.asks_for_what_it_removes(result) }
+  claim if succeeds { result.effect == rule_effect(vocabulary, action) }
   claim if succeeds {
-    match action {
-      :change(change) => result.effect == :change(change)
-        and changes.narrowed_to_fit(vocabulary.conditions(when), change.remove) == result.conditions
-      :like(phrase) => result.effect == :like(vocabulary.redirect(phrase))
-      :same_as(phrase) => result.effect == :same_as(vocabulary.redirect(phrase))
+    if result.effect is :change(rewrite) {
+      vocabulary.conditions(when).narrowed_to_fit(rewrite) == result.conditions
+    } else {
+      vocabulary.conditions(when) == result.conditions
     }
-  }
-
-  claim if succeeds and action is not :change(_) {
-    result.conditions == vocabulary.conditions(when)
   }
 
   label = "{when}: {action}"
   var conditions = vocabulary.conditions(when)
-  effect: engine.Action = match action {
-    :like(phrase) => :like(vocabulary.redirect(phrase))
-    :same_as(phrase) => :same_as(vocabulary.redirect(phrase))
-    :change(change) => {
-      conditions =
-        changes.narrowed_to_fit(conditions, change.remove) else fail :cannot_remove(label)
-      :change(change)
-    }
+  effect = rule_effect(vocabulary, action)
+  if effect is :change(rewrite) {
+    conditions = conditions.narrowed_to_fit(rewrite) else fail :cannot_remove(label)
   }
 
   Entry { label, conditions, effect }
+}
+
+fn rule_effect(vocabulary: Vocabulary, action: Action) -> engine.Action fails Problem {
+  claim if succeeds {
+    result == match action {
+      :change(change) => :change(Rewrite.plain(change))
+      :change_with_sets(change) => :change(vocabulary.rewrite(change))
+      :like(phrase) => :like(vocabulary.redirect(phrase))
+      :same_as(phrase) => :same_as(vocabulary.redirect(phrase))
+    }
+  }
+
+  match action {
+    :change(change) => :change(Rewrite.plain(change))
+    :change_with_sets(change) => :change(vocabulary.rewrite(change))
+    :like(phrase) => :like(vocabulary.redirect(phrase))
+    :same_as(phrase) => :same_as(vocabulary.redirect(phrase))
+  }
 }
 
 // The name is also the word's stem, in each cell that it's given no other stem for.

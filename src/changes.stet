@@ -1,5 +1,4 @@
-// What a rule does to a word's spelling.
-import ./conditions { Conditions, Situation }
+// What a rule does to a word's spelling, as a caller gives it.
 import ./places { Place }
 
 // A change can't remove from both ends, since they could overlap in a short word.
@@ -41,31 +40,12 @@ pub fn Change.apply(self, form: Str) -> Text? {
   "{@prefix}{kept}{@suffix}"
 }
 
-// Narrows a rule's conditions to the forms that have what it removes. Returns none if that would
-// rule out one of the beginnings or endings that they name.
-pub fn narrowed_to_fit(take conditions: Conditions, removal: Removal) -> Conditions? {
-  // Each edge that the rule names has to agree with the removal, as far as the shorter one goes.
-  claim (result is not none) == match removal {
-    :nothing => true
-    :beginning(removed) =>
-      (old conditions).terms.can_all_have(:beginning, Place.beginning.plain(removed))
-    :ending(removed) => (old conditions).terms.can_all_have(:ending, Place.ending.plain(removed))
+internal fn Removal.parts(self) -> (Place, Text) {
+  match self {
+    :nothing => (:ending, "")
+    :beginning(beginning) => (:beginning, beginning)
+    :ending(ending) => (:ending, ending)
   }
-
-  claim if result is some(narrowed) {
-    every situation: Situation {
-      narrowed.matches(situation)
-        == ((old conditions).matches(situation) and removal.is_part_of(situation.form))
-    }
-  }
-
-  conditions.terms = try match removal {
-    :nothing => some(conditions.terms)
-    :beginning(removed) => conditions.terms.narrowed_to(:beginning, Place.beginning.plain(removed))
-    :ending(removed) => conditions.terms.narrowed_to(:ending, Place.ending.plain(removed))
-  }
-
-  conditions
 }
 
 pub spec fn Removal.is_part_of(self, form: Str) -> Bool {

@@ -1,5 +1,6 @@
 // What a rule asks for, and what makes one rule narrower than another.
 import ./cells { Alternatives, Cell }
+import ./rewrites { Rewrite }
 import ./terms { Terms }
 
 // A word on its way through the blocks. `form` is its spelling so far.
@@ -29,6 +30,21 @@ pub fn Conditions.entails(self, other: Conditions) -> Bool {
 
 pub fn Conditions.is_narrower_than(self, other: Conditions) -> Bool {
   @entails(other) and not other.entails(self)
+}
+
+// Narrows a rule's conditions to the forms that have what it removes. Returns none if that would
+// rule out one of the alternatives that they name.
+pub fn Conditions.narrowed_to_fit(take self, rewrite: Rewrite) -> Conditions? {
+  claim (result is not none) == (old @terms).can_all_have(rewrite.place, rewrite.removed)
+  claim if result is some(narrowed) {
+    every situation: Situation {
+      narrowed.matches(situation)
+        == ((old self).matches(situation) and rewrite.applies_to(situation.form))
+    }
+  }
+
+  @terms = try @terms.narrowed_to(rewrite.place, rewrite.removed)
+  self
 }
 
 // A rule is never called narrower than another if it matches something that the other doesn't.

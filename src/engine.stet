@@ -1,13 +1,13 @@
 // Builds one form of one word: from its listed form if it has one, and otherwise from a stem that
 // passes through each block in turn.
 import ./cells { Cell, Grid, Redirect }
-import ./changes { Change }
 import ./conditions { Situation }
 import ./contest { Contest, Entry, order_is_ignored }
 import ./derivation { Derivation, Obstacle, Outcome, Stage, Step, Tie }
 import ./meaning
 import ./regions
 import ./replay
+import ./rewrites { Rewrite }
 
 // The name is also the stem, wherever none of `stems` matches.
 pub data Word {
@@ -26,7 +26,7 @@ pub fn Word.situation(self, cell: Cell) -> Situation {
 
 // `like` does what this block would do for another cell, which the word needn't have. `same_as`
 // takes the whole form of one that it has.
-pub type Action = change(Change) | like(Redirect) | same_as(Redirect)
+pub type Action = change(Rewrite) | like(Redirect) | same_as(Redirect)
 
 // Each block's rules, by its name, in the order that the blocks apply.
 pub type Blocks = Map<Text, Contest<Action>>
@@ -268,7 +268,7 @@ pub spec fn ask_for_what_they_remove(rules: Contest<Action>) -> Bool {
 pub spec fn asks_for_what_it_removes(rule: Entry<Action>) -> Bool {
   :change(change) = rule.effect else return true
   every situation: Situation {
-    if rule.conditions.matches(situation) { change.remove.is_part_of(situation.form) }
+    if rule.conditions.matches(situation) { change.applies_to(situation.form) }
   }
 }
 

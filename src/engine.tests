@@ -1,4 +1,5 @@
 import ./cells { Value }
+import ./changes { Change }
 import ./conditions { Conditions }
 import ./contest { Entry }
 import ./samples { acc, gen, nom, pl, sg }
@@ -17,7 +18,7 @@ fn noun(name: Str) -> Word {
   Word { name, classes: [], grids: [Frozen.of(Grid([[sg, pl], [nom, acc, gen]]))] }
 }
 
-fn suffix(text: Str) -> Action { :change(Change { suffix: text }) }
+fn suffix(text: Str) -> Action { :change(Rewrite.plain(Change { suffix: text })) }
 
 fn turkish() -> Blocks {
   Map.of_pairs([

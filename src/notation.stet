@@ -3,6 +3,7 @@
 import ../wordforms { Action, Grammar }
 import ./changes { Change, Removal }
 import ./problems { Problem }
+import ./vocabulary
 
 // Lines are numbered from 1.
 pub data BadLine { line_number: Int, problem: Problem }
@@ -68,7 +69,7 @@ fn read_line(edit grammar: Grammar, section: Section, line: Str) -> Section fail
       }
 
       action = read_action(written.trim())
-      if action is :change(_) { check_for_slips(written) }
+      if action is :change_with_sets(_) { check_for_slips(written) }
       grammar.add_rule(block, head, action)
       section
     }
@@ -133,7 +134,7 @@ fn has_second_reading(grammar: Grammar, line: Str, first_colon: Size) -> Bool {
 }
 
 fn read_action(text: Str) -> Action fails Problem {
-  if text.has('*') { return :change(read_change(text)) }
+  if text.has('*') { return :change_with_sets(read_change(text)) }
   words = names(text)
   match words {
     ["like", _, ..] => :like(words[1..].join(" "))
@@ -144,7 +145,8 @@ fn read_action(text: Str) -> Action fails Problem {
 
 // Refuses a change that would take the notation's own signs or keywords for letters. This isn't
 // part of `read_action`, since a line's second reading counts even if it has a slip.
-fn check_for_slips(change: Str) fails Problem {
+fn check_for_slips(written: Str) fails Problem {
+  change = with_sets_hidden(written)
   if change.has('|') { fail :expected("one spelling in a change, with no |") }
   if change.contains("→") or change.count(">") > change.count("->") {
     fail :expected("a change such as *y -> *ies, with no → and no other >")
@@ -156,9 +158,7 @@ fn check_for_slips(change: Str) fails Problem {
 }
 
 fn read_change(text: Str) -> Change fails Problem {
-  // A second arrow would otherwise end up in the word.
-  if text.count("->") > 1 { fail :expected("at most one -> in a change") }
-  (before_arrow, after_arrow) = text.cut_text("->")
+  (before_arrow, after_arrow) = around_arrow(text)
   (prefix, suffix) = around_star(after_arrow else text)
   remove: Removal = if after_arrow is none { :nothing } else { read_removal(before_arrow) }
   Change { remove, prefix, suffix }
@@ -176,6 +176,33 @@ fn read_removal(pattern: Str) -> Removal fails Problem {
     (beginning, "") => :beginning(beginning)
     else => fail :expected("a beginning or an ending to remove, and not both")
   }
+}
+
+fn around_arrow(change: Str) -> (Str, Str?) fails Problem {
+  match with_sets_hidden(change).split_text("->") {
+    [before, after] => (change[..before.size], change[change.size - after.size..])
+    [_] => (change, none)
+
+    // A second arrow would otherwise end up in the word.
+    else => fail :expected("at most one -> in a change")
+  }
+}
+
+// Writes an underscore over each byte of a <NAME>, so that none is taken for an arrow or a slip.
+fn with_sets_hidden(change: Str) -> Text {
+  var hidden = "", rest = change
+  while rest.cut('<') is (before, some(opened)) {
+    hidden.add(before)
+    if opened.cut('>') is (name, some(after)) and vocabulary.is_set_name(name) {
+      hidden.add("_".repeat(name.size + 2))
+      rest = after
+    } else {
+      hidden.push('<')
+      rest = opened
+    }
+  }
+
+  hidden + rest
 }
 
 fn around_star(pattern: Str) -> (Str, Str) fails Problem {

@@ -278,8 +278,8 @@ test "a call takes a spelling that a line can't" {
 
 test "a line is refused just if its change would take the notation for letters" (seed: u64) {
   var rng = random.new(seed)
-  for sign in ["|", "→", ">", "=>", "->"] {
-    pieces: List<Text> = ["a", "é", "-", "=", "<", "←", "like", "a like a", "same a", sign]
+  for sign in ["|", "→", "<", ">", "=>", "->"] {
+    pieces: List<Text> = ["a", "é", "-", "=", "←", "like", "a like a", "same a", sign]
     for keyword in ["", "", "", "like ", "like\t", "same as ", "same \tas\t"] {
       for _ in 0..4 {
         removed = random_spelling(edit rng, pieces)

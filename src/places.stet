@@ -24,9 +24,13 @@ pub spec fn letters_of(text: Str) -> List<Char> {
   text.chars.remaining()
 }
 
+// Turns a spelling from the order that it's written in to the order that this place sees.
+pub fn Place.inward<T: Copy>(self, spelling: [T]) -> List<T> {
+  if self is :beginning { spelling.list() } else { spelling.reversed() }
+}
+
 pub fn Place.pattern(self, spelling: [Symbol]) -> Pattern {
-  slots = spelling.map(symbol => symbol.letters())
-  Pattern { slots: if self is :ending { slots.reversed() } else { slots } }
+  Pattern { slots: @inward(spelling).map(symbol => symbol.letters()) }
 }
 
 pub fn Place.plain(self, spelling: Str) -> Pattern {
@@ -54,6 +58,13 @@ pub fn Place.strip(self, form: Str, pattern: Pattern) -> Str? {
   }
 
   rest
+}
+
+pub fn Place.letter_at(self, form: Str, depth: Size) -> Char {
+  proved require depth < @view(form).size
+  claim result == @view(form)[depth]
+
+  @inward(form.char_list())[depth]
 }
 
 fn Place.take_letter(self, edit rest: Str) -> Char? {

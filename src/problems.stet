@@ -13,6 +13,7 @@ pub type Problem =
   | no_cells(Text)
   | no_such_cell(Text, Text)
   | cannot_remove(Text)
+  | cannot_keep(Text)
   | expected(Text)
 
 pub type Kind = feature | value | class | set | condition | block | word
@@ -33,6 +34,8 @@ pub Problem is Shown {
       :no_cells(word) => "no class of \"{word}\" says which cells it has"
       :no_such_cell(word, features) => "\"{word}\" has no cell ({features})"
       :cannot_remove(rule) => "[{rule}] asks for words that lack what it removes"
+      :cannot_keep(change) =>
+        "each set that \"{change}\" adds has to be left of an arrow exactly once"
       :expected(what) => "expected {what}"
     }
   }

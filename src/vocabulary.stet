@@ -1,10 +1,12 @@
 // A grammar's features, values, classes and letter sets, and the phrases that are made of their
 // names.
 import ./cells { Alternatives, Cell, Grid, Redirect, Value }
+import ./changes { Change }
 import ./conditions { Conditions }
 import ./letters { Letters, NamedSet, Symbol }
 import ./places { Place }
 import ./problems { Problem }
+import ./rewrites { Rewrite }
 import ./terms { Term, Terms }
 
 // Features, values and classes share one map, so a phrase needn't say which kind it means. A set's
@@ -53,8 +55,8 @@ pub fn Vocabulary.add_class(edit self, name: Str, parents: [Text], cells: [Text]
 }
 
 pub fn Vocabulary.add_letters(edit self, name: Str, members: [Text]) fails Problem {
-  check_name(name)
-  if name.find_in(reserved_in_sets) is not none { fail :bad_set_name(name) }
+  if not is_name(name) { fail :bad_name(name) }
+  if not is_set_name(name) { fail :bad_set_name(name) }
   if @sets.has(name) { fail :already_defined(name) }
   set = Letters.of(members.map(member => only_letter(member))) else fail :no_letters(name)
   @sets[name] = set
@@ -66,17 +68,17 @@ fn only_letter(member: Str) -> Char fails Problem {
 }
 
 fn Vocabulary.check_new_name(self, name: Str) fails Problem {
-  check_name(name)
+  if not is_name(name) { fail :bad_name(name) }
   if @meanings.has(name) { fail :already_defined(name) }
 }
 
-fn check_name(name: Str) fails Problem {
-  if name.is_empty()
-      or name.starts_with("-")
-      or name.bytes.any(byte => byte.is_space() or reserved.has(byte)) {
-    fail :bad_name(name)
-  }
+fn is_name(name: Str) -> Bool {
+  not name.is_empty()
+    and not name.starts_with("-")
+    and not name.bytes.any(byte => byte.is_space() or reserved.has(byte))
 }
+
+pub fn is_set_name(name: Str) -> Bool { is_name(name) and name.find_in(reserved_in_sets) is none }
 
 pub fn Vocabulary.lineage(self, class_names: [Text]) -> Lineage fails Problem {
   claim succeeds == every name in class_names { @meanings.get(name) is some(:class(_)) }
@@ -219,8 +221,15 @@ fn Vocabulary.edge_term(self, term: Str) -> Term fails Problem {
   Term { place, spellings }
 }
 
+// Reads a change whose spellings may hold sets.
+pub fn Vocabulary.rewrite(self, change: Change) -> Rewrite fails Problem {
+  (place, removed) = change.remove.parts()
+  Rewrite.of(place, @symbols(removed), @symbols(change.prefix), @symbols(change.suffix))
+    else fail :cannot_keep(change.text())
+}
+
 // Reads a spelling such as "<C>y", in which every < has to begin a set.
-pub fn Vocabulary.symbols(self, spelling: Str) -> List<Symbol> fails Problem {
+fn Vocabulary.symbols(self, spelling: Str) -> List<Symbol> fails Problem {
   var symbols = List<Symbol>(), rest = spelling
   while rest.next_char() is some(letter) {
     if letter == '<' {
@@ -235,7 +244,7 @@ pub fn Vocabulary.symbols(self, spelling: Str) -> List<Symbol> fails Problem {
   symbols
 }
 
-pub fn Vocabulary.set(self, name: Str) -> NamedSet fails Problem {
+fn Vocabulary.set(self, name: Str) -> NamedSet fails Problem {
   NamedSet { name, letters: @sets.get(name) else fail :unknown(:set, name) }
 }
 

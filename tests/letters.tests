@@ -1,5 +1,5 @@
 // Tries rules that see kinds of letters.
-import wordforms { BadLine }
+import wordforms { BadLine, Change }
 
 const english = """
   letters V: a e i o u
@@ -11,6 +11,9 @@ const english = """
   block ending
     rule past: *ed
     rule past *e: *d
+    rule past: *<C>y -> *<C>ied
+    rule past *<C><V><C>: *<D> -> *<D><D>ed
+    rule past *<V><C>it: *ed
   """
 
 fn english_with(lines: Str) -> wordforms.Grammar { wordforms.parse("{english}\n{lines}") }
@@ -29,7 +32,7 @@ test "a set needs a new name, and some single letters" {
     ("letters X", "expected letters NAME: LETTERS"),
   )
 
-  expect refusal(line) == "line 10: {problem}"
+  expect refusal(line) == "line 13: {problem}"
 }
 
 test "a set that's refused changes nothing" {
@@ -93,7 +96,7 @@ test "a < in a condition has to begin a set" {
     ("rule past *<V: *ed", `expected a > after the < in "<V"`),
   )
 
-  expect refusal(line) == "line 10: {problem}"
+  expect refusal(line) == "line 13: {problem}"
 }
 
 test "a set can hold the notation's own signs" {
@@ -104,4 +107,89 @@ test "a rule asks for just those spellings that have what it removes" {
   rules = "rule present *<D>: *t -> *1\nrule present *p|*t: *2"
   expect verb(rules, "sit", "present") == "si1" and verb(rules, "stop", "present") == "stop2"
   expect refusal("rule past *<V>: *t -> *").ends_with("asks for words that lack what it removes")
+}
+
+test "a consonant is doubled, or a y replaced, by the letters around it" {
+  words = ["stop", "admit", "visit", "rain", "fix", "try", "play", "bake"]
+  expect words.map(word => verb("", word, "past")).join(" ")
+    == "stopped admitted visited rained fixed tried played baked"
+  expect english_with("word stop: verb").derive("stop", "past").text() == """
+    stop (past): stopped
+      block ending [past *<C><V><C>: *<D> -> *<D><D>ed] gives stopped
+    """
+}
+
+test "a set on the right is the letter that it removed, wherever that goes" {
+  (change, present) = each(
+    ("*<V><C> -> *<C><V>", "stpo"),
+    ("*<C> -> <C>*", "psto"),
+    ("<C><C><V>* -> <V>*<V>", "opo"),
+    ("<C><C>* -> *", "op"),
+  )
+
+  expect verb("rule present: {change}", "stop", "present") == present
+}
+
+test "a change is refused if its sets are unknown, unclear or can't be there" {
+  (line, problem) = each(
+    ("rule past: *<W>", `unknown set "W"`),
+    ("rule past: *<C -> *", `expected a > after the < in "<C"`),
+    ("rule past: *<C>ed", `each set that "*<C>ed" adds has to be left of an arrow exactly once`),
+    (
+      "rule past: *<C><C> -> *<C>",
+      `each set that "*<C><C> -> *<C>" adds has to be left of an arrow exactly once`,
+    ),
+    (
+      "rule past *<V>|*t: *<C> -> *",
+      "[past *<V>|*t: *<C> -> *] asks for words that lack what it removes",
+    ),
+  )
+
+  expect refusal(line) == "line 13: {problem}"
+}
+
+test "the other slips are still refused beside a set" {
+  change = each("*<C> => x", "*<C>> -> *", "*<C> → x", "*<C> -> *a|b", "like <C>* -> *")
+  expect english_with("rule past: {change}") fails BadLine {
+    line_number: 13,
+    problem: :expected(_),
+  }
+}
+
+test "a set's name is no part of an arrow or a slip" {
+  name = each("P-", "p→b")
+  rules = "letters {name}: p\nrule present: *<{name}>->*<{name}><{name}>"
+  expect verb(rules, "stop", "present") == "stopp"
+}
+
+test "a call's change holds sets only if it says so" {
+  var plain = english_with("word stop: verb"), doubling = english_with("word stop: verb")
+  plain.add_rule("ending", "present", :change(Change { suffix: "<V>" }))
+  expect plain.form("stop", "present") == "stop<V>"
+
+  change = Change { remove: :ending("<D>"), suffix: "<D>|<D>" }
+  doubling.add_rule("ending", "present", :change_with_sets(change))
+  expect doubling.form("stop", "present") == "stop|p"
+}
+
+const tagalog = """
+  letters V: a e i o u
+  letters C: b d g h k l m n p r s t w y
+  feature aspect: done doing planned
+  class verb: aspect
+  block copy
+    rule planned: <C><V>* -> <C><V><C><V>*
+    rule planned: <V>* -> <V><V>*
+    rule doing: like planned
+  block infix
+    rule done|doing: um*
+    rule done|doing: <C>* -> <C>um*
+  word sulat: verb
+  word alis: verb
+  """
+
+test "a syllable is copied and an infix put in, also after a `like`" {
+  (word, forms) = each(("sulat", "sumulat sumusulat susulat"), ("alis", "umalis umaalis aalis"))
+  expect wordforms.parse(tagalog).paradigm(word).rows.map(row => row.outcome.text()).join(" ")
+    == forms
 }
