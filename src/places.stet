@@ -1,19 +1,31 @@
 // The places in a word that a rule looks at, and the letters that it sees from there.
 part proofs/places
 
-import ./letters { Symbol }
+import ./letters { NamedSet, Symbol }
 import ./patterns { Pattern }
 
-pub type Place = beginning | ending
+// `last` is just after the last letter from the set, and looks back from there as an ending does.
+pub type Place = beginning | ending | last(NamedSet)
 
 // The form's letters, from this place inward.
 pub spec fn Place.view(self, form: Str) -> List<Char> {
-  claim result.size == letters_of(form).size
+  opaque
 
-  match self {
-    :beginning => letters_of(form)
-    :ending => letters_of(form).reversed()
-  }
+  claim result.size == @reach(form)
+
+  @turned(letters_of(form)[..@reach(form)])
+}
+
+// How many of the form's letters can be seen from here. It's 0 if a set has no last letter there.
+pub spec fn Place.reach(self, form: Str) -> Int {
+  claim 0 <= result <= letters_of(form).size
+
+  :last(set) = self else return letters_of(form).size
+  1 + (letters_of(form).find_last_where(letter => set.letters.members.has(letter)) else -1)
+}
+
+pub spec fn Place.turned(self, letters: [Char]) -> [Char] {
+  if self is :beginning { letters } else { letters.reversed() }
 }
 
 pub spec fn letters_of(text: Str) -> List<Char> {
@@ -37,21 +49,29 @@ pub fn Place.plain(self, spelling: Str) -> Pattern {
   @pattern(spelling.char_list().map(letter => Symbol.letter(letter)))
 }
 
+// A pattern has to be sure to end in a letter of the set whose last letter it's about.
+pub fn Place.admits(self, pattern: Pattern) -> Bool {
+  :last(set) = self else return true
+  pattern.slots.first() is some(slot) and slot.is_within(set.letters)
+}
+
 pub fn Place.has_one_of(self, form: Str, patterns: [Pattern]) -> Bool {
   claim result == patterns.any(pattern => pattern.fits(@view(form)))
 
   patterns.any(pattern => @strip(form, pattern) is not none)
 }
 
-// Returns what's left of the form without the pattern's letters, or none if it lacks them.
+// Returns what can be seen from here without the pattern's letters, or none if it lacks them.
 pub fn Place.strip(self, form: Str, pattern: Pattern) -> Str? {
   from form
   claim (result is not none) == pattern.fits(@view(form))
-  claim if result is some(kept) { @view(kept) == @view(form)[pattern.slots.size..] }
+  claim if result is some(kept) {
+    @turned(letters_of(kept)) == @view(form)[pattern.slots.size..]
+  }
 
-  var rest = form
+  var rest = @cut(form).0
   for at, slot in pattern.slots {
-    invariant at <= @view(form).size and @view(rest) == @view(form)[at..]
+    invariant at <= @view(form).size and @turned(letters_of(rest)) == @view(form)[at..]
     invariant every done in 0..at { pattern.slots[done].members.has(@view(form)[done]) }
 
     if not slot.has(try @take_letter(edit rest)) { return none }
@@ -60,17 +80,33 @@ pub fn Place.strip(self, form: Str, pattern: Pattern) -> Str? {
   rest
 }
 
+// Returns the part of the form that can be seen from here, and the part that follows it.
+pub fn Place.cut(self, form: Str) -> (Str, Str) {
+  from form
+  claim letters_of(result.0) == letters_of(form)[..@reach(form)]
+  claim letters_of(result.1) == letters_of(form)[@reach(form)..]
+  claim if self is not :last(_) { result.0 == form and result.1.is_empty() }
+
+  :last(set) = self else return (form, "")
+  var seen = form, rest = form
+  while Place.ending.take_letter(edit rest) is some(letter) and not set.letters.has(letter) {
+    seen = rest
+  }
+
+  (seen, form[seen.size..])
+}
+
 pub fn Place.letter_at(self, form: Str, depth: Size) -> Char {
   proved require depth < @view(form).size
   claim result == @view(form)[depth]
 
-  @inward(form.char_list())[depth]
+  @inward(@cut(form).0.char_list())[depth]
 }
 
 fn Place.take_letter(self, edit rest: Str) -> Char? {
   claim match result {
-    some(letter) => @view(old rest) == [letter] + @view(rest)
-    none => @view(old rest).is_empty()
+    some(letter) => @turned(letters_of(old rest)) == [letter] + @turned(letters_of(rest))
+    none => letters_of(old rest).is_empty()
   }
 
   match self {
@@ -79,7 +115,7 @@ fn Place.take_letter(self, edit rest: Str) -> Char? {
       proof has_first_letter(old rest, letter, rest)
       letter
     }
-    :ending => {
+    :ending | :last(_) => {
       letter = try rest.next_back()
       proof has_last_letter(old rest, rest, letter)
       letter

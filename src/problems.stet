@@ -14,6 +14,7 @@ pub type Problem =
   | no_such_cell(Text, Text)
   | cannot_remove(Text)
   | cannot_keep(Text)
+  | bad_last_letter(Text, Text)
   | expected(Text)
 
 pub type Kind = feature | value | class | set | condition | block | word
@@ -36,6 +37,7 @@ pub Problem is Shown {
       :cannot_remove(rule) => "[{rule}] asks for words that lack what it removes"
       :cannot_keep(change) =>
         "each set that \"{change}\" adds has to be left of an arrow exactly once"
+      :bad_last_letter(set, spelling) => "\"{spelling}\" isn't sure to end in a letter of {set}"
       :expected(what) => "expected {what}"
     }
   }

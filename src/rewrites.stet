@@ -87,7 +87,7 @@ spec fn Rewrite.respelled(self, form: Str) -> [Char] {
   suffix = written(@suffix, @place.view(form))
   match @place {
     :beginning => prefix + letters[count..] + suffix
-    :ending => prefix + letters[..letters.size - count] + suffix
+    :ending | :last(_) => prefix + letters[..letters.size - count] + suffix
   }
 }
 

@@ -148,11 +148,13 @@ pub fn Vocabulary.redirect(self, phrase: Str) -> Redirect fails Problem {
   redirect
 }
 
-// Reads a phrase such as "noun pl nom|acc *s|*<C>y".
+// Reads a phrase such as "noun pl nom|acc *s|*<C>y last<V>=e|i".
 pub fn Vocabulary.conditions(self, phrase: Str) -> Conditions fails Problem {
   var classes = List<Text>(), values = List<Alternatives>(), form_terms = Terms()
   for term in phrase.words() {
-    if term.has('*') {
+    if cut_last_term(term) is some((set, spellings)) and not @meanings.has(term.cut('|').0) {
+      if not form_terms.add(@last_term(set, spellings)) { fail :repeated(term) }
+    } else if term.has('*') {
       if not form_terms.add(@edge_term(term)) { fail :repeated(term) }
     } else if term.has('|') or @meanings.get(term) is some(:value(_)) {
       add_axis(edit values, @alternatives(term), term)
@@ -219,6 +221,25 @@ fn Vocabulary.edge_term(self, term: Str) -> Term fails Problem {
   })
 
   Term { place, spellings }
+}
+
+// Returns the set's name and all that follows it, if the text begins like "last<V>=".
+pub fn cut_last_term(text: Str) -> (Str, Str)? {
+  (name, after) = (try text.strip_prefix("last<")).cut('>')
+  (name, try (try after).strip_prefix("="))
+}
+
+fn Vocabulary.last_term(self, set: Str, spellings: Str) -> Term fails Problem {
+  if spellings.has('*') { fail :expected("spellings with no * after last<{set}>=") }
+  place = Place.last(@set(set))
+  Term {
+    place,
+    spellings: spellings.split('|').map(spelling => {
+      pattern = place.pattern(@symbols(spelling))
+      if not place.admits(pattern) { fail Problem.bad_last_letter(set, spelling) }
+      pattern
+    }),
+  }
 }
 
 // Reads a change whose spellings may hold sets.
