@@ -21,6 +21,7 @@ import ./src/vocabulary { Vocabulary }
 pub type Cell = cells.Cell
 pub type Value = cells.Value
 pub type Change = changes.Change
+pub type InnerChange = changes.InnerChange
 pub type Removal = changes.Removal
 pub type Derivation = derivation.Derivation
 pub type Outcome = derivation.Outcome
@@ -34,15 +35,21 @@ pub type BadLine = notation.BadLine
 pub type Problem = problems.Problem
 pub type Kind = problems.Kind
 
-// What a rule does. `change` takes any spelling as it is, and `change_with_sets` reads <NAME> as a
-// set. `like` does what the rule's block would do for another cell, and `same_as` takes that cell's
+// What a rule does. `change` takes any spelling as it is, and the next two read <NAME> as a set.
+// `like` does what the rule's block would do for another cell, and `same_as` takes that cell's
 // whole form. Both say how the other cell differs, as in "participle -person".
-pub type Action = change(Change) | change_with_sets(Change) | like(Text) | same_as(Text)
+pub type Action =
+  | change(Change)
+  | change_with_sets(Change)
+  | change_inside(InnerChange)
+  | like(Text)
+  | same_as(Text)
 
 pub Action is Shown {
   fn text(self) -> Text {
     match self {
       :change(change) | :change_with_sets(change) => change.text()
+      :change_inside(change) => change.text()
       :like(phrase) => "like {phrase}"
       :same_as(phrase) => "same as {phrase}"
     }
@@ -161,6 +168,7 @@ fn rule_effect(vocabulary: Vocabulary, action: Action) -> engine.Action fails Pr
     result == match action {
       :change(change) => :change(Rewrite.plain(change))
       :change_with_sets(change) => :change(vocabulary.rewrite(change))
+      :change_inside(change) => :change(vocabulary.inner_rewrite(change))
       :like(phrase) => :like(vocabulary.redirect(phrase))
       :same_as(phrase) => :same_as(vocabulary.redirect(phrase))
     }
@@ -169,6 +177,7 @@ fn rule_effect(vocabulary: Vocabulary, action: Action) -> engine.Action fails Pr
   match action {
     :change(change) => :change(Rewrite.plain(change))
     :change_with_sets(change) => :change(vocabulary.rewrite(change))
+    :change_inside(change) => :change(vocabulary.inner_rewrite(change))
     :like(phrase) => :like(vocabulary.redirect(phrase))
     :same_as(phrase) => :same_as(vocabulary.redirect(phrase))
   }

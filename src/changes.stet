@@ -17,6 +17,15 @@ pub Change is Shown {
   }
 }
 
+// Replaces a spelling that ends at the form's last letter from a set. Both spellings may hold sets.
+pub data InnerChange { set: Text, remove: Text, insert: Text = "" }
+
+pub InnerChange is Shown {
+  fn text(self) -> Text {
+    "last<{@set}>={@remove} ->{if @insert.is_empty() { "" } else { " " }}{@insert}"
+  }
+}
+
 // Returns none if the form lacks what's to be removed.
 pub fn Change.apply(self, form: Str) -> Text? {
   claim (result is not none) == @remove.is_part_of(form)

@@ -1,7 +1,7 @@
 // Reads a grammar from text. Each line is "KEYWORD HEAD: BODY", and makes one addition to a
 // Grammar.
 import ../wordforms { Action, Grammar }
-import ./changes { Change, Removal }
+import ./changes { Change, InnerChange, Removal }
 import ./problems { Problem }
 import ./vocabulary
 
@@ -69,7 +69,7 @@ fn read_line(edit grammar: Grammar, section: Section, line: Str) -> Section fail
       }
 
       action = read_action(written.trim())
-      if action is :change_with_sets(_) { check_for_slips(written) }
+      if action is :change_with_sets(_) | :change_inside(_) { check_for_slips(written) }
       grammar.add_rule(block, head, action)
       section
     }
@@ -134,6 +134,10 @@ fn has_second_reading(grammar: Grammar, line: Str, first_colon: Size) -> Bool {
 }
 
 fn read_action(text: Str) -> Action fails Problem {
+  if vocabulary.cut_last_term(text) is some((set, spellings)) {
+    return :change_inside(read_inner_change(set, spellings))
+  }
+
   if text.has('*') { return :change_with_sets(read_change(text)) }
   words = names(text)
   match words {
@@ -162,6 +166,14 @@ fn read_change(text: Str) -> Change fails Problem {
   (prefix, suffix) = around_star(after_arrow else text)
   remove: Removal = if after_arrow is none { :nothing } else { read_removal(before_arrow) }
   Change { remove, prefix, suffix }
+}
+
+fn read_inner_change(set: Str, spellings: Str) -> InnerChange fails Problem {
+  if around_arrow(spellings) is (remove, some(insert)) and not spellings.has('*') {
+    return InnerChange { set, remove: remove.trim(), insert: insert.trim() }
+  }
+
+  fail :expected("a change such as last<{set}>=a -> e, with no *")
 }
 
 fn read_removal(pattern: Str) -> Removal fails Problem {

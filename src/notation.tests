@@ -47,6 +47,9 @@ test "an action is shown as it was written" {
     "*:n",
     "ki* -> vi*",
     "*y -> *",
+    "*<C> -> *<C><C>",
+    "last<V>=au -> äu",
+    "last<V>=e ->",
     "like pl",
     "same as pl -case",
   )

@@ -49,12 +49,6 @@ pub fn Place.plain(self, spelling: Str) -> Pattern {
   @pattern(spelling.char_list().map(letter => Symbol.letter(letter)))
 }
 
-// A pattern has to be sure to end in a letter of the set whose last letter it's about.
-pub fn Place.admits(self, pattern: Pattern) -> Bool {
-  :last(set) = self else return true
-  pattern.slots.first() is some(slot) and slot.is_within(set.letters)
-}
-
 pub fn Place.has_one_of(self, form: Str, patterns: [Pattern]) -> Bool {
   claim result == patterns.any(pattern => pattern.fits(@view(form)))
 

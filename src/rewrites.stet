@@ -4,7 +4,8 @@ import ./letters { Symbol }
 import ./patterns { Pattern }
 import ./places { Place, letters_of }
 
-// The removal comes first, and the prefix and suffix go around what's left.
+// The removal comes first, and the prefix and suffix go around what's left of the part that can be
+// seen from the place. Any letters beyond the place come after those.
 pub type Rewrite {
   pub readonly place: Place,
   pub readonly removed: Pattern,
@@ -64,6 +65,7 @@ pub fn Rewrite.apply(self, form: Str) -> Text? {
   @write(@prefix, form, edit changed)
   changed.add(rest)
   @write(@suffix, form, edit changed)
+  changed.add(@place.cut(form).1)
   changed
 }
 
@@ -87,7 +89,11 @@ spec fn Rewrite.respelled(self, form: Str) -> [Char] {
   suffix = written(@suffix, @place.view(form))
   match @place {
     :beginning => prefix + letters[count..] + suffix
-    :ending | :last(_) => prefix + letters[..letters.size - count] + suffix
+    :ending => prefix + letters[..letters.size - count] + suffix
+    :last(_) => {
+      end = @place.reach(form)
+      prefix + letters[..end - count] + suffix + letters[end..]
+    }
   }
 }
 

@@ -1,7 +1,7 @@
 // A grammar's features, values, classes and letter sets, and the phrases that are made of their
 // names.
 import ./cells { Alternatives, Cell, Grid, Redirect, Value }
-import ./changes { Change }
+import ./changes { Change, InnerChange }
 import ./conditions { Conditions }
 import ./letters { Letters, NamedSet, Symbol }
 import ./places { Place }
@@ -234,18 +234,29 @@ fn Vocabulary.last_term(self, set: Str, spellings: Str) -> Term fails Problem {
   place = Place.last(@set(set))
   Term {
     place,
-    spellings: spellings.split('|').map(spelling => {
-      pattern = place.pattern(@symbols(spelling))
-      if not place.admits(pattern) { fail Problem.bad_last_letter(set, spelling) }
-      pattern
-    }),
+    spellings: spellings.split('|').map(text => place.pattern(@last_spelling(set, text))),
   }
+}
+
+fn Vocabulary.last_spelling(self, set: Str, spelling: Str) -> List<Symbol> fails Problem {
+  symbols = @symbols(spelling)
+  if not (symbols.last() is some(last) and last.letters().is_within(@set(set).letters)) {
+    fail :bad_last_letter(set, spelling)
+  }
+
+  symbols
 }
 
 // Reads a change whose spellings may hold sets.
 pub fn Vocabulary.rewrite(self, change: Change) -> Rewrite fails Problem {
   (place, removed) = change.remove.parts()
   Rewrite.of(place, @symbols(removed), @symbols(change.prefix), @symbols(change.suffix))
+    else fail :cannot_keep(change.text())
+}
+
+pub fn Vocabulary.inner_rewrite(self, change: InnerChange) -> Rewrite fails Problem {
+  removed = @last_spelling(change.set, change.remove)
+  Rewrite.of(:last(@set(change.set)), removed, [], @symbols(change.insert))
     else fail :cannot_keep(change.text())
 }
 

@@ -2,8 +2,8 @@
 # Checks that callers see just these types, since `stet check --fix` can export a private one.
 set -eu
 
-expected="Action BadLine Cell Change Derivation Grammar Kind Obstacle Outcome Paradigm Problem"
-expected="$expected Removal Stage Step StepEffect Tie Value"
+expected="Action BadLine Cell Change Derivation Grammar InnerChange Kind Obstacle Outcome"
+expected="$expected Paradigm Problem Removal Stage Step StepEffect Tie Value"
 exported=$(awk '$1 == "pub" && ($2 == "type" || $2 == "data") { print $3 }' wordforms.stet |
   LC_ALL=C sort | paste -sd ' ' -)
 

@@ -1,5 +1,5 @@
 // Tries rules that look inside a word, at its last letter of some kind.
-import wordforms { BadLine }
+import wordforms { BadLine, Change, InnerChange }
 
 const turkish = """
   letters V: a ı o u e i ö ü
@@ -104,4 +104,84 @@ test "a beginning or a name that only resembles such a term keeps its meaning" {
     """)
 
   expect grammar.form("w", "last<V>=a") == "w2" and grammar.form("w", "first") == "w1"
+}
+
+const german = """
+  letters U: a o u
+  feature number: sg pl
+  class noun: number
+  block stem
+    rule pl: last<U>=a -> ä
+    rule pl: last<U>=o -> ö
+    rule pl: last<U>=u -> ü
+    rule pl: last<U>=au -> äu
+  block ending
+    rule pl: *e
+  """
+
+fn german_by_calls() -> wordforms.Grammar {
+  var grammar = wordforms.Grammar()
+  grammar.add_letters("U", ["a", "o", "u"])
+  grammar.add_feature("number", ["sg", "pl"])
+  grammar.add_class("noun", cells: ["number"])
+  grammar.add_block("stem")
+  for (remove, insert) in [("a", "ä"), ("o", "ö"), ("u", "ü"), ("au", "äu")] {
+    grammar.add_rule("stem", "pl", :change_inside(InnerChange { set: "U", remove, insert }))
+  }
+
+  grammar.add_block("ending")
+  grammar.add_rule("ending", "pl", :change(Change { suffix: "e" }))
+  grammar
+}
+
+test "the last vowel takes an umlaut, by lines or by calls" {
+  expect wordforms.parse(german) == german_by_calls()
+  var grammar = each(wordforms.parse(german), german_by_calls())
+  words = ["Baum", "Ausflug", "Vorschlag", "Sohn", "Tisch"]
+  for word in words { grammar.add_word(word, ["noun"]) }
+  expect words.map(word => grammar.form(word, "pl")).join(" ")
+    == "Bäume Ausflüge Vorschläge Söhne Tische"
+  expect grammar.derive("Baum", "pl").text() == """
+    Baum (pl): Bäume
+      block stem [pl: last<U>=au -> äu] gives Bäum
+      block ending [pl: *e] gives Bäume
+    """
+}
+
+test "a change inside a word may hold sets, and needs all that it removes" {
+  (change, form) = each(
+    ("last<V>=<V> -> <V><V>", "çiçeek"),
+    ("last<V>=<Hard><V> -> <V><Hard>", "çieçk"),
+    ("last<V>=çiçe ->", "k"),
+    ("last<V>=i -> a", "çiçek"),
+    ("last<V>=açiçe -> a", "çiçek"),
+  )
+
+  expect noun("rule nom: {change}", "çiçek", "sg nom") == form
+}
+
+test "what a change inside a word removes narrows the term about its set" {
+  rules = "rule nom last<V>=<Front>: last<V>=t<V> -> <V>\nrule nom last<V>=t<Front>: *2"
+  expect noun(rules, "ateş", "sg nom").starts_with("unresolved: a tie")
+  expect noun(rules, "ata", "sg nom") == "ata"
+}
+
+test "a malformed change inside a word is refused" {
+  (rule, problem) = each(
+    ("last<V>=a: last<V>=e -> i", "[last<V>=a: last<V>=e -> i] asks for words that lack what"),
+    ("last<V>=a|e: last<V>=e -> i", "[last<V>=a|e: last<V>=e -> i] asks for words that lack"),
+    (": last<V>=a|e -> i", "expected one spelling in a change"),
+    (": last<V>=a -> i|e", "expected one spelling in a change"),
+    (": last<V>=a -> e > i", "expected a change such as *y -> *ies"),
+    (": last<V>=a -> e -> i", "expected at most one ->"),
+    (": last<V>=a => e", "expected a change such as last<V>=a -> e"),
+    (": last<V>=a* -> e*", "expected a change such as last<V>=a -> e"),
+    (": last<V>=a -> *e", "expected a change such as last<V>=a -> e"),
+    (": last<V>=t -> e", `"t" isn't sure to end in a letter of V`),
+    (": last<V>= -> e", `"" isn't sure to end in a letter of V`),
+    (": last<V>=a -> <V>", `each set that "last<V>=a -> <V>" adds`),
+    (": last<W>=a -> e", `unknown set "W"`),
+  )
+
+  expect refusal("rule {rule}").starts_with(problem)
 }

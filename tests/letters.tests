@@ -193,3 +193,24 @@ test "a syllable is copied and an infix put in, also after a `like`" {
   expect wordforms.parse(tagalog).paradigm(word).rows.map(row => row.outcome.text()).join(" ")
     == forms
 }
+
+test "a vowel can be dropped from inside a word" {
+  expect english_with("rule present: last<V>=e ->\nword open: verb")
+      .derive("open", "present")
+      .text()
+    == """
+      open (present): opn
+        block ending [present: last<V>=e ->] gives opn
+      """
+}
+
+test "a mistaken rule about a last letter is refused at its line" {
+  line = each(
+    "rule past last<V>=<N>: *ed",
+    "rule past last<V>=a last<V>=e: *ed",
+    "rule past last<V>=a: last<V>=e -> i",
+    "rule past: last<V>=a|e -> i",
+  )
+
+  expect english_with(line) fails BadLine { line_number: 13, .. }
+}
