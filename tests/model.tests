@@ -14,6 +14,7 @@ data Rule {
   cases: List<Text>,
   beginnings: List<Text> = [],
   endings: List<Text> = [],
+  last_vowels: List<Text> = [],
   action: Action,
 }
 
@@ -22,6 +23,7 @@ type Action =
   | wrap(Text, Text)
   | swap_first(Text, Text)
   | swap_last(Text, Text)
+  | swap_vowel(Text)
   | like(Text)
   | same_as(Text)
 
@@ -30,6 +32,7 @@ data Language { words: List<Word>, blocks: List<List<Rule>> }
 data Stuck { reason: Text }
 
 const header = """
+  letters V: a é
   feature number: sg pl
   feature case: nom acc gen
   class noun: sg case, pl nom|acc, pl
@@ -65,10 +68,24 @@ fn Rule.fits_form(self, form: Str) -> Bool {
   if @action is :swap_first(first, _) and not form.starts_with(first) { return false }
   if @action is :swap_last(last, _) and not form.ends_with(last) { return false }
   (@beginnings.is_empty() or @beginnings.any(edge => form.starts_with(edge)))
-    and (@endings.is_empty() or @endings.any(edge => form.ends_with(edge)))
+    and (@endings.is_empty() or ends_in_one_of(form, @endings))
 }
 
-// A word's classes, cell and form vary independently, so each can be sampled by itself.
+fn ends_in_one_of(form: Str, endings: [Text]) -> Bool {
+  endings.any(ending => ["a", "é"].any(vowel => form.ends_with(ending.replace("<V>", vowel))))
+}
+
+// The only other letter is z.
+fn through_last_vowel(form: Str) -> Str { form.trim_end_chars("z") }
+
+fn Rule.fits_last_vowel(self, form: Str) -> Bool {
+  cut = through_last_vowel(form)
+  (@action is not :swap_vowel(_) or cut.ends_with("a"))
+    and (@last_vowels.is_empty() or ends_in_one_of(cut, @last_vowels))
+}
+
+// A word's classes, cell and form vary independently, so each can be sampled by itself. Its last
+// vowel is compared apart from its ending.
 fn Rule.extent(self) -> List<Bool> {
   var fits = List<Bool>()
   class_sets: List<List<Text>> = [
@@ -88,6 +105,7 @@ fn Rule.extent(self) -> List<Bool> {
     for ending in ["aa", "éa", "za", "é", "z"] { fits.push(@fits_form("{beginning}{ending}")) }
   }
 
+  for form in ["aa", "éa", "za", "é", "z"] { fits.push(@fits_last_vowel(form)) }
   fits
 }
 
@@ -102,6 +120,7 @@ fn winner(stage: Str, rules: [Rule], sample: Sample) -> Rule? fails Stuck {
     rule => rule.fits_classes(sample.classes)
       and rule.fits_cell(sample.cell)
       and rule.fits_form(sample.form)
+      and rule.fits_last_vowel(sample.form)
   )
   extents = matching.map(rule => rule.extent())
   var best = List<Rule>()
@@ -189,6 +208,10 @@ fn Language.form(self, word: Word, cell: Cell, borrowers: [Cell], edit steps: Li
         :wrap(prefix, suffix) => form = "{prefix}{form}{suffix}"
         :swap_first(first, prefix) => form = "{prefix}{form[first.size..]}"
         :swap_last(last, suffix) => form = "{form[..form.size - last.size]}{suffix}"
+        :swap_vowel(insert) => {
+          end = through_last_vowel(form).size
+          form = "{form[..end - 1]}{insert}{form[end..]}"
+        }
         :spell(_) => panic("no block lists a spelling")
       }
 
@@ -214,6 +237,7 @@ fn Rule.label(self) -> Text {
     @cases.join("|"),
     @beginnings.map(edge => "{edge}*").join("|"),
     @endings.map(edge => "*{edge}").join("|"),
+    if @last_vowels.is_empty() { "" } else { "last<V>={@last_vowels.join("|")}" },
   ]
 
   action: Text = match @action {
@@ -221,6 +245,7 @@ fn Rule.label(self) -> Text {
     :wrap(prefix, suffix) => "{prefix}*{suffix}"
     :swap_first(first, prefix) => "{first}* -> {prefix}*"
     :swap_last(last, suffix) => "*{last} -> *{suffix}"
+    :swap_vowel(insert) => "last<V>=a -> {insert}"
     :like(term) => "like {term}"
     :same_as(term) => "same as {term}"
   }
@@ -285,12 +310,13 @@ fn random_rule(edit rng: random.Rng) -> Rule {
   affix = one_of(edit rng, "a é éa z")
   target = random_target(edit rng)
   is_long = rng.below(3) == 0
-  action: Action = match rng.below(10) {
+  action: Action = match rng.below(11) {
     0 | 6 => :like(target)
     1 => :same_as(target)
     2 => :swap_first(if is_long { "aé" } else { "a" }, affix)
     3 | 4 => :swap_last(if is_long { "éa" } else { "a" }, affix)
     5 => :wrap(affix, affix)
+    7 => :swap_vowel(affix)
     else => :wrap("", affix)
   }
 
@@ -305,10 +331,12 @@ fn random_rule(edit rng: random.Rng) -> Rule {
   }
 
   endings = match action {
-    :swap_last(_, _) if is_long => "a éa"
+    :swap_last(_, _) if is_long => "a éa <V>"
     :swap_last(_, _) => "aa éa"
-    else => "a aa é"
+    else => "a aa é <V>"
   }
+
+  last_vowels = if action is :swap_vowel(_) { "éa <V>" } else { "a é éa <V>" }
 
   Rule {
     classes: some_of(edit rng, "noun strong neuter mixed"),
@@ -320,6 +348,7 @@ fn random_rule(edit rng: random.Rng) -> Rule {
     },
     beginnings: some_of(edit rng, beginnings),
     endings: some_of(edit rng, endings),
+    last_vowels: if rng.below(3) == 0 { some_of(edit rng, last_vowels) } else { [] },
     action,
   }
 }
@@ -387,7 +416,9 @@ test "the random grammars reach each kind of step and obstacle" {
   settled_steps = rows.filter(row => row.outcome is :form(_)).flat_map(row => row.steps)
   expect settled_steps.count(step => step.effect is :deferred(_)) >= 10
   expect settled_steps.count(step => step.effect is :borrowed(_)) >= 10
-  for sign in ["mixed", "aé*", "aé* ->", "*éa ->", "like sg ", "same as sg "] {
+  for sign in [
+    "mixed", "aé*", "aé* ->", "*éa ->", "like sg ", "same as sg ", "*<V>", "=<V>", "=a ->",
+  ] {
     expect settled_steps.count(step => step.rule.contains(sign)) >= 3
   }
 
