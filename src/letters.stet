@@ -8,7 +8,7 @@ pub type Letters { pub readonly members: List<Char> }
 pub data NamedSet { name: Text, letters: Letters }
 
 // One letter of a spelling, as it's written.
-pub type Symbol = letter(Char) | set(NamedSet)
+pub type Symbol = letter(Char) | set(Frozen<NamedSet>)
 
 pub fn Symbol.letters(self) -> Letters {
   match self {
@@ -38,7 +38,12 @@ pub fn Letters.has(self, letter: Char) -> Bool {
   @members.get(@members.partition_point(member => member < letter)) == letter
 }
 
-pub fn Letters.is_within(self, other: Letters) -> Bool { @members.all(letter => other.has(letter)) }
+pub fn Letters.is_within(self, other: Letters) -> Bool {
+  claim result == every letter in @members { other.members.has(letter) }
+
+  // Two rules often name the same set, and that's quick to see.
+  @members == other.members or @members.all(letter => other.has(letter))
+}
 
 pub fn Letters.overlaps(self, other: Letters) -> Bool { @members.any(letter => other.has(letter)) }
 

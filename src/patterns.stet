@@ -12,6 +12,12 @@ pub spec fn Pattern.fits(self, word: [Char]) -> Bool {
   @slots.size <= word.size and every at, slot in @slots { slot.members.has(word[at]) }
 }
 
+// The pattern has this spelling and no other.
+pub spec fn Pattern.is_just(self, word: [Char]) -> Bool {
+  @slots.size == word.size
+    and every at, slot in @slots { slot.members.size == 1 and slot.members[0] == word[at] }
+}
+
 pub spec fn any_fits(patterns: [Pattern], word: [Char]) -> Bool {
   any pattern in patterns { pattern.fits(word) }
 }
@@ -80,7 +86,7 @@ fn Pattern.is_covered_by(self, wide: [Pattern]) -> Bool {
   proof is_covered_if_within_one(self, wide)
   proof is_uncovered_if_it_meets_none(self, wide)
 
-  // Plain spellings are always settled here, with nothing to copy.
+  // Most patterns are settled here, with nothing to copy.
   if wide.any(other => @is_within(other)) { return true }
   wide.any(other => @meets(other)) and pieces_are_covered(self, wide)
 }

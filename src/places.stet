@@ -1,11 +1,11 @@
 // The places in a word that a rule looks at, and the letters that it sees from there.
 part proofs/places
 
-import ./letters { NamedSet, Symbol }
+import ./letters { Letters, NamedSet, Symbol }
 import ./patterns { Pattern }
 
 // `last` is just after the last letter from the set, and looks back from there as an ending does.
-pub type Place = beginning | ending | last(NamedSet)
+pub type Place = beginning | ending | last(Frozen<NamedSet>)
 
 // The form's letters, from this place inward.
 pub spec fn Place.view(self, form: Str) -> List<Char> {
@@ -49,6 +49,23 @@ pub fn Place.plain(self, spelling: Str) -> Pattern {
   @pattern(spelling.char_list().map(letter => Symbol.letter(letter)))
 }
 
+// Returns the pattern's only spelling, or none if it has several.
+pub fn Place.spelling_of(self, pattern: Pattern) -> Text? {
+  claim if result is some(spelling) { pattern.is_just(@turned(letters_of(spelling))) }
+
+  if pattern.slots.any(slot => slot.members.size > 1) { return none }
+  var spelling = ""
+  for letter in @inward(pattern.slots.map(slot => slot.members[0])) { spelling.push_char(letter) }
+  spelling
+}
+
+// Whether `long` begins or ends with `short`, whichever this place looks at.
+pub fn Place.extends(self, long: Str, short: Str) -> Bool {
+  claim result == @turned(letters_of(short)).is_prefix_of(@turned(letters_of(long)))
+
+  if self is :beginning { long.starts_with(short) } else { long.ends_with(short) }
+}
+
 pub fn Place.has_one_of(self, form: Str, patterns: [Pattern]) -> Bool {
   claim result == patterns.any(pattern => pattern.fits(@view(form)))
 
@@ -75,17 +92,20 @@ pub fn Place.strip(self, form: Str, pattern: Pattern) -> Str? {
 }
 
 // Returns the part of the form that can be seen from here, and the part that follows it.
-pub fn Place.cut(self, form: Str) -> (Str, Str) {
+pub inline fn Place.cut(self, form: Str) -> (Str, Str) {
   from form
   claim letters_of(result.0) == letters_of(form)[..@reach(form)]
   claim letters_of(result.1) == letters_of(form)[@reach(form)..]
   claim if self is not :last(_) { result.0 == form and result.1.is_empty() }
 
-  :last(set) = self else return (form, "")
+  if self is :last(set) { cut_after_last(form, set.letters) } else { (form, "") }
+}
+
+fn cut_after_last(form: Str, set: Letters) -> (Str, Str) {
+  from form
+
   var seen = form, rest = form
-  while Place.ending.take_letter(edit rest) is some(letter) and not set.letters.has(letter) {
-    seen = rest
-  }
+  while Place.ending.take_letter(edit rest) is some(letter) and not set.has(letter) { seen = rest }
 
   (seen, form[seen.size..])
 }

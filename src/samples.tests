@@ -13,7 +13,7 @@ pub fn edges(beginnings: [Text] = [], endings: [Text] = []) -> Terms {
   var built = Terms()
   for (place, spellings) in [(Place.beginning, beginnings), (Place.ending, endings)] {
     if spellings.is_empty() { continue }
-    _ = built.add(Term { place, spellings: spellings.map(spelling => place.plain(spelling)) })
+    _ = built.add(Term(place, spellings.map(spelling => place.plain(spelling))))
   }
 
   built

@@ -1,9 +1,47 @@
 // What a rule asks of the form so far.
 import ./patterns { Pattern, allow_no_more, any_fits, are_covered }
-import ./places { Place }
+import ./places { Place, letters_of }
 
-// The form has to have one of the spellings at the place.
-pub data Term { place: Place, spellings: List<Pattern> }
+// The form has to have one of the spellings at the place. If none holds a set, `plain` has them as
+// text, which is several times quicker to match and compare.
+pub type Term {
+  pub readonly place: Place,
+  pub readonly spellings: List<Pattern>,
+  plain: List<Text>?,
+}
+  claim if @plain is some(texts) { are_spelled(@spellings, texts, @place) }
+
+pub fn Term.new(take place: Place, take spellings: List<Pattern>) -> Term {
+  claim result.place == old place and result.spellings == old spellings
+
+  var texts = List<Text>()
+  for spelling in spellings { texts.push(place.spelling_of(spelling) else break) }
+
+  plain: List<Text>? = if texts.size == spellings.size { texts } else { none }
+  Term { place, spellings, plain }
+}
+
+fn Term.holds_for(self, form: Str) -> Bool {
+  claim result == any_fits(@spellings, @place.view(form))
+
+  texts = @plain else return @place.has_one_of(form, @spellings)
+  seen = @place.cut(form).0
+  texts.any(text => @place.extends(seen, text))
+}
+
+// As in `*s|*`.
+fn Term.asks_nothing(self) -> Bool { @spellings.any(spelling => spelling.slots.is_empty()) }
+
+fn Term.entails(self, other: Term) -> Bool {
+  claim result == (@place == other.place and allow_no_more(@spellings, other.spellings))
+
+  if @place != other.place { return false }
+  if @plain is some(longs) and other.plain is some(shorts) {
+    return longs.all(long => shorts.any(short => @place.extends(long, short)))
+  }
+
+  are_covered(@spellings, other.spellings)
+}
 
 pub type Terms { pub readonly list: List<Term> }
   claim @list.all_distinct(term => term.place)
@@ -20,7 +58,7 @@ pub fn Terms.add(edit self, take term: Term) -> Bool {
 pub fn Terms.hold_for(self, form: Str) -> Bool {
   claim result == every term in @list { any_fits(term.spellings, term.place.view(form)) }
 
-  @list.all(term => term.place.has_one_of(form, term.spellings))
+  @list.all(term => term.holds_for(form))
 }
 
 // Each place is compared apart from the others.
@@ -28,14 +66,7 @@ pub fn Terms.entail(self, other: Terms) -> Bool {
   claim result == @allow_no_more_than(other)
 
   proof entailment_is_exact(self, other)
-  other.list.all(wide => wide.asks_nothing() or @list.any(narrow => narrow.entails(wide)))
-}
-
-// As in `*s|*`.
-fn Term.asks_nothing(self) -> Bool { @spellings.any(spelling => spelling.slots.is_empty()) }
-
-fn Term.entails(self, other: Term) -> Bool {
-  @place == other.place and are_covered(@spellings, other.spellings)
+  other.list.all(wide => @list.any(narrow => narrow.entails(wide)) or wide.asks_nothing())
 }
 
 // Asks for just those spellings that have what a rule removes. Returns none if one of the
@@ -52,9 +83,9 @@ pub fn Terms.narrowed_to(self, place: Place, removed: Pattern) -> Terms? {
 
   var list = copy @list
   if list.find_where(term => term.place == place) is some(at) {
-    list[at].spellings = try patterns.each_shared_with(list[at].spellings, removed)
+    list[at] = Term(place, try patterns.each_shared_with(list[at].spellings, removed))
   } else if not removed.slots.is_empty() {
-    list.push(Term { place, spellings: [removed] })
+    list.push(Term(place, [removed]))
   }
 
   Terms { list }
@@ -79,6 +110,11 @@ pub spec fn Terms.allow_no_more_than(self, other: Terms) -> Bool {
       if @allow(place, word) { other.allow(place, word) }
     }
   }
+}
+
+spec fn are_spelled(spellings: [Pattern], texts: [Text], place: Place) -> Bool {
+  spellings.size == texts.size
+    and every at, text in texts { spellings[at].is_just(place.turned(letters_of(text))) }
 }
 
 pub proof fn holding_means_allowing_each_place(terms: Terms, form: Str) {

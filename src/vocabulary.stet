@@ -11,7 +11,11 @@ import ./terms { Term, Terms }
 
 // Features, values and classes share one map, so a phrase needn't say which kind it means. A set's
 // name is always in angle brackets, so it can't be taken for one of those.
-pub type Vocabulary { meanings: Map<Text, Meaning>, feature_count: Size, sets: Map<Text, Letters> }
+pub type Vocabulary {
+  meanings: Map<Text, Meaning>,
+  feature_count: Size,
+  sets: Map<Text, Frozen<NamedSet>>,
+}
 
 type Meaning = feature(Feature) | value(Value) | class(Lineage)
 
@@ -58,8 +62,8 @@ pub fn Vocabulary.add_letters(edit self, name: Str, members: [Text]) fails Probl
   if not is_name(name) { fail :bad_name(name) }
   if not is_set_name(name) { fail :bad_set_name(name) }
   if @sets.has(name) { fail :already_defined(name) }
-  set = Letters.of(members.map(member => only_letter(member))) else fail :no_letters(name)
-  @sets[name] = set
+  letters = Letters.of(members.map(member => only_letter(member))) else fail :no_letters(name)
+  @sets[name] = Frozen.of(NamedSet { name, letters })
 }
 
 fn only_letter(member: Str) -> Char fails Problem {
@@ -220,7 +224,7 @@ fn Vocabulary.edge_term(self, term: Str) -> Term fails Problem {
     place.pattern(@symbols(spelling))
   })
 
-  Term { place, spellings }
+  Term(place, spellings)
 }
 
 // Returns the set's name and all that follows it, if the text begins like "last<V>=".
@@ -232,10 +236,7 @@ pub fn cut_last_term(text: Str) -> (Str, Str)? {
 fn Vocabulary.last_term(self, set: Str, spellings: Str) -> Term fails Problem {
   if spellings.has('*') { fail :expected("spellings with no * after last<{set}>=") }
   place = Place.last(@set(set))
-  Term {
-    place,
-    spellings: spellings.split('|').map(text => place.pattern(@last_spelling(set, text))),
-  }
+  Term(place, spellings.split('|').map(text => place.pattern(@last_spelling(set, text))))
 }
 
 fn Vocabulary.last_spelling(self, set: Str, spelling: Str) -> List<Symbol> fails Problem {
@@ -276,8 +277,8 @@ fn Vocabulary.symbols(self, spelling: Str) -> List<Symbol> fails Problem {
   symbols
 }
 
-fn Vocabulary.set(self, name: Str) -> NamedSet fails Problem {
-  NamedSet { name, letters: @sets.get(name) else fail :unknown(:set, name) }
+fn Vocabulary.set(self, name: Str) -> Frozen<NamedSet> fails Problem {
+  @sets.get(name) else fail :unknown(:set, name)
 }
 
 // The new class is itself and all that its parents are. It has their cells and its own, and every
