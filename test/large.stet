@@ -12,6 +12,10 @@ fn main() {
   timed("a circle of 65,536 borrowings", () => long_circle("same as"))
   timed("65,535 deferrals outside a word's cells", () => long_chain("like", "zero"))
   timed("a circle of 65,536 through a word's only cell", () => long_circle("like", "zero"))
+  timed("runs of five and six consonants", consonant_runs)
+  timed("patterns of 200 sets, divided 201 ways", divided_patterns)
+  timed("1,000 words among sets of 11,172 letters", large_sets)
+  timed("a change inside a word of a million letters", long_word)
 }
 
 fn timed<E>(name: Str, is_right: fn() -> Bool fails E) fails E {
@@ -78,4 +82,50 @@ fn long_chain(referral: Str, class: Str = "counter") -> Bool {
 fn long_circle(referral: Str, class: Str = "counter") -> Bool {
   derivation = count_up(referral, "{referral} {numbered("off", bit_count)}", class)
   derivation.steps.size == 65_536 and derivation.outcome == :unresolved(:circle(derivation.cell))
+}
+
+const alphabet = """
+  letters V: a e i o u
+  letters C: b c d f g h j k l m n p q r s t v w x y z
+  letters L: a b c d e f g h i j k l m n o p q r s t u v w x y z
+  """
+
+fn with_rules(rules: Str, words: [Text]) -> wordforms.Grammar {
+  var grammar = wordforms.parse("{alphabet}\n{nouns}{rules}")
+  for word in words { grammar.add_word(word, ["noun"]) }
+  grammar
+}
+
+fn consonant_runs() -> Bool {
+  start = Clock.monotonic()
+  rules = "rule pl *{"<C>".repeat(6)}: *6\nrule pl *{"<C>".repeat(5)}: *5"
+  grammar = with_rules(rules, ["tsktsk", "warmths"])
+  grammar.form("tsktsk", "pl") == "tsktsk6"
+    and grammar.form("warmths", "pl") == "warmths5"
+    and Clock.monotonic() - start < 1s
+}
+
+// Any 200 letters either have a vowel somewhere or are all consonants, so the two rules tie.
+fn divided_patterns() -> Bool {
+  vowels = List.filled_by(200, at => "*{"<L>".repeat(at)}<V>{"<L>".repeat(199 - at)}").join("|")
+  rules = "rule pl *{"<L>".repeat(200)}: *1\nrule pl {vowels}|*{"<C>".repeat(200)}: *2"
+  word = "b".repeat(200)
+  with_rules(rules, [word]).derive(word, "pl").outcome is :unresolved(:tie(_))
+}
+
+// Every 28th Korean syllable ends in a vowel.
+fn large_sets() -> Bool {
+  syllables = List.filled_by(11_172, at => "{Char.of(u32(0xac00 + at)) else panic("a syllable")}")
+  closed = syllables.chunks(28).map(row => row[1..].join(" ")).join(" ")
+  sets = "letters Any: {syllables.join(" ")}\nletters Closed: {closed}\n"
+  grammar = with_rules("{sets}rule pl *<Any>: *는\nrule pl *<Closed>: *은", syllables[..1000])
+  grammar.unresolved().is_empty()
+    and grammar.form("가", "pl") == "가는"
+    and grammar.form("각", "pl") == "각은"
+}
+
+fn long_word() -> Bool {
+  tail = "t".repeat(1_000_000)
+  grammar = with_rules("rule pl: last<V>=<V> -> <V><V>", ["{tail}a{tail}"])
+  grammar.form("{tail}a{tail}", "pl") == "{tail}aa{tail}"
 }
