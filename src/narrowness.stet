@@ -50,6 +50,26 @@ pub proof fn narrower_means_allowing_less(a: Conditions, b: Conditions) {
   entailment_is_complete(b, a)
 }
 
+// Spelling a rule's sets out, wholly or in part, changes neither what it matches nor how it
+// compares with any rival. So it wins and ties just as it did.
+pub proof fn spelling_out_changes_nothing(
+  a: Conditions,
+  b: Conditions,
+  rival: Conditions,
+  situation: Situation,
+) {
+  require a.classes == b.classes, a.values == b.values, a.terms.spell_the_same_as(b.terms)
+  claim a.matches(situation) == b.matches(situation)
+  claim a.is_narrower_than(rival) == b.is_narrower_than(rival)
+  claim rival.is_narrower_than(a) == rival.is_narrower_than(b)
+
+  terms.same_spellings_allow_the_same(a.terms, b.terms)
+  terms.holding_means_allowing_each_place(a.terms, situation.form)
+  terms.holding_means_allowing_each_place(b.terms, situation.form)
+  prove a.terms.entail(rival.terms) == b.terms.entail(rival.terms)
+  prove rival.terms.entail(a.terms) == rival.terms.entail(b.terms)
+}
+
 // Each part is tried on the least that `narrow` allows.
 proof fn entailment_is_complete(narrow: Conditions, wide: Conditions) {
   claim if allows_no_more(narrow, wide) { narrow.entails(wide) }

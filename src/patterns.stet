@@ -31,6 +31,30 @@ pub spec fn allow_no_more(narrow: [Pattern], wide: [Pattern]) -> Bool {
   }
 }
 
+// The two lists come to the same alternatives when their sets are spelled out.
+pub spec fn spell_the_same(a: [Pattern], b: [Pattern]) -> Bool {
+  opaque
+
+  every spelling: List<Char> { have_spelling(a, spelling) == have_spelling(b, spelling) }
+}
+
+spec fn have_spelling(patterns: [Pattern], spelling: [Char]) -> Bool {
+  any pattern in patterns {
+    pattern.slots.size == spelling.size and pattern.fits(spelling)
+  }
+}
+
+pub proof fn same_spellings_fit_the_same_words(a: [Pattern], b: [Pattern], word: List<Char>) {
+  require spell_the_same(a, b)
+  claim any_fits(a, word) == any_fits(b, word)
+
+  if (a + b).first_where(pattern => pattern.fits(word)) is some(pattern) {
+    spelling = word[..pattern.slots.size].list()
+    prove have_spelling(a, spelling) or have_spelling(b, spelling)
+    prove have_spelling(a, spelling) and have_spelling(b, spelling)
+  }
+}
+
 // Returns none if one of the patterns has no word in common with the other.
 pub fn each_shared_with(patterns: [Pattern], other: Pattern) -> List<Pattern>? {
   claim (result is not none) == every pattern in patterns { pattern.can_fit_with(other) }

@@ -46,6 +46,8 @@ pub fn Place.pattern(self, spelling: [Symbol]) -> Pattern {
 }
 
 pub fn Place.plain(self, spelling: Str) -> Pattern {
+  claim result.is_just(@turned(letters_of(spelling)))
+
   @pattern(spelling.char_list().map(letter => Symbol.letter(letter)))
 }
 
@@ -63,6 +65,8 @@ pub fn Place.spelling_of(self, pattern: Pattern) -> Text? {
 pub fn Place.extends(self, long: Str, short: Str) -> Bool {
   claim result == @turned(letters_of(short)).is_prefix_of(@turned(letters_of(long)))
 
+  proof starts_with_letters(long, short)
+  proof ends_with_letters(long, short)
   if self is :beginning { long.starts_with(short) } else { long.ends_with(short) }
 }
 
@@ -103,10 +107,28 @@ pub inline fn Place.cut(self, form: Str) -> (Str, Str) {
 
 fn cut_after_last(form: Str, set: Letters) -> (Str, Str) {
   from form
+  claim letters_of(result.0) + letters_of(result.1) == letters_of(form)
+  claim every letter in letters_of(result.1) { not set.members.has(letter) }
+  claim letters_of(result.0).last() is none
+    or (letters_of(result.0).last() is some(last) and set.members.has(last))
 
-  var seen = form, rest = form
-  while Place.ending.take_letter(edit rest) is some(letter) and not set.has(letter) { seen = rest }
+  var seen = form
+  loop {
+    decreases seen.size
+    invariant seen.size <= form.size and seen == form.bytes[..seen.size]
+    invariant letters_of(seen).is_prefix_of(letters_of(form))
+    invariant every at in letters_of(seen).size..letters_of(form).size {
+      not set.members.has(letters_of(form)[at])
+    }
 
+    var rest = seen
+    letter = rest.next_back() else break
+    proof has_last_letter(seen, rest, letter)
+    if set.has(letter) { break }
+    seen = rest
+  }
+
+  proof letters_join(form, seen, form[seen.size..])
   (seen, form[seen.size..])
 }
 
@@ -132,7 +154,21 @@ fn Place.take_letter(self, edit rest: Str) -> Char? {
     :ending | :last(_) => {
       letter = try rest.next_back()
       proof has_last_letter(old rest, rest, letter)
+      proof reversed_join(letters_of(rest), [letter])
       letter
     }
   }
+}
+
+pub fn add_letter(edit text: Text, letter: Char) {
+  claim letters_of(text) == letters_of(old text) + [letter]
+
+  text.push_char(letter)
+}
+
+pub fn add_letters(edit text: Text, more: Str) {
+  claim letters_of(text) == letters_of(old text) + letters_of(more)
+
+  text.add(more)
+  proof letters_join(text, old text, more)
 }

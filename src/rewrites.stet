@@ -1,4 +1,6 @@
 // A rule's change, once its sets have been looked up.
+part proofs/rewrites
+
 import ./changes { Change }
 import ./letters { Symbol }
 import ./patterns { Pattern }
@@ -46,6 +48,8 @@ fn pieces(spelling: [Symbol], slots: [Symbol]) -> List<Piece>? {
 
 // Takes every sign in the change for a letter.
 pub fn Rewrite.plain(change: Change) -> Rewrite {
+  claim result.is_plain(change)
+
   (place, removed) = change.remove.parts()
   Rewrite {
     place,
@@ -61,40 +65,64 @@ pub fn Rewrite.apply(self, form: Str) -> Text? {
   claim if result is some(changed) { letters_of(changed) == @respelled(form) }
 
   rest = try @place.strip(form, @removed)
+  proof reversed_twice(letters_of(rest))
+  prove letters_of(rest) == @kept(form)
   var changed = ""
   @write(@prefix, form, edit changed)
-  changed.add(rest)
+  places.add_letters(edit changed, rest)
   @write(@suffix, form, edit changed)
-  changed.add(@place.cut(form).1)
+  places.add_letters(edit changed, @place.cut(form).1)
   changed
 }
 
 fn Rewrite.write(self, spelling: [Piece], form: Str, edit changed: Text) {
-  for piece in spelling {
-    changed.push_char(match piece {
+  proved require @applies_to(form), are_drawn_from(spelling, @removed.slots.size)
+  claim letters_of(changed) == letters_of(old changed) + written(spelling, @place.view(form))
+
+  for at, piece in spelling {
+    invariant letters_of(changed)
+      == letters_of(old changed) + written(spelling[..at], @place.view(form))
+
+    places.add_letter(edit changed, match piece {
       :letter(letter) => letter
       :kept(slot) => @place.letter_at(form, slot)
     })
   }
 }
 
+// A change with no sets applies to the same forms as its bytes do, and gives the same spelling.
+pub proof fn a_plain_change_is_made_as_given(change: Change, form: Str) {
+  claim Rewrite.plain(change).applies_to(form) == change.remove.is_part_of(form)
+  claim if Rewrite.plain(change).apply(form) is some(made) and change.apply(form) is some(given) {
+    made == given
+  }
+
+  rewrite = Rewrite.plain(change)
+  plain_removals_agree(rewrite, change, form)
+  if rewrite.apply(form) is some(made) and change.apply(form) is some(given) {
+    plain_spellings_agree(rewrite, change, form, given)
+    places.same_letters_are_the_same_text(made, given)
+  }
+}
+
 pub spec fn Rewrite.applies_to(self, form: Str) -> Bool { @removed.fits(@place.view(form)) }
 
+// Every letter that isn't removed stays as it was, and in order.
 spec fn Rewrite.respelled(self, form: Str) -> [Char] {
   require @applies_to(form)
 
-  letters = letters_of(form)
+  written(@prefix, @place.view(form))
+    + @kept(form)
+    + written(@suffix, @place.view(form))
+    + letters_of(form)[@place.reach(form)..]
+}
+
+spec fn Rewrite.kept(self, form: Str) -> [Char] {
+  require @applies_to(form)
+
   count = @removed.slots.size
-  prefix = written(@prefix, @place.view(form))
-  suffix = written(@suffix, @place.view(form))
-  match @place {
-    :beginning => prefix + letters[count..] + suffix
-    :ending => prefix + letters[..letters.size - count] + suffix
-    :last(_) => {
-      end = @place.reach(form)
-      prefix + letters[..end - count] + suffix + letters[end..]
-    }
-  }
+  letters = letters_of(form)
+  if @place is :beginning { letters[count..] } else { letters[..@place.reach(form) - count] }
 }
 
 spec fn written(spelling: [Piece], seen: [Char]) -> [Char] {

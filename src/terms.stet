@@ -112,6 +112,28 @@ pub spec fn Terms.allow_no_more_than(self, other: Terms) -> Bool {
   }
 }
 
+pub spec fn Terms.spell_the_same_as(self, other: Terms) -> Bool {
+  @list.size == other.list.size and every at, term in @list {
+    term.place == other.list[at].place
+      and patterns.spell_the_same(term.spellings, other.list[at].spellings)
+  }
+}
+
+pub proof fn same_spellings_allow_the_same(a: Terms, b: Terms) {
+  require a.spell_the_same_as(b)
+  claim every place: Place {
+    every word: List<Char> { a.allow(place, word) == b.allow(place, word) }
+  }
+
+  prove every at in 0..a.list.size {
+    every word: List<Char> {
+      any_fits(a.list[at].spellings, word) == any_fits(b.list[at].spellings, word)
+    }
+  } by {
+    patterns.same_spellings_fit_the_same_words(a.list[at].spellings, b.list[at].spellings, word)
+  }
+}
+
 spec fn are_spelled(spellings: [Pattern], texts: [Text], place: Place) -> Bool {
   spellings.size == texts.size
     and every at, text in texts { spellings[at].is_just(place.turned(letters_of(text))) }
