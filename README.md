@@ -71,6 +71,7 @@ Write it as text for `parse`, or start from `Grammar()` and make the calls, or m
 | Line | Call | Meaning |
 |-|-|-|
 | `feature number: sg pl` | `add_feature` | A feature and its values. No two features, values or classes share a name. |
+| `letters V: a e i o u` | `add_letters` | A set of letters, which a rule writes as `<V>`. Its name has no `<`, `>` or `=`, and may also be that of a feature, value or class. |
 | `class verb: present\|past person, participle` | `add_class` | A class and its cells: here each person of two tenses, and one participle. |
 | `class strong is verb` | `add_class` | A subclass of one or more parents. It has their cells, and may add more after a colon. |
 | `block ending` | `add_block` | A block. Blocks apply in order, each to the form that the last one left. |
@@ -87,16 +88,94 @@ All of a rule's conditions have to hold. A rule with none matches everything.
 | `pl`, `nom\|acc` | the cell has that value, or one of those |
 | `*y`, `*s\|*x` | the form so far ends that way |
 | `a*`, `a*\|e*` | the form so far begins that way |
+| `*<C>y`, `<V>*\|h*` | the same, where each set stands for any one of its letters |
+| `last<V>=e\|i`, `last<V>=<Front>` | the form so far, cut off after its last letter from V, ends that way. It doesn't hold if there's no such letter |
 
 | Action | In a call | Meaning |
 |-|-|-|
 | `*s`, `more *`, `ge*t` | `:change(Change { prefix: "ge", suffix: "t" })` | Adds an ending, a beginning or both. |
 | `*y -> *ies`, `ki* -> vi*` | `:change(Change { remove: :ending("y"), suffix: "ies" })` | Alters one end. What it removes counts as a condition. |
+| `*<C> -> *<C><C>ed` | `:change_with_sets(Change { remove: :ending("<C>"), suffix: "<C><C>ed" })` | A set on the left removes whichever of its letters is there. On the right it's that same letter, so it has to be on the left exactly once. |
+| `last<V>=au -> äu`, `last<V>=e ->` | `:change_inside(InnerChange { set: "V", remove: "au", insert: "äu" })` | Replaces the spelling that ends at the last letter from V. Both sides may hold sets, and the left counts as a condition. |
 | `*` | `:change(Change {})` | Changes nothing, and so keeps wider rules from applying. |
 | `like dat` | `:like("dat")` | Does what this block would do with those values instead, even if the word has no such cell. |
 | `same as participle -person` | `:same_as("participle -person")` | Takes that cell's whole form, even a listed one. The word has to have the cell. Here or after `like`, `-person` drops a feature. |
 
-In text, a condition can't hold a colon. An action with a `*` can't hold `|`, `→` or a `>` that isn't part of its one `->`, and can't begin with `like` or `same as` and then a blank. So slips such as `*y => ies` and `same as sg *s` are refused. If those are letters of your words, use `add_rule`, which takes any spelling. A line that two colons could divide, such as `rule pl *a:: *t`, is refused. If you mean the first, put a space before it.
+In text, a condition can't hold a colon. A change can't hold `|`, `→` or a `>` that neither closes a set nor is part of its one `->`, and can't begin with `like` or `same as` and then a blank. So slips such as `*y => ies` and `same as sg *s` are refused. If those are letters of your words, use `add_rule` with `:change`, which takes any spelling. In every other change, and in conditions, a `<` has to begin a set. A line that two colons could divide, such as `rule pl *a:: *t`, is refused. If you mean the first, put a space before it.
+
+## Kinds of letters
+English doubles a consonant, Turkish picks an ending by the last vowel, and German changes that vowel:
+
+```stet
+import local/wordforms
+
+const doubling = """
+  letters V: a e i o u
+  letters C: b c d f g h j k l m n p q r s t v w x y z
+  letters D: b d g l m n p r t
+  feature tense: present past
+  class verb: tense
+
+  block ending
+    rule past: *ed
+    rule past *<C><V><C>: *<D> -> *<D><D>ed
+
+  word stop: verb
+  word fix: verb
+  """
+
+const harmony = """
+  letters V: a ı o u e i ö ü
+  letters Front: e i ö ü
+  feature number: sg pl
+  class noun: number
+
+  block number
+    rule pl: *lar
+    rule pl last<V>=<Front>: *ler
+
+  word ev: noun
+  word kitap: noun
+  """
+
+const umlaut = """
+  letters U: a o u
+  feature number: sg pl
+  class noun: number
+
+  block stem
+    rule pl: last<U>=a -> ä
+    rule pl: last<U>=o -> ö
+    rule pl: last<U>=u -> ü
+    rule pl: last<U>=au -> äu
+
+  block ending
+    rule pl: *e
+
+  word Baum: noun
+  """
+
+fn main() {
+  english = wordforms.parse(doubling)
+  Console.print("{english.form("stop", "past")} {english.form("fix", "past")}")
+
+  turkish = wordforms.parse(harmony)
+  Console.print("{turkish.form("ev", "pl")} {turkish.form("kitap", "pl")}")
+
+  Console.print("{wordforms.parse(umlaut).derive("Baum", "pl")}")
+}
+```
+```text
+stopped fixed
+evler kitaplar
+Baum (pl): Bäume
+  block stem [pl: last<U>=au -> äu] gives Bäum
+  block ending [pl: *e] gives Bäume
+```
+
+**A letter is one Unicode code point.** So `ch` is two letters, and can't be in a set. `ä` is one letter if it's precomposed, as in NFC, and two if it's `a` and a combining mark. Stems and listed forms are always literal.
+
+A rule is refused if one of its alternatives can never have what it removes from that place. If only some spellings can, it asks for just those, so the doubling rule above asks for `*<C><V><D>`. Each spelling in a `last<V>=` term has to be sure to end in a letter of V, and a rule may have one such term for each set. A change inside a word is its block's one change, so the ending above takes another block.
 
 ## Taking the rules of a cell that a word lacks
 A Latin deponent verb has only active cells, and takes the passive endings:
@@ -131,6 +210,8 @@ The block's rules compete in `passive p1` as they would in any cell, with the wo
 ## Which rule wins
 One rule is *narrower* than another if it asks for all that the other does, and more: a further condition, a subclass, fewer alternatives, or a longer ending or beginning. The winner has to be narrower than every other rule that matches. Conditions aren't counted, so `neuter pl` ties with `third pl acc`. To settle that, add a rule for `third neuter pl acc`. If no rule matches in one of the word's cells, the block does nothing. A word's stems compete in the same way, and so do its listed forms.
 
+A set counts as all its alternatives spelled out, so `*<V>y` ties with `*ay|*ey|*iy|*oy|*uy`. `last` terms about the same set are compared as endings are. They're compared apart from endings and from terms about other sets, so `*<Hard>` ties with `last<V>=<Front>`.
+
 Spellings are compared exactly, so use one letter case and one Unicode normal form throughout.
 
 ## What's proved
@@ -139,7 +220,9 @@ These hold for every grammar. They start from what your phrases were read as, si
 - **Listed forms.** If you ask for a cell that has a listed form, you get the narrowest such form, whatever the rules say. The only thing that can stop it is a tie among the listed forms.
 - **One rule from each block.** A derivation has at most one respelling step from each block. Each such step is what that block's winner makes of the form so far, and redoing the steps from the word's name gives the form that's returned.
 - **Winners and ties.** A winner matches, and is narrower than every other match. If some rules match and none is the narrowest, there's a tie, and only then. It names just the matches that no other is narrower than, and you get no form.
-- **Narrowness.** A rule is narrower than another exactly when the other allows all the classes, values, beginnings and endings that it does, and more. Those four are compared one at a time.
+- **Narrowness.** A rule is narrower than another exactly when the other allows all the classes, values, beginnings, endings and spellings at each set's last letter that it does, and more. Those are compared one at a time.
+- **Sets.** Two conditions that differ only in how far their sets are spelled out match the same forms, and compare alike with every other rule.
+- **Changes.** A change leaves every letter outside what it removes as it was, and in order. A rule matches only those forms that its conditions allow and that have what it removes.
 - **Order.** Adding the same rules, stems and listed forms to a grammar in any order gives every cell of every word the same form, or the same obstacle.
 - **Deferring.** After a `like`, a block does just what it would for the other combination, whether or not the word has it. If one or more `like`s end outside the word's cells and no rule matches there, that's a missing cell, and they cause no other. A circle is reported wherever it runs.
 - **Borrowing.** A cell that gets as far as a `same as` has exactly its source's form, and lacks one only if the source does. An obstacle among its stems or in an earlier block stops it first. A circle is reported, and so is a cell that the word lacks.
@@ -150,10 +233,12 @@ These hold for every grammar. They start from what your phrases were read as, si
 src/meaning.stet says in a page what a grammar means, and each form and obstacle is proved to be the one that it gives.
 
 ## What's only tested
-- Reading: `parse`, `add_feature`, what a phrase names, and which definitions are accepted.
+- Reading: `parse`, `add_feature`, `add_letters`, what a phrase or a spelling with sets names, which removed letter a set on the right stands for, and which definitions are accepted.
 - A derivation's `deferred` and `borrowed` steps, and that its steps stay the same when rules are reordered.
 - The order of the rows that are returned, a rule's label, and how everything is printed.
 
-Besides examples, random grammars are compared with a slow, separate model, step by step, and are shuffled to see that whole derivations stay the same. Random rules are read as text and compared with their calls, and random families of classes are checked for their cells and rules.
+Besides examples, random grammars are compared with a slow, separate model, step by step, and are shuffled to see that whole derivations stay the same. Random rules with sets are compared with a model that spells them out. Random rules are read as text and compared with their calls, and random families of classes are checked for their cells and rules.
 
 test/large.stet tries 100,000 words, 10,000 rules in a block, a table of 65,536 cells, and circles as long, inside a word's cells and outside them. Each takes about a second or less when built. Every rule is tested for each form, so time grows with the number of rules. A chain of `like`s takes time and memory for each combination that it visits, and rules that are written to count can visit them all, however few cells the word has. Four million took 20 s and 10 GB. The time to load a block grows with the square of its rules, and is about 5 s for 40,000. The same goes for one word's listed forms, and for one class's phrases of cells, which are compared again for each word.
+
+Sets aren't spelled out to compare two rules, but only split where the other rule divides them. test/large.stet tries a pattern of 200 sets against 201 alternatives, and 1,000 words among sets of 11,172 letters, at about 2 s each. Alternatives that are written to overlap in many independent ways can still double the time with each one that's added.
