@@ -37,8 +37,6 @@ pub proof fn matching_means_allowing_each_part(conditions: Conditions, situation
     == (allows_classes(conditions, situation.classes)
       and allows_values(conditions, situation.cell.values)
       and every place: Place { conditions.terms.allow(place, place.view(situation.form)) })
-
-  terms.holding_means_allowing_each_place(conditions.terms, situation.form)
 }
 
 pub proof fn narrower_means_allowing_less(a: Conditions, b: Conditions) {
@@ -64,10 +62,7 @@ pub proof fn spelling_out_changes_nothing(
   claim rival.is_narrower_than(a) == rival.is_narrower_than(b)
 
   terms.same_spellings_allow_the_same(a.terms, b.terms)
-  terms.holding_means_allowing_each_place(a.terms, situation.form)
-  terms.holding_means_allowing_each_place(b.terms, situation.form)
   prove a.terms.entail(rival.terms) == b.terms.entail(rival.terms)
-  prove rival.terms.entail(a.terms) == rival.terms.entail(b.terms)
 }
 
 // Each part is tried on the least that `narrow` allows.

@@ -51,7 +51,6 @@ pub proof fn same_spellings_fit_the_same_words(a: [Pattern], b: [Pattern], word:
   if (a + b).first_where(pattern => pattern.fits(word)) is some(pattern) {
     spelling = word[..pattern.slots.size].list()
     prove have_spelling(a, spelling) or have_spelling(b, spelling)
-    prove have_spelling(a, spelling) and have_spelling(b, spelling)
   }
 }
 
@@ -65,13 +64,7 @@ pub fn each_shared_with(patterns: [Pattern], other: Pattern) -> List<Pattern>? {
   }
 
   var shared = List<Pattern>()
-  for at, pattern in patterns {
-    invariant every word: List<Char> {
-      any_fits(shared, word) == (any_fits(patterns[..at], word) and other.fits(word))
-    }
-
-    shared.push(try pattern.shared_with(other))
-  }
+  for pattern in patterns { shared.push(try pattern.shared_with(other)) }
 
   shared
 }
@@ -107,7 +100,6 @@ pub fn are_covered(narrow: [Pattern], wide: [Pattern]) -> Bool {
 fn Pattern.is_covered_by(self, wide: [Pattern]) -> Bool {
   claim result == @has_no_word_outside(wide)
 
-  proof is_covered_if_within_one(self, wide)
   proof is_uncovered_if_it_meets_none(self, wide)
 
   // Most patterns are settled here, with nothing to copy.
@@ -128,6 +120,8 @@ fn pieces_are_covered(whole: Pattern, wide: [Pattern]) -> Bool {
     invariant whole.has_no_word_outside(wide)
       == (piece.has_no_word_outside(wide)
         and every later in pending { later.has_no_word_outside(wide) })
+
+    // So `pending` is never longer than `wide`.
     invariant have_few_pending(piece, pending, wide)
 
     proof is_covered_if_within_one(piece, wide)

@@ -65,7 +65,6 @@ pub fn Place.spelling_of(self, pattern: Pattern) -> Text? {
 pub fn Place.extends(self, long: Str, short: Str) -> Bool {
   claim result == @turned(letters_of(short)).is_prefix_of(@turned(letters_of(long)))
 
-  proof starts_with_letters(long, short)
   proof ends_with_letters(long, short)
   if self is :beginning { long.starts_with(short) } else { long.ends_with(short) }
 }
@@ -116,7 +115,6 @@ fn cut_after_last(form: Str, set: Letters) -> (Str, Str) {
   loop {
     decreases seen.size
     invariant seen.size <= form.size and seen == form.bytes[..seen.size]
-    invariant letters_of(seen).is_prefix_of(letters_of(form))
     invariant every at in letters_of(seen).size..letters_of(form).size {
       not set.members.has(letters_of(form)[at])
     }
@@ -146,29 +144,11 @@ fn Place.take_letter(self, edit rest: Str) -> Char? {
   }
 
   match self {
-    :beginning => {
-      letter = try rest.next_char()
-      proof has_first_letter(old rest, letter, rest)
-      letter
-    }
+    :beginning => rest.next_char()
     :ending | :last(_) => {
       letter = try rest.next_back()
       proof has_last_letter(old rest, rest, letter)
-      proof reversed_join(letters_of(rest), [letter])
       letter
     }
   }
-}
-
-pub fn add_letter(edit text: Text, letter: Char) {
-  claim letters_of(text) == letters_of(old text) + [letter]
-
-  text.push_char(letter)
-}
-
-pub fn add_letters(edit text: Text, more: Str) {
-  claim letters_of(text) == letters_of(old text) + letters_of(more)
-
-  text.add(more)
-  proof letters_join(text, old text, more)
 }

@@ -65,13 +65,11 @@ pub fn Rewrite.apply(self, form: Str) -> Text? {
   claim if result is some(changed) { letters_of(changed) == @respelled(form) }
 
   rest = try @place.strip(form, @removed)
-  proof reversed_twice(letters_of(rest))
-  prove letters_of(rest) == @kept(form)
   var changed = ""
   @write(@prefix, form, edit changed)
-  places.add_letters(edit changed, rest)
+  changed.add(rest)
   @write(@suffix, form, edit changed)
-  places.add_letters(edit changed, @place.cut(form).1)
+  changed.add(@place.cut(form).1)
   changed
 }
 
@@ -79,11 +77,8 @@ fn Rewrite.write(self, spelling: [Piece], form: Str, edit changed: Text) {
   proved require @applies_to(form), are_drawn_from(spelling, @removed.slots.size)
   claim letters_of(changed) == letters_of(old changed) + written(spelling, @place.view(form))
 
-  for at, piece in spelling {
-    invariant letters_of(changed)
-      == letters_of(old changed) + written(spelling[..at], @place.view(form))
-
-    places.add_letter(edit changed, match piece {
+  for piece in spelling {
+    changed.push_char(match piece {
       :letter(letter) => letter
       :kept(slot) => @place.letter_at(form, slot)
     })

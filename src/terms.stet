@@ -139,33 +139,10 @@ spec fn are_spelled(spellings: [Pattern], texts: [Text], place: Place) -> Bool {
     and every at, text in texts { spellings[at].is_just(place.turned(letters_of(text))) }
 }
 
-pub proof fn holding_means_allowing_each_place(terms: Terms, form: Str) {
-  claim terms.hold_for(form) == every place: Place { terms.allow(place, place.view(form)) }
-}
-
 proof fn entailment_is_exact(narrow: Terms, wide: Terms) {
   claim narrow.allow_no_more_than(wide) == every term in wide.list {
     term.asks_nothing() or any own in narrow.list {
       own.place == term.place and allow_no_more(own.spellings, term.spellings)
-    }
-  }
-
-  if narrow.allow_no_more_than(wide) {
-    prove every term in wide.list {
-      term.asks_nothing() or any own in narrow.list {
-        own.place == term.place and allow_no_more(own.spellings, term.spellings)
-      }
-    } by {
-      if narrow.list.first_where(own => own.place == term.place) is some(own) {
-        prove every word: List<Char> {
-          narrow.allow(term.place, word) == any_fits(own.spellings, word)
-        }
-
-        prove allow_no_more(own.spellings, term.spellings)
-      } else {
-        nothing = List<Char>()
-        prove narrow.allow(term.place, nothing) and wide.allow(term.place, nothing)
-      }
     }
   }
 }

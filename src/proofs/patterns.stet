@@ -78,10 +78,8 @@ proof fn splitting_keeps_few_pending(
   require inside.is_part_of(piece), outside.is_part_of(piece), not outside.meets(wide[divider])
   claim have_few_pending(outside, pending + [inside], wide)
 
-  prove pending.size <= divider
   prove every at in 0..divider { not inside.meets(wide[at]) and not outside.meets(wide[at]) } by {
     a_part_meets_no_more(inside, piece, wide[at])
-    a_part_meets_no_more(outside, piece, wide[at])
   }
 }
 

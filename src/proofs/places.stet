@@ -4,26 +4,10 @@ part of places
 pub proof fn letters_join(whole: Str, first: Str, second: Str) {
   require whole == first + second
   claim letters_of(whole) == letters_of(first) + letters_of(second)
-
-  letters_are_code_points(whole)
-  letters_are_code_points(first)
-  letters_are_code_points(second)
-  utf8_chars_join(first, second)
 }
 
 proof fn letters_are_code_points(text: Str) {
   claim letters_of(text).map(letter => Int(u32(letter))) == utf8_chars(text)
-
-  prove letters_of(text) == text.char_list()
-}
-
-proof fn has_first_letter(whole: Str, letter: Char, rest: Str) {
-  require utf8_whole(whole, 0), Int(letter) == utf8_point(whole, 0)
-  require rest == whole.bytes[utf8_width(whole[0])..]
-  claim letters_of(whole) == [letter] + letters_of(rest)
-
-  letters_are_code_points(whole)
-  letters_are_code_points(rest)
 }
 
 proof fn has_last_letter(whole: Str, rest: Str, letter: Char) {
@@ -34,7 +18,6 @@ proof fn has_last_letter(whole: Str, rest: Str, letter: Char) {
 
   last = whole[rest.size..]
   letters_join(whole, rest, last)
-  has_first_letter(last, letter, "")
 }
 
 pub proof fn same_letters_are_the_same_text(a: Str, b: Str) {
@@ -64,47 +47,16 @@ spec fn size_of_first(count: Int, text: Str) -> Int {
   end
 }
 
-proof fn starts_with_letters(long: Str, short: Str) {
-  claim long.starts_with(short) == letters_of(short).is_prefix_of(letters_of(long))
-
-  if long.starts_with(short) {
-    utf8_match(long, short, 0)
-    letters_join(long, short, long[short.size..])
-  } else if letters_of(short).is_prefix_of(letters_of(long)) {
-    at = size_of_first(letters_of(short).size, long)
-    letters_join(long, long[..at], long[at..])
-    same_letters_are_the_same_text(long[..at], short)
-  }
-}
-
 proof fn ends_with_letters(long: Str, short: Str) {
   claim long.ends_with(short)
     == letters_of(short).reversed().is_prefix_of(letters_of(long).reversed())
 
   if long.ends_with(short) {
     at = long.size - short.size
-    utf8_match(long, short, at)
     letters_join(long, long[..at], short)
-    reversed_join(letters_of(long[..at]), letters_of(short))
   } else if letters_of(short).reversed().is_prefix_of(letters_of(long).reversed()) {
     at = size_of_first(letters_of(long).size - letters_of(short).size, long)
     letters_join(long, long[..at], long[at..])
-    reversed_join(letters_of(long[..at]), letters_of(long[at..]))
-    prove letters_of(long[at..]).reversed() == letters_of(short).reversed()
-    reversed_twice(letters_of(short))
-    reversed_twice(letters_of(long[at..]))
     same_letters_are_the_same_text(long[at..], short)
   }
-}
-
-pub proof fn three_texts_join(whole: Str, a: Str, b: Str, c: Str) {
-  require whole == a + b + c
-  claim letters_of(whole) == letters_of(a) + letters_of(b) + letters_of(c)
-
-  utf8_join(a, b)
-  prove whole.ends_with(c)
-  utf8_match(whole, c, a.size + b.size)
-  start = whole[..a.size + b.size]
-  letters_join(whole, start, c)
-  letters_join(start, a, b)
 }

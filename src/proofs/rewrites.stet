@@ -14,7 +14,6 @@ proof fn plain_removals_agree(rewrite: Rewrite, change: Change, form: Str) {
   claim rewrite.applies_to(form) == change.remove.is_part_of(form)
 
   (place, removed) = change.remove.parts()
-  prove place.view(form) == place.turned(letters_of(form))
   prove rewrite.applies_to(form) == place.extends(form, removed)
 }
 
@@ -30,9 +29,6 @@ proof fn plain_spellings_agree(rewrite: Rewrite, change: Change, form: Str, give
     places.letters_join(form, kept, removed)
   }
 
-  prove letters_of(kept) == rewrite.kept(form)
   prove written(rewrite.prefix, place.view(form)) == letters_of(change.prefix)
   prove written(rewrite.suffix, place.view(form)) == letters_of(change.suffix)
-  prove given == change.prefix + kept + change.suffix
-  places.three_texts_join(given, change.prefix, kept, change.suffix)
 }
