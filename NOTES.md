@@ -1,7 +1,7 @@
 # Notes
 
 ## Open questions about the spec
-- Should a rule be refused if its terms about different places can't all hold, as in `rule *a: last<V>=e -> i`? For now it loads and never matches. What a change removes is only checked against the term about the same end or the same set, since those are compared apart.
+None.
 
 ## Rules that must always hold
 1. An irregular form that I list always beats the general rules.
@@ -14,6 +14,8 @@
 8. A `like` that leads outside my word's cells and finds no rule is reported. So is a `same as` that leads outside them.
 9. A condition with sets matches, wins and ties exactly as its alternatives would if I spelled them out.
 10. A change leaves every letter outside what it removes as it was, and in order.
+11. Adding a compound, or a form to one, changes no other word.
+12. A grammar without compounds pays nothing for them: it has the same derivations and the same speed.
 
 ## Other rules
 - A class doesn't outrank a feature, so `neuter` against `noun pl` is a tie.
@@ -40,4 +42,9 @@
 - Any run of blanks may part `same` from `as`, so `same  as sg *s` is refused as `same as sg *s` is.
 - A word needs at least one cell. `class adverb:` gives one cell with no features, which is asked for by `""`. Such a bare colon is refused on a class whose parents inflect, as in `class strong is verb:`.
 - A printed table shows a control character as U+FFFD, and leaves out direction marks. Its `rows` have the exact forms.
-- Two words or two blocks can't share a name. Give homonyms different names, and each a `stem:` with no values.
+- A compound's `same as` borrows the compound's form, as rule 6 says. So a form that I list for its `past` is also its `pp` under `rule pp: same as past`, with nothing around it and no `compound` step. That's so unless the compound or its base lists a `pp`.
+- A tie among a compound's own forms is its obstacle, even if its base has a form there. A tie among the base's is none where the compound lists a form.
+- A compound with two empty parts still gets its `compound` step.
+- In a `compound` line, blanks inside the brackets are part of the base's name, and a `]` before the `[` is refused like any other second bracket.
+- A call can't add a compound with an empty name either, or a stem to a compound.
+- Two words or two blocks can't share a name, and a compound counts as a word. Give homonyms different names, and each a `stem:` with no values.
