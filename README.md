@@ -175,7 +175,7 @@ Baum (pl): Bäume
 
 **A letter is one Unicode code point.** So `ch` is two letters, and can't be in a set. `ä` is one letter if it's precomposed, as in NFC, and two if it's `a` and a combining mark. Stems and listed forms are always literal.
 
-A rule is refused if one of its alternatives can never have what it removes from that place. If only some spellings can, it asks for just those, so the doubling rule above asks for `*<C><V><D>`. Each spelling in a `last<V>=` term has to be sure to end in a letter of V, and a rule may have one such term for each set. A change inside a word is its block's one change, so the ending above takes another block.
+A rule is refused if one of its alternatives can never have what it removes from that place. If only some spellings can, it asks for just those, so the doubling rule above asks for `*<C><V><D>`. Terms about different places aren't checked against each other, so `rule *a: last<V>=e -> i` loads, and never matches. Each spelling in a `last<V>=` term has to be sure to end in a letter of V, and a rule may have one such term for each set. A change inside a word is its block's one change, so the ending above takes another block.
 
 ## Taking the rules of a cell that a word lacks
 A Latin deponent verb has only active cells, and takes the passive endings:

@@ -166,6 +166,11 @@ test "what a change inside a word removes narrows the term about its set" {
   expect noun(rules, "ata", "sg nom") == "ata"
 }
 
+test "a rule whose terms about two places can't both hold loads, and never matches" {
+  word = each("ata", "ede", "eda", "ade")
+  expect noun("rule *a: last<V>=e -> i", word, "sg nom") == word
+}
+
 test "a malformed change inside a word is refused" {
   (rule, problem) = each(
     ("last<V>=a: last<V>=e -> i", "[last<V>=a: last<V>=e -> i] asks for words that lack what"),
