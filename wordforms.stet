@@ -7,6 +7,7 @@ part proofs/additions
 
 import ./src/cells
 import ./src/changes
+import ./src/compounds { Compound }
 import ./src/conditions { Conditions }
 import ./src/contest { Contest, Entry }
 import ./src/derivation
@@ -206,6 +207,18 @@ pub fn Grammar.add_word(edit self, name: Str, classes: [Text]) fails Problem {
   @lexicon[name] = Word { name, classes: lineage.classes, grids: lineage.grids }
 }
 
+// Adds a word that inflects as `base` does, with `before` and `after` around each finished form.
+// It follows the stems and forms that the base gets later, too.
+pub fn Grammar.add_compound(edit self, name: Str, base: Str, before: Str = "", after: Str = "")
+    fails Problem {
+  if name.is_empty() { fail :expected("a name for the compound") }
+  if @lexicon.has(name) { fail :already_defined(name) }
+  inner = @word(base)
+  if inner.compound is not none { fail :base_is_compound(base) }
+  compound = Frozen.of(Compound { before, base, after })
+  @lexicon[name] = Word { name, classes: inner.classes, grids: inner.grids, compound }
+}
+
 // Gives the blocks another stem to start from, in the cells that match `when`.
 pub fn Grammar.add_stem(edit self, word: Str, when: Str, stem: Str) fails Problem {
   spec before = (old @lexicon)[word]
@@ -218,11 +231,13 @@ pub fn Grammar.add_stem(edit self, word: Str, when: Str, stem: Str) fails Proble
 
   claim if fails { identical(self, old self) } else { @differs_only_in(word, old self) }
 
+  if @word(word).compound is not none { fail :stem_for_compound(word) }
   entry = @listing(word, when, stem)
   @lexicon[word].stems.add(entry)
 }
 
-// Lists a finished, irregular form for the cells that match `when`. No rule applies to it.
+// Lists a finished, irregular form for the cells that match `when`. No rule applies to it. A
+// compound's is its whole form, and comes before any of its base's.
 pub fn Grammar.add_form(edit self, word: Str, when: Str, form: Str) fails Problem {
   spec before = (old @lexicon)[word]
 
@@ -298,7 +313,7 @@ pub fn Grammar.derive(self, word: Str, features: Str) -> Derivation fails Proble
   entry = @word(word)
   cell = @vocabulary.cell(features)
   if not entry.has_cell(cell) { fail :no_such_cell(word, features) }
-  engine.derive(@blocks, entry, cell)
+  engine.derive(@blocks, entry, @base_of(entry), cell)
 }
 
 // Returns the derivation of every cell of a word. An obstacle in one doesn't hide the others.
@@ -311,7 +326,8 @@ pub fn Grammar.paradigm(self, word: Str) -> Paradigm fails Problem {
     every row in result.rows { engine.is_right(row, @blocks, @lexicon[word]) }
   }
 
-  paradigm.build(@blocks, @word(word))
+  entry = @word(word)
+  paradigm.build(@blocks, entry, @base_of(entry))
 }
 
 // Checks the whole grammar, and returns each cell of each word that has an obstacle.
@@ -327,7 +343,10 @@ pub fn Grammar.unresolved(self) -> List<Derivation> {
   claim every _, word in @lexicon { has_each_obstacle(result, @blocks, word) }
 
   var rows = List<Derivation>()
-  for _, word in @lexicon { rows.append(paradigm.build(@blocks, word).unresolved()) }
+  for _, word in @lexicon {
+    rows.append(paradigm.build(@blocks, word, @base_of(word)).unresolved())
+  }
+
   rows
 }
 
@@ -345,6 +364,12 @@ internal fn Grammar.inflects(self, classes: [Text]) -> Bool fails Problem {
 
 fn Grammar.word(self, name: Str) -> read Word fails Problem {
   @lexicon.get(name) else fail :unknown(:word, name)
+}
+
+// A word that's no compound is its own base.
+fn Grammar.base_of(self, word: Word) -> read Word {
+  compound = word.compound else return word
+  @lexicon.get(compound.base) else panic("a compound's base is never removed")
 }
 
 spec fn Grammar.differs_only_in(self, word: Str, earlier: Grammar) -> Bool {

@@ -4,9 +4,9 @@ import ./cells { Cell }
 pub data Derivation { word: Text, cell: Cell, steps: List<Step>, outcome: Outcome }
 pub type Outcome = form(Text) | unresolved(Obstacle)
 
-// A listed form, a stem or a rule that won, and what it did.
+// A listed form, a stem or a rule that won, or a compound's two parts, and what it did.
 pub data Step { stage: Stage, rule: Text, effect: StepEffect }
-pub type Stage = listed_forms | stems | block(Text)
+pub type Stage = listed_forms | stems | block(Text) | compound
 
 // After `deferred`, the same block is tried for the other cell. After `borrowed`, the derivation
 // starts over in the other cell.
@@ -52,6 +52,7 @@ pub Stage is Shown {
       :listed_forms => "listed forms"
       :stems => "stems"
       :block(name) => "block {name}"
+      :compound => "compound"
     }
   }
 }

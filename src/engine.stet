@@ -1,6 +1,7 @@
 // Builds one form of one word: from its listed form if it has one, and otherwise from a stem that
-// passes through each block in turn.
+// passes through each block in turn. A compound that lists none takes its base's.
 import ./cells { Cell, Grid, Redirect }
+import ./compounds { Compound }
 import ./conditions { Situation }
 import ./contest { Contest, Entry, order_is_ignored }
 import ./derivation { Derivation, Obstacle, Outcome, Stage, Step, Tie }
@@ -9,13 +10,15 @@ import ./regions
 import ./replay
 import ./rewrites { Rewrite }
 
-// The name is also the stem, wherever none of `stems` matches.
+// The name is also the stem, wherever none of `stems` matches. A compound has its base's classes
+// and grids, which never change. Its base's stems and listed forms may, so it has no copy of those.
 pub data Word {
   name: Text,
   classes: List<Text>,
   grids: List<Frozen<Grid>>,
   stems: Contest<Text> = Contest.new(),
   listed_forms: Contest<Text> = Contest.new(),
+  compound: Frozen<Compound>? = none,
 }
 
 pub fn Word.has_cell(self, cell: Cell) -> Bool { @grids.any(grid => grid.has(cell)) }
@@ -34,7 +37,8 @@ pub type Blocks = Map<Text, Contest<Action>>
 // Where a block, or a pass through all of them, leaves the word.
 pub type Progress = spelled(Text) | borrow_from(Cell) | stuck(Obstacle)
 
-pub fn derive(blocks: Blocks, word: Word, cell: Cell) -> Derivation {
+// `base` is the word that a compound is built on. Any other word is its own base.
+pub fn derive(blocks: Blocks, word: Word, base: Word, cell: Cell) -> Derivation {
   proved require word.has_cell(cell)
   proved require every _, rules in blocks { ask_for_what_they_remove(rules) }
   claim never panics
@@ -42,12 +46,18 @@ pub fn derive(blocks: Blocks, word: Word, cell: Cell) -> Derivation {
   claim result.cell == cell and is_right(result, blocks, word)
 
   var steps = List<Step>()
-  outcome = follow_borrowings(blocks, word, cell, edit steps)
+  outcome = follow_borrowings(blocks, word, base, cell, edit steps)
   Derivation { word: word.name, cell, steps, outcome }
 }
 
 // The loop ends because it never tries a cell twice, and a word has only so many.
-fn follow_borrowings(blocks: Blocks, word: Word, start: Cell, edit steps: List<Step>) -> Outcome {
+fn follow_borrowings(
+  blocks: Blocks,
+  word: Word,
+  base: Word,
+  start: Cell,
+  edit steps: List<Step>,
+) -> Outcome {
   proved require word.has_cell(start)
   proved require every _, rules in blocks { ask_for_what_they_remove(rules) }
   claim never panics
@@ -67,7 +77,7 @@ fn follow_borrowings(blocks: Blocks, word: Word, start: Cell, edit steps: List<S
     invariant every name: Text { changes_by(steps, name) == changes_by(old steps, name) }
 
     spec done = steps
-    progress = build(blocks, word, cell, edit steps)
+    progress = build(blocks, word, base, cell, edit steps)
     prove identical(steps, done + steps[done.size..])
     proof if (old steps).is_empty() {
       replay.add_cell(done, steps[done.size..], blocks, word, start, cell)
@@ -90,7 +100,31 @@ fn follow_borrowings(blocks: Blocks, word: Word, start: Cell, edit steps: List<S
   }
 }
 
-fn build(blocks: Blocks, word: Word, cell: Cell, edit steps: List<Step>) -> Progress {
+// Where a compound's base borrows, so does the compound, which may list a form for the source.
+fn build(blocks: Blocks, word: Word, base: Word, cell: Cell, edit steps: List<Step>) -> Progress {
+  compound = word.compound else return inflect(blocks, base, cell, edit steps)
+  if look_up(word, word.situation(cell), edit steps) is some(listed) { return listed }
+
+  progress = inflect(blocks, base, cell, edit steps)
+  :spelled(inner) = progress else return progress
+  form = compound.around(inner)
+  steps.push(Step { stage: :compound, rule: compound.text(), effect: :spelled(form) })
+  :spelled(form)
+}
+
+// Returns none if the word lists no form for the cell.
+fn look_up(word: Word, situation: Situation, edit steps: List<Step>) -> Progress? {
+  match word.listed_forms.decide(situation) {
+    :no_match => none
+    :tie(labels) => tied(:listed_forms, situation.cell, labels)
+    :winner(listed) => {
+      steps.push(Step { stage: :listed_forms, rule: listed.label, effect: :spelled(listed.effect) })
+      :spelled(listed.effect)
+    }
+  }
+}
+
+fn inflect(blocks: Blocks, word: Word, cell: Cell, edit steps: List<Step>) -> Progress {
   proved require word.has_cell(cell)
   proved require every _, rules in blocks { ask_for_what_they_remove(rules) }
   claim never panics
@@ -103,14 +137,7 @@ fn build(blocks: Blocks, word: Word, cell: Cell, edit steps: List<Step>) -> Prog
   }
 
   var situation = word.situation(cell)
-  match word.listed_forms.decide(situation) {
-    :no_match => {}
-    :tie(labels) => return tied(:listed_forms, cell, labels)
-    :winner(listed) => {
-      steps.push(Step { stage: :listed_forms, rule: listed.label, effect: :spelled(listed.effect) })
-      return :spelled(listed.effect)
-    }
-  }
+  if look_up(word, situation, edit steps) is some(listed) { return listed }
 
   first_step = steps.size
   match word.stems.decide(situation) {

@@ -7,7 +7,7 @@ import ./engine { Blocks, Word }
 // There's one row for each of the word's cells, in the order that its classes give them.
 pub data Paradigm { word: Text, rows: List<Derivation> }
 
-pub fn build(blocks: Blocks, word: Word) -> Paradigm {
+pub fn build(blocks: Blocks, word: Word, base: Word) -> Paradigm {
   proved require every _, rules in blocks { engine.ask_for_what_they_remove(rules) }
   claim never panics
   claim result.word == word.name and has_each_cell_once(result.rows, word)
@@ -15,7 +15,7 @@ pub fn build(blocks: Blocks, word: Word) -> Paradigm {
 
   var cells = Set<Cell>()
   for grid in word.grids { cells.extend(grid.cells()) }
-  Paradigm { word: word.name, rows: cells.map(cell => engine.derive(blocks, word, cell)) }
+  Paradigm { word: word.name, rows: cells.map(cell => engine.derive(blocks, word, base, cell)) }
 }
 
 // Returns the rows that have a tie or another obstacle in place of a form.

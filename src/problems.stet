@@ -15,6 +15,8 @@ pub type Problem =
   | cannot_remove(Text)
   | cannot_keep(Text)
   | bad_last_letter(Text, Text)
+  | base_is_compound(Text)
+  | stem_for_compound(Text)
   | expected(Text)
 
 pub type Kind = feature | value | class | set | condition | block | word
@@ -38,6 +40,8 @@ pub Problem is Shown {
       :cannot_keep(change) =>
         "each set that \"{change}\" adds has to be left of an arrow exactly once"
       :bad_last_letter(set, spelling) => "\"{spelling}\" isn't sure to end in a letter of {set}"
+      :base_is_compound(base) => "\"{base}\" is a compound, so it can't be the base of another"
+      :stem_for_compound(word) => "\"{word}\" is a compound, so it has only its base's stems"
       :expected(what) => "expected {what}"
     }
   }

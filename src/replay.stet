@@ -49,6 +49,7 @@ spec fn is_earned(step: Step, blocks: Blocks, word: Word, situation: Situation) 
     :listed_forms => is_by_listing(step, word.listed_forms, situation)
     :stems => is_by_listing(step, word.stems, situation)
     :block(name) => blocks.get(name) is some(rules) and is_by_rule(step, rules, situation)
+    :compound => false
   }
 }
 

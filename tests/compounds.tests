@@ -1,0 +1,143 @@
+// Tries words that are built on other words.
+import wordforms { Change, Grammar }
+
+const simple_verbs = """
+  feature vform: base past pp
+  class verb: vform
+  block share
+    rule pp: same as past
+  block ending
+    rule past: *ed
+  word take: verb
+    form past: took
+    form pp: taken
+  word lead: verb
+    form past: led
+  word log: verb
+    stem past: logg
+  """
+
+fn verbs() -> Grammar {
+  var grammar = wordforms.parse(simple_verbs)
+  grammar.add_compound("undertake", "take", before: "under")
+  grammar.add_compound("mislead", "lead", before: "mis")
+  grammar.add_compound("log in", "log", after: " in")
+  grammar
+}
+
+fn forms(grammar: Grammar, word: Str) -> Text {
+  grammar.paradigm(word).rows.map(row => row.outcome.text()).join(", ")
+}
+
+test "a compound has its base's forms, with its two parts around them" {
+  expect forms(verbs(), "undertake") == "undertake, undertook, undertaken"
+  expect forms(verbs(), "mislead") == "mislead, misled, misled"
+  expect forms(verbs(), "log in") == "log in, logged in, logged in"
+  expect verbs().derive("log in", "past").text() == """
+    log in (past): logged in
+      stems [past: logg] gives logg
+      block ending [past: *ed] gives logged
+      compound [[log] in] gives logged in
+    """
+}
+
+test "the parts go around a borrowed form just once" {
+  expect verbs().derive("mislead", "pp").text() == """
+    mislead (pp): misled
+      block share [pp: same as past] borrows from (past)
+      listed forms [past: led] gives led
+      compound [mis[lead]] gives misled
+    """
+}
+
+test "a compound follows a stem or a form that its base gets later" {
+  var grammar = verbs()
+  grammar.add_word("hang", ["verb"])
+  grammar.add_compound("overhang", "hang", "over", "")
+  expect grammar.form("overhang", "past") == "overhanged"
+  grammar.add_form("hang", "past", "hung")
+  expect grammar.form("overhang", "past") == "overhung"
+  grammar.add_stem("hang", "base", "heng")
+  expect forms(grammar, "overhang") == "overheng, overhung, overhung"
+}
+
+test "a call takes a name and parts in any spelling" {
+  (before, after) = each(("[sic] ", ""), ("", ""), (" <V>*", "]: # ->\n"))
+  var grammar = verbs()
+  grammar.add_compound(" a: [b] ", "take", before, after)
+  expect grammar.form(" a: [b] ", "past") == "{before}took{after}"
+  expect grammar.derive(" a: [b] ", "past").steps.map(step => step.text()) == [
+    "listed forms [past: took] gives took",
+    "compound [{before}[take]{after}] gives {before}took{after}",
+  ]
+}
+
+test "rules see only the base's letters, and an obstacle ends the derivation" {
+  var grammar = verbs()
+  grammar.add_rule("ending", "past *g", :change(Change { suffix: "1" }))
+  grammar.add_rule("ending", "past l*", :change(Change { suffix: "2" }))
+  expect grammar.derive("log in", "past").text() == """
+    log in (past): unresolved: a tie in block ending for (past) between [past *g: *1] and [past l*: *2]
+      stems [past: logg] gives logg
+    """
+
+  expect grammar.unresolved().map(row => "{row.word} ({row.cell})")
+    == ["log (past)", "log (pp)", "log in (past)", "log in (pp)"]
+}
+
+test "a cell that borrows gets the compound's own form, with nothing around it" {
+  var grammar = verbs()
+  grammar.add_form("mislead", "past", "misleaded")
+  expect grammar.derive("mislead", "pp").text() == """
+    mislead (pp): misleaded
+      block share [pp: same as past] borrows from (past)
+      listed forms [past: misleaded] gives misleaded
+    """
+
+  expect forms(grammar, "lead") == "lead, led, led"
+}
+
+test "a form that the base lists still beats a rule that borrows" {
+  var grammar = verbs()
+  grammar.add_form("undertake", "past", "undertaked")
+  expect forms(grammar, "undertake") == "undertake, undertaked, undertaken"
+}
+
+test "a compound's own forms tie among themselves, and get past a tie among its base's" {
+  var grammar = verbs()
+  grammar.add_form("take", "past", "taked")
+  expect grammar.form("undertake", "past") fails :tie(_)
+  grammar.add_form("undertake", "past|pp", "a")
+  expect forms(grammar, "undertake") == "undertake, a, a"
+  grammar.add_form("undertake", "base|pp", "b")
+  expect grammar.derive("undertake", "pp").text()
+    == "undertake (pp): unresolved: a tie in listed forms for (pp) between [base|pp: b] and [past|pp: a]"
+}
+
+test "a compound's own form breaks a circle for it alone" {
+  var grammar = verbs()
+  grammar.add_rule("share", "past", :same_as("pp"))
+  expect grammar.form("log in", each("past", "pp")) fails :circle(_)
+  grammar.add_form("log in", "pp", "logged on")
+  expect forms(grammar, "log in") == "log in, logged on, logged on"
+  expect grammar.form("log", each("past", "pp")) fails :circle(_)
+}
+
+test "a request names a compound as it would any word" {
+  expect verbs().has_word("log in")
+  expect verbs().paradigm("log in").word == "log in"
+  expect verbs().form("log in", "") fails :no_such_cell("log in", "")
+}
+
+test "a mistaken compound, or a stem for one, is refused and changes nothing" {
+  var grammar = verbs()
+  expect grammar.add_compound("", "take", "re") fails :expected(_)
+  expect grammar.add_compound("take", "take", "re") fails :already_defined("take")
+  expect grammar.add_compound("mislead", "take", "re") fails :already_defined("mislead")
+  expect grammar.add_word("mislead", ["verb"]) fails :already_defined("mislead")
+  expect grammar.add_compound("redo", "do", "re") fails :unknown(:word, "do")
+  expect grammar.add_compound("redo", "redo") fails :unknown(:word, "redo")
+  expect grammar.add_compound("relog in", "log in", "re") fails :base_is_compound("log in")
+  expect grammar.add_stem("log in", "past", "logg") fails :stem_for_compound("log in")
+  expect grammar == verbs()
+}
