@@ -79,6 +79,12 @@ fn read_line(edit grammar: Grammar, section: Section, line: Str) -> Section fail
       grammar.add_word(head, names(classes))
       :word(head)
     }
+    "compound" => {
+      spelling = body else fail :expected("compound NAME: BEFORE[BASE]AFTER")
+      (before, base, after) = around_brackets(spelling.trim())
+      grammar.add_compound(head, base, before, after)
+      :word(head)
+    }
     "stem" => {
       :word(word) = section else fail :expected("a word above this stem")
       stem = body else fail :expected("stem VALUES: SPELLING")
@@ -91,7 +97,7 @@ fn read_line(edit grammar: Grammar, section: Section, line: Str) -> Section fail
       grammar.add_form(word, head, form.trim())
       section
     }
-    else => fail :expected("feature, letters, class, block, rule, word, stem or form")
+    else => fail :expected("feature, letters, class, block, rule, word, compound, stem or form")
   }
 }
 
@@ -221,6 +227,17 @@ fn around_star(pattern: Str) -> (Str, Str) fails Problem {
   [before, after] =
     pattern.trim().split('*').list() else fail :expected("one * in \"{pattern.trim()}\"")
   (before, after)
+}
+
+// Returns what's before the brackets, inside them and after them.
+fn around_brackets(spelling: Str) -> (Str, Str, Str) fails Problem {
+  if spelling.split('[').list() is [before, rest]
+      and rest.split(']').list() is [inside, after]
+      and not before.has(']') {
+    return (before, inside, after)
+  }
+
+  fail :expected("one [ and one later ] in \"{spelling}\"")
 }
 
 const blank = ascii_set(" \t")

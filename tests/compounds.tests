@@ -17,13 +17,13 @@ const simple_verbs = """
     stem past: logg
   """
 
-fn verbs() -> Grammar {
-  var grammar = wordforms.parse(simple_verbs)
-  grammar.add_compound("undertake", "take", before: "under")
-  grammar.add_compound("mislead", "lead", before: "mis")
-  grammar.add_compound("log in", "log", after: " in")
-  grammar
-}
+const compounds = """
+  compound undertake: under[take]
+  compound mislead: mis[lead]
+  compound log in: [log] in
+  """
+
+fn verbs(lines: Str = "") -> Grammar { wordforms.parse("{simple_verbs}\n{compounds}\n{lines}") }
 
 fn forms(grammar: Grammar, word: Str) -> Text {
   grammar.paradigm(word).rows.map(row => row.outcome.text()).join(", ")
@@ -140,4 +140,112 @@ test "a mistaken compound, or a stem for one, is refused and changes nothing" {
   expect grammar.add_compound("relog in", "log in", "re") fails :base_is_compound("log in")
   expect grammar.add_stem("log in", "past", "logg") fails :stem_for_compound("log in")
   expect grammar == verbs()
+}
+
+test "a compound's line does what its call does" {
+  (line, name, before, after) = each(
+    ("compound retake: re[take]", "retake", "re", ""),
+    ("compound\ttake  on :\t[take]  on  # a comment", "take  on", "", "  on"),
+    ("compound take2:[take]", "take2", "", ""),
+    ("compound [x]: é: <V>* [take]#->|", "[x]", "é: <V>* ", "#->|"),
+  )
+
+  var called = verbs()
+  called.add_compound(name, "take", before, after)
+  expect verbs(line) == called
+}
+
+test "the brackets hold the base's name, and not its stem" {
+  grammar = verbs("""
+    word lie2: verb
+      stem: lie
+      form past: lay
+      form pp: lain
+    compound underlie: under[lie2]
+    """)
+
+  expect forms(grammar, "underlie") == "underlie, underlay, underlain"
+  expect grammar.derive("underlie", "past").steps[1].text()
+    == "compound [under[lie2]] gives underlay"
+}
+
+test "a compound from a line follows a form that a call lists later" {
+  var grammar = verbs("word hang: verb\ncompound overhang: over[hang]")
+  expect grammar.form("overhang", "past") == "overhanged"
+  grammar.add_form("hang", "past", "hung")
+  expect grammar.form("overhang", "past") == "overhung"
+}
+
+fn refusal(line: Str) -> Text {
+  _ = verbs(line) catch error { return error.text() }
+  "accepted"
+}
+
+test "a mistaken line is refused" {
+  (line, problem) = each(
+    ("compound take: re[take]", `"take" is already defined`),
+    ("compound : re[take]", "expected a name for the compound"),
+    ("compound redo: re[do]", `unknown word "do"`),
+    ("compound redo: re[]", `unknown word ""`),
+    ("compound retake: re[ take ]", `unknown word " take "`),
+    (
+      "compound reundertake: re[undertake]",
+      `"undertake" is a compound, so it can't be the base of another`,
+    ),
+    ("compound re[take]", "expected compound NAME: BEFORE[BASE]AFTER"),
+    ("stem past: logg", `"log in" is a compound, so it has only its base's stems`),
+    ("rule past: *t", "expected a block above this rule"),
+  )
+
+  expect refusal(line) == "line 17: {problem}"
+}
+
+test "a line needs just one pair of brackets, in order" {
+  spelling = each(
+    "retake",
+    "[re][take]",
+    "re]take[",
+    "",
+    "re[take",
+    "take]",
+    "[[take]",
+    "[take]]",
+    "][take]",
+  )
+  expect refusal("compound retake: {spelling}")
+    == "line 17: expected one [ and one later ] in \"{spelling}\""
+}
+
+test "a beginning that a rule adds goes inside the compound's" {
+  grammar = wordforms.parse("""
+    feature vform: inf pp
+    class verb: vform
+    block ending
+      rule pp: *en -> ge*t
+    word machen: verb
+    compound aufmachen: auf[machen]
+    """)
+
+  expect grammar.form("aufmachen", "pp") == "aufgemacht"
+}
+
+test "a compound's own forms come before its base's, even narrower ones" {
+  grammar = wordforms.parse("""
+    feature number: sg pl
+    feature case: plain gen
+    class noun: number case
+    block case
+      rule gen: *'s
+    word life: noun
+      form pl plain: lives
+      form pl gen: lives'
+    compound still life: still [life]
+      form pl: still lifes
+      form pl gen: still lifes'
+    """)
+
+  expect forms(grammar, "still life") == "still life, still life's, still lifes, still lifes'"
+  expect forms(grammar, "life") == "life, life's, lives, lives'"
+  expect grammar.derive("still life", "pl plain").steps.map(step => step.text())
+    == ["listed forms [pl: still lifes] gives still lifes"]
 }
