@@ -27,7 +27,15 @@ type Action =
   | like(Text)
   | same_as(Text)
 
-data Word { name: Text, classes: List<Text>, forms: List<Rule>, stems: List<Rule> }
+// A compound has a frame, such as "a[aéa]z", which holds its base's name.
+data Word {
+  name: Text,
+  classes: List<Text>,
+  forms: List<Rule>,
+  stems: List<Rule>,
+  frame: Text? = none,
+}
+
 data Language { words: List<Word>, blocks: List<List<Rule>> }
 data Stuck { reason: Text }
 
@@ -162,18 +170,35 @@ fn check_is_new(target: Cell, path: [Cell]) fails Stuck {
   }
 }
 
+fn Word.is_built_on(self, base: Word) -> Bool {
+  @frame is some(frame) and frame.contains("[{base.name}]")
+}
+
+fn Word.framed(self, base: Word, form: Str, edit steps: List<Text>) -> Text {
+  frame = @frame else return form
+  whole = frame.replace("[{base.name}]", form)
+  steps.push("compound [{frame}] gives {whole}")
+  whole
+}
+
 // `borrowers` are the cells that are waiting for this one's form.
 fn Language.form(self, word: Word, cell: Cell, borrowers: [Cell], edit steps: List<Text>) -> Text
     fails Stuck {
-  var form = word.name
-  bare = Sample { classes: word.classes, cell, form }
+  base = @words.first_where(other => word.is_built_on(other)) else word
+  var form = base.name
+  bare = Sample { classes: base.classes, cell, form }
   if winner("listed forms", word.forms, bare) is some(rule) and rule.action is :spell(listed) {
     steps.push("listed forms [{rule.label()}] gives {listed}")
     return listed
   }
 
+  if winner("listed forms", base.forms, bare) is some(rule) and rule.action is :spell(listed) {
+    steps.push("listed forms [{rule.label()}] gives {listed}")
+    return word.framed(base, listed, edit steps)
+  }
+
   borrowers_steps = copy steps
-  if winner("stems", word.stems, bare) is some(rule) and rule.action is :spell(stem) {
+  if winner("stems", base.stems, bare) is some(rule) and rule.action is :spell(stem) {
     steps.push("stems [{rule.label()}] gives {stem}")
     form = stem
   }
@@ -220,7 +245,7 @@ fn Language.form(self, word: Word, cell: Cell, borrowers: [Cell], edit steps: Li
     }
   }
 
-  form
+  word.framed(base, form, edit steps)
 }
 
 // Returns all that the package should say of the cell's derivation.
@@ -256,7 +281,12 @@ fn Rule.label(self) -> Text {
 fn Language.grammar(self) -> wordforms.Grammar {
   var text = "{header}"
   for word in @words {
-    text.add("\nword {word.name}: {word.classes.join(" ")}")
+    if word.frame is some(frame) {
+      text.add("\ncompound {word.name}: {frame}")
+    } else {
+      text.add("\nword {word.name}: {word.classes.join(" ")}")
+    }
+
     for rule in word.forms { text.add("\nform {rule.label()}") }
     for rule in word.stems { text.add("\nstem {rule.label()}") }
   }
@@ -362,9 +392,22 @@ fn random_word(edit rng: random.Rng, name: Str) -> Word {
   }
 }
 
+// Its name and its parts have letters that the rules would notice, if they saw them.
+fn random_compound(edit rng: random.Rng, name: Str, base: Word) -> Word {
+  Word {
+    name,
+    classes: base.classes,
+    forms: List.filled_by(rng.below(3), _ => random_listing(edit rng)),
+    stems: [],
+    frame: "{some_of(edit rng, "a é z").join("")}[{base.name}]{some_of(edit rng, "z é a").join("")}",
+  }
+}
+
 fn random_language(edit rng: random.Rng) -> Language {
+  bases = ["a", "aéa", "aaé"].map(name => random_word(edit rng, name))
+  compounds = ["éa", "z"].map(name => random_compound(edit rng, name, bases[rng.below(bases.size)]))
   Language {
-    words: ["a", "aéa", "aaé"].map(name => random_word(edit rng, name)),
+    words: bases + compounds,
     blocks: List.filled_by(
       rng.below(4),
       _ => List.filled_by(rng.below(7), _ => random_rule(edit rng)),
@@ -410,21 +453,45 @@ test "shuffling the rules, stems and listed forms changes no derivation" (seed: 
   }
 }
 
+test "taking the compounds away changes no other word's derivations" (seed: u64) {
+  var rng = random.new(seed)
+  language = random_language(edit rng)
+  plain = Language { ..language, words: language.words.filter(word => word.frame is none) }
+  expect plain.rows()
+    == language.rows().filter(row => plain.words.any(word => word.name == row.word))
+}
+
+test "the random compounds borrow their own forms, and their bases' too" {
+  var rng = random.new(1), last_stages = List<wordforms.Stage>()
+  for _ in 0..1000 {
+    for row in random_language(edit rng).rows() {
+      if row.word is "éa" | "z"
+          and row.outcome is :form(_)
+          and row.steps.any(step => step.effect is :borrowed(_)) {
+        last_stages.push(row.steps[row.steps.size - 1].stage)
+      }
+    }
+  }
+
+  expect last_stages.count(stage => stage is :listed_forms) >= 10
+  expect last_stages.count(stage => stage is :compound) >= 10
+}
+
 test "the random grammars reach each kind of step and obstacle" {
   var rng = random.new(1), rows = List<wordforms.Derivation>()
-  for _ in 0..1000 { rows.append(random_language(edit rng).rows()) }
+  for _ in 0..3000 { rows.append(random_language(edit rng).rows()) }
   settled_steps = rows.filter(row => row.outcome is :form(_)).flat_map(row => row.steps)
-  expect settled_steps.count(step => step.effect is :deferred(_)) >= 10
-  expect settled_steps.count(step => step.effect is :borrowed(_)) >= 10
+  expect settled_steps.count(step => step.effect is :deferred(_)) >= 30
+  expect settled_steps.count(step => step.effect is :borrowed(_)) >= 30
   for sign in [
     "mixed", "aé*", "aé* ->", "*éa ->", "like sg ", "same as sg ", "*<V>", "=<V>", "=a ->",
   ] {
-    expect settled_steps.count(step => step.rule.contains(sign)) >= 3
+    expect settled_steps.count(step => step.rule.contains(sign)) >= 9
   }
 
-  expect rows.count(row => row.outcome is :unresolved(:tie(_))) >= 10
-  expect rows.count(row => row.outcome is :unresolved(:circle(_))) >= 10
-  expect rows.count(row => row.outcome is :unresolved(:missing_cell(_))) >= 10
+  expect rows.count(row => row.outcome is :unresolved(:tie(_))) >= 30
+  expect rows.count(row => row.outcome is :unresolved(:circle(_))) >= 30
+  expect rows.count(row => row.outcome is :unresolved(:missing_cell(_))) >= 30
 }
 
 test "the random grammars go on from outside a word's cells, to each kind of end" {
