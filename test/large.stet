@@ -3,11 +3,13 @@ import wordforms
 
 fn main() {
   timed("100,000 words", many_words)
+  timed("100,000 compounds of one word", many_compounds)
   timed("10,000 rules in a block", many_rules)
   timed("a tie among 2,000 rules", wide_tie)
   timed("a table of 65,536 cells", large_table)
   timed("65,535 deferrals in a row", () => long_chain("like"))
   timed("65,535 borrowings in a row", () => long_chain("same as"))
+  timed("65,535 borrowings in a compound", long_chain_in_a_compound)
   timed("a circle of 65,536 deferrals", () => long_circle("like"))
   timed("a circle of 65,536 borrowings", () => long_circle("same as"))
   timed("65,535 deferrals outside a word's cells", () => long_chain("like", "zero"))
@@ -31,6 +33,14 @@ fn many_words() -> Bool {
   for n in 0..100_000 { text.add("word w{n}: noun\nstem pl: v{n}\n") }
   grammar = wordforms.parse(text)
   grammar.unresolved().is_empty() and grammar.form("w99999", "pl") == "v99999s"
+}
+
+fn many_compounds() -> Bool {
+  var text = "{nouns}word man: noun\n"
+  for n in 0..100_000 { text.add("compound w{n}: w{n} [man]\nform sg: v{n}\n") }
+  var grammar = wordforms.parse(text)
+  grammar.add_form("man", "pl", "men")
+  grammar.unresolved().is_empty() and grammar.form("w99999", "pl") == "w99999 men"
 }
 
 fn many_rules() -> Bool {
@@ -65,18 +75,30 @@ fn large_table() -> Bool {
 }
 
 // Each cell leads to the next number, and the last has an action of its own.
-fn count_up(referral: Str, last_action: Str, class: Str) -> wordforms.Derivation {
+fn counting(referral: Str, last_action: Str, class: Str) -> wordforms.Grammar {
   var text = "{counter(class)}rule {numbered("on", bit_count)}: {last_action}\n"
   for bit in 0..bit_count {
     text.add("rule {numbered("on", bit)} off{bit}: {referral} {numbered("off", bit)} on{bit}\n")
   }
 
-  wordforms.parse(text).derive("w", numbered("off", bit_count))
+  wordforms.parse(text)
+}
+
+fn count_up(referral: Str, last_action: Str, class: Str) -> wordforms.Derivation {
+  counting(referral, last_action, class).derive("w", numbered("off", bit_count))
 }
 
 fn long_chain(referral: Str, class: Str = "counter") -> Bool {
   derivation = count_up(referral, "*s", class)
   derivation.steps.size == 65_536 and derivation.outcome == :form("ws")
+}
+
+fn long_chain_in_a_compound() -> Bool {
+  part = "t".repeat(1_000_000)
+  var grammar = counting("same as", "*s", "counter")
+  grammar.add_compound("c", "w", part, part)
+  derivation = grammar.derive("c", numbered("off", bit_count))
+  derivation.steps.size == 65_537 and derivation.outcome == :form("{part}ws{part}")
 }
 
 fn long_circle(referral: Str, class: Str = "counter") -> Bool {
