@@ -61,6 +61,11 @@ pub Action is Shown {
 // an addition that fails changes nothing.
 pub type Grammar { vocabulary: Vocabulary, blocks: Blocks, lexicon: Map<Text, Word> }
   claim every _, rules in @blocks { engine.ask_for_what_they_remove(rules) }
+  claim every _, word in @lexicon {
+    if word.compound is some(compound) {
+      @lexicon.get(compound.base) is some(base) and word.has_base(base)
+    }
+  }
 
 pub fn Grammar.new() -> Grammar {
   Grammar { vocabulary: Vocabulary(), blocks: Map(), lexicon: Map() }
@@ -197,6 +202,7 @@ pub fn Grammar.add_word(edit self, name: Str, classes: [Text]) fails Problem {
       and word.grids == @vocabulary.lineage(classes).grids
       and word.stems.is_empty()
       and word.listed_forms.is_empty()
+      and word.compound is none
   }
 
   claim if fails { identical(self, old self) } else { @differs_only_in(name, old self) }
@@ -211,6 +217,23 @@ pub fn Grammar.add_word(edit self, name: Str, classes: [Text]) fails Problem {
 // It follows the stems and forms that the base gets later, too.
 pub fn Grammar.add_compound(edit self, name: Str, base: Str, before: Str = "", after: Str = "")
     fails Problem {
+  claim succeeds
+    == (not name.is_empty()
+      and not (old self).has_word(name)
+      and (old self).has_word(base)
+      and not (old self).has_compound(base))
+  claim if succeeds {
+    @lexicon.get(name) is some(word)
+      and word.name == name
+      and word.listed_forms.is_empty()
+      and word.compound is some(compound)
+      and compound.before == before
+      and compound.base == base
+      and compound.after == after
+  }
+
+  claim if fails { identical(self, old self) } else { @differs_only_in(name, old self) }
+
   if name.is_empty() { fail :expected("a name for the compound") }
   if @lexicon.has(name) { fail :already_defined(name) }
   inner = @word(base)
@@ -223,7 +246,8 @@ pub fn Grammar.add_compound(edit self, name: Str, base: Str, before: Str = "", a
 pub fn Grammar.add_stem(edit self, word: Str, when: Str, stem: Str) fails Problem {
   spec before = (old @lexicon)[word]
 
-  claim succeeds == ((old self).listing(word, when, stem) succeeds)
+  claim succeeds
+    == ((old self).listing(word, when, stem) succeeds and not (old self).has_compound(word))
   claim if succeeds {
     @lexicon[word].stems.adds_only((old self).listing(word, when, stem), before.stems)
       and identical(@lexicon[word], Word { ..before, stems: @lexicon[word].stems })
@@ -276,7 +300,12 @@ pub fn Grammar.form(self, word: Str, features: Str) -> Text fails Problem | Obst
   // A request is refused only if it's mistaken, or for the obstacle that its cell really has.
   claim (fails Problem) == not @is_request(word, features)
   claim if @is_request(word, features) {
-    match meaning.outcome(@blocks, @lexicon[word], @vocabulary.cell(features)) {
+    match meaning.outcome(
+      @blocks,
+      @lexicon[word],
+      @base_of(@lexicon[word]),
+      @vocabulary.cell(features),
+    ) {
       :form(form) => succeeds and result == form
       :unresolved(obstacle) => fails Obstacle(given) and given == obstacle
     }
@@ -307,7 +336,8 @@ pub fn Grammar.derive(self, word: Str, features: Str) -> Derivation fails Proble
   claim terminates
   claim succeeds == @is_request(word, features)
   claim if succeeds {
-    result.cell == @vocabulary.cell(features) and engine.is_right(result, @blocks, @lexicon[word])
+    result.cell == @vocabulary.cell(features)
+      and engine.is_right(result, @blocks, @lexicon[word], @base_of(@lexicon[word]))
   }
 
   entry = @word(word)
@@ -323,7 +353,9 @@ pub fn Grammar.paradigm(self, word: Str) -> Paradigm fails Problem {
   claim succeeds == @has_word(word)
   claim if succeeds { paradigm.has_each_cell_once(result.rows, @lexicon[word]) }
   claim if succeeds {
-    every row in result.rows { engine.is_right(row, @blocks, @lexicon[word]) }
+    every row in result.rows {
+      engine.is_right(row, @blocks, @lexicon[word], @base_of(@lexicon[word]))
+    }
   }
 
   entry = @word(word)
@@ -336,11 +368,11 @@ pub fn Grammar.unresolved(self) -> List<Derivation> {
   claim terminates
   claim every row in result {
     row.outcome is :unresolved(_) and any _, word in @lexicon {
-      word.has_cell(row.cell) and engine.is_right(row, @blocks, word)
+      word.has_cell(row.cell) and engine.is_right(row, @blocks, word, @base_of(word))
     }
   }
 
-  claim every _, word in @lexicon { has_each_obstacle(result, @blocks, word) }
+  claim every _, word in @lexicon { has_each_obstacle(result, @blocks, word, @base_of(word)) }
 
   var rows = List<Derivation>()
   for _, word in @lexicon {
@@ -368,8 +400,18 @@ fn Grammar.word(self, name: Str) -> read Word fails Problem {
 
 // A word that's no compound is its own base.
 fn Grammar.base_of(self, word: Word) -> read Word {
+  claim if word.compound is some(compound) {
+    identical(result, @lexicon[compound.base])
+  } else {
+    identical(result, word)
+  }
+
   compound = word.compound else return word
   @lexicon.get(compound.base) else panic("a compound's base is never removed")
+}
+
+spec fn Grammar.has_compound(self, name: Str) -> Bool {
+  @lexicon.get(name) is some(word) and word.compound is not none
 }
 
 spec fn Grammar.differs_only_in(self, word: Str, earlier: Grammar) -> Bool {
@@ -387,10 +429,12 @@ spec fn Grammar.is_request(self, word: Str, features: Str) -> Bool {
   entry.has_cell(cell)
 }
 
-spec fn has_each_obstacle(rows: [Derivation], blocks: Blocks, word: Word) -> Bool {
+spec fn has_each_obstacle(rows: [Derivation], blocks: Blocks, word: Word, base: Word) -> Bool {
   every cell: Cell {
-    if word.has_cell(cell) and meaning.outcome(blocks, word, cell) is :unresolved(_) {
-      any row in rows { row.cell == cell and engine.is_right(row, blocks, word) }
+    if word.has_cell(cell) and meaning.outcome(blocks, word, base, cell) is :unresolved(_) {
+      any row in rows {
+        row.cell == cell and engine.is_right(row, blocks, word, base)
+      }
     }
   }
 }

@@ -1,5 +1,6 @@
-// Proves that the order in which a caller adds rules, stems and listed forms never changes a word.
-// Nothing runs these functions. They make the real calls, since a claim can't edit a grammar.
+// Proves that the order in which a caller adds rules, stems and listed forms never changes a word,
+// and that a compound changes no other. Nothing runs these functions. They make the real calls,
+// since a claim can't edit a grammar.
 part of wordforms
 
 import ../src/order
@@ -25,14 +26,62 @@ internal proof fn adding_in_any_order_gives_the_same_words(
       and a.is_request(word, features) {
     blocks_are_reordered(base, a, b, additions, shuffled)
     listings_are_reordered(base, a, b, additions, shuffled, word)
+    if a.lexicon[word].compound is some(compound) {
+      listings_are_reordered(base, a, b, additions, shuffled, compound.base)
+    }
+
     order.reordering_keeps_the_outcome(
       a.blocks,
       b.blocks,
       a.lexicon[word],
       b.lexicon[word],
+      a.base_of(a.lexicon[word]),
+      b.base_of(b.lexicon[word]),
       base.vocabulary.cell(features),
     )
   }
+}
+
+internal proof fn adding_a_compound_changes_no_other_word(
+  grammar: Grammar,
+  name: Text,
+  base: Text,
+  before: Text,
+  after: Text,
+  other: Text,
+  features: Text,
+) {
+  require other != name
+  claim if grammar.with_compound(name, base, before, after) returns later {
+    later.is_request(other, features) == grammar.is_request(other, features)
+      and if grammar.derive(other, features) returns row { later.derive(other, features) == row }
+  }
+}
+
+internal proof fn adding_a_form_to_a_compound_changes_no_other_word(
+  grammar: Grammar,
+  name: Text,
+  when: Text,
+  form: Text,
+  other: Text,
+  features: Text,
+) {
+  require grammar.has_compound(name), other != name
+  claim if grammar.with_form(name, when, form) returns later {
+    later.is_request(other, features) == grammar.is_request(other, features)
+      and if grammar.derive(other, features) returns row { later.derive(other, features) == row }
+  }
+}
+
+fn Grammar.with_compound(take self, name: Str, base: Str, before: Str, after: Str) -> Grammar
+    fails Problem {
+  @add_compound(name, base, before, after)
+  self
+}
+
+fn Grammar.with_form(take self, word: Str, when: Str, form: Str) -> Grammar fails Problem {
+  @add_form(word, when, form)
+  self
 }
 
 fn Grammar.extended(self, additions: [Addition]) -> Grammar fails Problem {
@@ -58,8 +107,8 @@ spec fn Grammar.accepts(self, addition: Addition) -> Bool {
   match addition {
     :rule(block, when, action) =>
       @blocks.has(block) and rule_entry(@vocabulary, when, action) succeeds
-    :stem(word, when, spelling) | :form(word, when, spelling) =>
-      @listing(word, when, spelling) succeeds
+    :stem(word, when, stem) => @listing(word, when, stem) succeeds and not @has_compound(word)
+    :form(word, when, form) => @listing(word, when, form) succeeds
   }
 }
 

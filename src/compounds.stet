@@ -4,7 +4,11 @@
 pub data Compound { before: Text, base: Text, after: Text }
 
 // Puts the two parts around a finished form of the base.
-pub fn Compound.around(self, form: Str) -> Text { "{@before}{form}{@after}" }
+pub fn Compound.around(self, form: Str) -> Text {
+  claim result.bytes == @before.bytes + form.bytes + @after.bytes
+
+  "{@before}{form}{@after}"
+}
 
 pub Compound is Shown {
   fn text(self) -> Text { "{@before}[{@base}]{@after}" }

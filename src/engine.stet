@@ -39,11 +39,11 @@ pub type Progress = spelled(Text) | borrow_from(Cell) | stuck(Obstacle)
 
 // `base` is the word that a compound is built on. Any other word is its own base.
 pub fn derive(blocks: Blocks, word: Word, base: Word, cell: Cell) -> Derivation {
-  proved require word.has_cell(cell)
+  proved require word.has_cell(cell), word.has_base(base)
   proved require every _, rules in blocks { ask_for_what_they_remove(rules) }
   claim never panics
   claim terminates
-  claim result.cell == cell and is_right(result, blocks, word)
+  claim result.cell == cell and is_right(result, blocks, word, base)
 
   var steps = List<Step>()
   outcome = follow_borrowings(blocks, word, base, cell, edit steps)
@@ -58,11 +58,14 @@ fn follow_borrowings(
   start: Cell,
   edit steps: List<Step>,
 ) -> Outcome {
-  proved require word.has_cell(start)
+  proved require word.has_cell(start), word.has_base(base)
   proved require every _, rules in blocks { ask_for_what_they_remove(rules) }
   claim never panics
-  claim result == meaning.outcome(blocks, word, start)
-  claim if (old steps).is_empty() { replay.accounts_for(steps, blocks, word, start, result) }
+  claim result == meaning.outcome(blocks, word, base, start)
+  claim if (old steps).is_empty() {
+    replay.accounts_for(steps, blocks, word, base, start, result)
+  }
+
   claim respects_listed_forms(word, start, result)
   claim every name: Text { changes_by(steps, name) <= changes_by(old steps, name) + 1 }
 
@@ -70,9 +73,9 @@ fn follow_borrowings(
   loop {
     decreases word.untried_count(tried.keys() + [cell])
     invariant word.has_cell(cell) and not tried.has(cell)
-    invariant if (old steps).is_empty() { replay.lead_to(steps, blocks, word, start, cell) }
-    invariant meaning.end_of_borrowings(blocks, word, cell, tried.keys())
-      == meaning.end_of_borrowings(blocks, word, start, [])
+    invariant if (old steps).is_empty() { replay.lead_to(steps, blocks, base, start, cell) }
+    invariant meaning.end_of_borrowings(blocks, word, base, cell, tried.keys())
+      == meaning.end_of_borrowings(blocks, word, base, start, [])
     invariant identical(cell, start) or not word.listed_forms.has_match(word.situation(start))
     invariant every name: Text { changes_by(steps, name) == changes_by(old steps, name) }
 
@@ -80,14 +83,17 @@ fn follow_borrowings(
     progress = build(blocks, word, base, cell, edit steps)
     prove identical(steps, done + steps[done.size..])
     proof if (old steps).is_empty() {
-      replay.add_cell(done, steps[done.size..], blocks, word, start, cell)
+      replay.add_cell(done, steps[done.size..], blocks, base, start, cell)
+      if steps.size > done.size {
+        replay.add_cell(done, steps[done.size..steps.size - 1], blocks, base, start, cell)
+      }
     }
 
     match progress {
       :spelled(form) => return :form(form)
       :stuck(obstacle) => return :unresolved(obstacle)
       :borrow_from(source) => {
-        prove meaning.lender(blocks, word, cell) == source
+        prove meaning.lender(blocks, word, base, cell) == source
         spec earlier = tried.keys()
         tried.add(cell)
         prove identical(tried.keys(), earlier + [cell])
@@ -102,6 +108,22 @@ fn follow_borrowings(
 
 // Where a compound's base borrows, so does the compound, which may list a form for the source.
 fn build(blocks: Blocks, word: Word, base: Word, cell: Cell, edit steps: List<Step>) -> Progress {
+  proved require word.has_cell(cell), word.has_base(base)
+  proved require every _, rules in blocks { ask_for_what_they_remove(rules) }
+  claim never panics
+  claim result == meaning.own_form(blocks, word, base, cell)
+  claim (old steps).is_prefix_of(steps)
+  claim if result is :spelled(form) {
+    replay.accounts_for(steps[(old steps).size..], blocks, word, base, cell, :form(form))
+  } else {
+    replay.record_cell(steps[(old steps).size..], blocks, base, cell, result)
+  }
+
+  claim every block: Text { changes_by(steps, block) <= changes_by(old steps, block) + 1 }
+  claim if result is :borrow_from(_) {
+    every block: Text { changes_by(steps, block) == changes_by(old steps, block) }
+  }
+
   compound = word.compound else return inflect(blocks, base, cell, edit steps)
   if look_up(word, word.situation(cell), edit steps) is some(listed) { return listed }
 
@@ -128,7 +150,7 @@ fn inflect(blocks: Blocks, word: Word, cell: Cell, edit steps: List<Step>) -> Pr
   proved require word.has_cell(cell)
   proved require every _, rules in blocks { ask_for_what_they_remove(rules) }
   claim never panics
-  claim result == meaning.own_form(blocks, word, cell)
+  claim result == meaning.inflected(blocks, word, cell)
   claim (old steps).is_prefix_of(steps)
   claim replay.record_cell(steps[(old steps).size..], blocks, word, cell, result)
   claim every block: Text { changes_by(steps, block) <= changes_by(old steps, block) + 1 }
@@ -151,7 +173,7 @@ fn inflect(blocks: Blocks, word: Word, cell: Cell, edit steps: List<Step>) -> Pr
 
   for name, rules in blocks {
     invariant meaning.after_blocks(_rest.entry_list(), word, situation)
-      == meaning.own_form(blocks, word, cell)
+      == meaning.inflected(blocks, word, cell)
 
     // The steps so far give the form so far, and none is from a block that's still to come.
     invariant replay.record_cell(steps[first_step..], blocks, word, cell, :spelled(situation.form))
@@ -275,14 +297,23 @@ fn tied(stage: Stage, cell: Cell, labels: [Text]) -> Progress {
 }
 
 // All that's claimed of a derivation, whichever call returns it.
-pub spec fn is_right(row: Derivation, blocks: Blocks, word: Word) -> Bool {
+pub spec fn is_right(row: Derivation, blocks: Blocks, word: Word, base: Word) -> Bool {
   opaque
 
   row.word == word.name
-    and row.outcome == meaning.outcome(blocks, word, row.cell)
-    and replay.accounts_for(row.steps, blocks, word, row.cell, row.outcome)
+    and row.outcome == meaning.outcome(blocks, word, base, row.cell)
+    and replay.accounts_for(row.steps, blocks, word, base, row.cell, row.outcome)
     and respects_listed_forms(word, row.cell, row.outcome)
     and every name: Text { changes_by(row.steps, name) <= 1 }
+}
+
+// A compound has the classes and cells of a base that's no compound, and no stems of its own.
+pub spec fn Word.has_base(self, base: Word) -> Bool {
+  if @compound is none { return identical(self, base) }
+  base.compound is none
+    and identical(@classes, base.classes)
+    and identical(@grids, base.grids)
+    and @stems.is_empty()
 }
 
 // No rule matches a form that lacks what the rule removes.

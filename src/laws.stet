@@ -1,8 +1,10 @@
-// The package's promises about deferring and borrowing, as they follow from meaning.stet.
+// The package's promises about deferring, borrowing and compounds, as they follow from
+// meaning.stet.
 import ./cells { Cell }
 import ./chains
 import ./conditions { Situation }
 import ./contest { Contest }
+import ./derivation { Outcome }
 import ./engine { Action, Blocks, Word }
 import ./meaning { after_block, deferral, lender, outcome, reach }
 
@@ -91,11 +93,17 @@ pub proof fn deferring_in_a_circle_is_reported(
 }
 
 // A cell that borrows has its source's form. It lacks one only if the source does.
-pub proof fn a_borrowed_form_is_its_sources(blocks: Blocks, word: Word, cell: Cell, source: Cell) {
-  here = outcome(blocks, word, cell)
-  there = outcome(blocks, word, source)
+pub proof fn a_borrowed_form_is_its_sources(
+  blocks: Blocks,
+  word: Word,
+  base: Word,
+  cell: Cell,
+  source: Cell,
+) {
+  here = outcome(blocks, word, base, cell)
+  there = outcome(blocks, word, base, source)
 
-  require word.has_cell(cell), lender(blocks, word, cell) == source
+  require word.has_cell(cell), lender(blocks, word, base, cell) == source
 
   claim if word.has_cell(source) {
     here == there or (here is :unresolved(:circle(_)) and there is :unresolved(:circle(_)))
@@ -108,7 +116,7 @@ pub proof fn a_borrowed_form_is_its_sources(blocks: Blocks, word: Word, cell: Ce
       :cells_of(word),
       cell,
       source,
-      at => lender(blocks, word, at),
+      at => lender(blocks, word, base, at),
     )
   }
 }
@@ -116,15 +124,100 @@ pub proof fn a_borrowed_form_is_its_sources(blocks: Blocks, word: Word, cell: Ce
 pub proof fn borrowing_in_a_circle_is_reported(
   blocks: Blocks,
   word: Word,
+  base: Word,
   start: Cell,
   circle: [Cell],
 ) {
   require circle.has(start)
   require every cell in circle {
-    word.has_cell(cell) and lender(blocks, word, cell) is some(source) and circle.has(source)
+    word.has_cell(cell) and lender(blocks, word, base, cell) is some(source) and circle.has(source)
   }
 
-  claim outcome(blocks, word, start) is :unresolved(:circle(_))
+  claim outcome(blocks, word, base, start) is :unresolved(:circle(_))
 
-  chains.a_circle_is_reported(:cells_of(word), circle, start, [], at => lender(blocks, word, at))
+  chains.a_circle_is_reported(
+    :cells_of(word),
+    circle,
+    start,
+    [],
+    at => lender(blocks, word, base, at),
+  )
+}
+
+// The compound has the base's form with its two parts around it, or the base's very obstacle.
+spec fn follows(word: Word, own: Outcome, inner: Outcome) -> Bool {
+  compound = word.compound else return false
+  :form(form) = inner else return own == inner
+  own is :form(whole)
+    and if meaning.around_if_it_fits(compound, form) is some(expected) { whole == expected }
+}
+
+pub proof fn a_compound_with_no_forms_follows_its_base(
+  blocks: Blocks,
+  word: Word,
+  base: Word,
+  cell: Cell,
+) {
+  require word.compound is not none, word.has_base(base), word.listed_forms.is_empty()
+  claim follows(word, outcome(blocks, word, base, cell), outcome(blocks, base, base, cell))
+
+  prove every at: Cell {
+    lender(blocks, word, base, at) == lender(blocks, base, base, at)
+  } by {
+    a_compound_follows_its_base_where_it_lists_nothing(blocks, word, base, at)
+  }
+
+  same_lenders_have_the_same_end(blocks, word, base, base, base, cell)
+  end = meaning.end_of_borrowings(blocks, base, base, cell, [])
+  if end is :at(last) {
+    a_compound_follows_its_base_where_it_lists_nothing(blocks, word, base, last)
+    prove outcome(blocks, base, base, cell) == outcome(blocks, base, base, last)
+    prove outcome(blocks, word, base, cell) == outcome(blocks, word, base, last)
+  }
+}
+
+// In a cell that it lists no form for, a compound borrows just where its base does, and otherwise
+// follows it. So a form that the base lists beats the rules for the compound too.
+pub proof fn a_compound_follows_its_base_where_it_lists_nothing(
+  blocks: Blocks,
+  word: Word,
+  base: Word,
+  cell: Cell,
+) {
+  require word.compound is not none, word.has_base(base)
+  require not word.listed_forms.has_match(word.situation(cell))
+  claim lender(blocks, word, base, cell) == lender(blocks, base, base, cell)
+  claim if base.listed_forms.has_match(base.situation(cell)) {
+    lender(blocks, base, base, cell) is none
+  }
+
+  claim if lender(blocks, base, base, cell) is none {
+    follows(word, outcome(blocks, word, base, cell), outcome(blocks, base, base, cell))
+  }
+}
+
+proof fn same_lenders_have_the_same_end(
+  blocks: Blocks,
+  word: Word,
+  base: Word,
+  other: Word,
+  others_base: Word,
+  cell: Cell,
+) {
+  require identical(word.grids, other.grids)
+  require every at: Cell {
+    lender(blocks, word, base, at) == lender(blocks, other, others_base, at)
+  }
+
+  claim meaning.end_of_borrowings(blocks, word, base, cell, [])
+    == meaning.end_of_borrowings(blocks, other, others_base, cell, [])
+
+  chains.same_links_have_the_same_end(
+    :cells_of(word),
+    :cells_of(other),
+    cell,
+    [],
+    at => lender(blocks, word, base, at),
+    at => lender(blocks, other, others_base, at),
+  )
 }

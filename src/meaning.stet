@@ -1,6 +1,7 @@
 // Says, for proofs, what a grammar means. The engine is proved to agree with it.
 import ./cells { Cell, Redirect, Value }
 import ./chains
+import ./compounds { Compound }
 import ./conditions { Situation }
 import ./contest { Contest }
 import ./derivation { Outcome, Tie }
@@ -9,16 +10,17 @@ import ./regions { Region }
 
 pub type Block = MapEntry<Text, Contest<Action>>
 
-// A cell has the form of the one where its borrowings end.
-pub spec fn outcome(blocks: Blocks, word: Word, cell: Cell) -> Outcome {
+// A cell has the form of the one where its borrowings end. `base` is the word that a compound is
+// built on, and any other word is its own.
+pub spec fn outcome(blocks: Blocks, word: Word, base: Word, cell: Cell) -> Outcome {
   opaque
 
-  last = match end_of_borrowings(blocks, word, cell, []) {
+  last = match end_of_borrowings(blocks, word, base, cell, []) {
     :at(source) => source
     :stuck(obstacle) => return :unresolved(obstacle)
   }
 
-  match own_form(blocks, word, last) {
+  match own_form(blocks, word, base, last) {
     :spelled(form) => :form(form)
     :stuck(obstacle) => :unresolved(obstacle)
     :borrow_from(_) => never
@@ -28,20 +30,41 @@ pub spec fn outcome(blocks: Blocks, word: Word, cell: Cell) -> Outcome {
 pub spec fn end_of_borrowings(
   blocks: Blocks,
   word: Word,
+  base: Word,
   cell: Cell,
   earlier: [Cell],
 ) -> chains.End {
-  chains.end_of(:cells_of(word), cell, earlier, at => lender(blocks, word, at))
+  chains.end_of(:cells_of(word), cell, earlier, at => lender(blocks, word, base, at))
 }
 
 // The cell that this one borrows from, if it comes to a `same as`.
-pub spec fn lender(blocks: Blocks, word: Word, cell: Cell) -> Cell? {
-  :borrow_from(source) = own_form(blocks, word, cell) else return none
+pub spec fn lender(blocks: Blocks, word: Word, base: Word, cell: Cell) -> Cell? {
+  :borrow_from(source) = own_form(blocks, word, base, cell) else return none
   source
 }
 
+// A compound's own listed form comes first. Without one, it does what its base does in the cell,
+// and its two parts go around a finished form.
+pub spec fn own_form(blocks: Blocks, word: Word, base: Word, cell: Cell) -> Progress {
+  opaque
+
+  compound = word.compound else return inflected(blocks, word, cell)
+  match word.listed_forms.decide(Situation { classes: word.classes, cell, form: word.name }) {
+    :winner(listed) => return :spelled(listed.effect)
+    :tie(labels) => return :stuck(:tie(Tie { stage: :listed_forms, cell, rules: labels }))
+    :no_match => {}
+  }
+
+  progress = inflected(blocks, base, cell)
+  :spelled(form) = progress else return progress
+  :spelled(around_if_it_fits(compound, form) else form)
+}
+
+// To a proof, this is none if the form would outgrow memory. The engine gives no answer then.
+pub fn around_if_it_fits(compound: Compound, form: Str) -> Text? { compound.around(form) }
+
 // A listed form comes first. Without one, the stem or else the word's name goes through the blocks.
-pub spec fn own_form(blocks: Blocks, word: Word, cell: Cell) -> Progress {
+pub spec fn inflected(blocks: Blocks, word: Word, cell: Cell) -> Progress {
   opaque
 
   bare = Situation { classes: word.classes, cell, form: word.name }

@@ -4,20 +4,29 @@ import ./chains
 import ./conditions { Situation }
 import ./contest { Contest, order_is_ignored }
 import ./engine { Action, Blocks, Word }
-import ./meaning { Block, after_block, after_blocks, deferral, lender, outcome, own_form }
+import ./meaning {
+  Block, after_block, after_blocks, deferral, inflected, lender, outcome, own_form,
+}
 
 pub proof fn reordering_keeps_the_outcome(
   a: Blocks,
   b: Blocks,
   word: Word,
   twin: Word,
+  base: Word,
+  twins_base: Word,
   cell: Cell,
 ) {
   require have_reordered_rules(a.entry_list(), b.entry_list()), have_reordered_listings(word, twin)
-  claim outcome(a, word, cell) == outcome(b, twin, cell)
+  require have_reordered_listings(base, twins_base)
+  claim outcome(a, word, base, cell) == outcome(b, twin, twins_base, cell)
 
-  prove every at: Cell { own_form(a, word, at) == own_form(b, twin, at) } by {
-    own_forms_agree(a, b, word, twin, at)
+  prove every at: Cell {
+    own_form(a, word, base, at) == own_form(b, twin, twins_base, at)
+  } by {
+    order_is_ignored(word.listed_forms, twin.listed_forms, word.situation(at))
+    inflections_agree(a, b, word, twin, at)
+    inflections_agree(a, b, base, twins_base, at)
   }
 
   chains.same_links_have_the_same_end(
@@ -25,8 +34,8 @@ pub proof fn reordering_keeps_the_outcome(
     :cells_of(twin),
     cell,
     [],
-    at => lender(a, word, at),
-    at => lender(b, twin, at),
+    at => lender(a, word, base, at),
+    at => lender(b, twin, twins_base, at),
   )
 }
 
@@ -43,9 +52,9 @@ pub spec fn have_reordered_listings(word: Word, twin: Word) -> Bool {
     and word.listed_forms.is_reordering_of(twin.listed_forms)
 }
 
-proof fn own_forms_agree(a: Blocks, b: Blocks, word: Word, twin: Word, cell: Cell) {
+proof fn inflections_agree(a: Blocks, b: Blocks, word: Word, twin: Word, cell: Cell) {
   require have_reordered_rules(a.entry_list(), b.entry_list()), have_reordered_listings(word, twin)
-  claim own_form(a, word, cell) == own_form(b, twin, cell)
+  claim inflected(a, word, cell) == inflected(b, twin, cell)
 
   bare = word.situation(cell)
   order_is_ignored(word.listed_forms, twin.listed_forms, bare)

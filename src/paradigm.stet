@@ -8,10 +8,11 @@ import ./engine { Blocks, Word }
 pub data Paradigm { word: Text, rows: List<Derivation> }
 
 pub fn build(blocks: Blocks, word: Word, base: Word) -> Paradigm {
+  proved require word.has_base(base)
   proved require every _, rules in blocks { engine.ask_for_what_they_remove(rules) }
   claim never panics
   claim result.word == word.name and has_each_cell_once(result.rows, word)
-  claim every row in result.rows { engine.is_right(row, blocks, word) }
+  claim every row in result.rows { engine.is_right(row, blocks, word, base) }
 
   var cells = Set<Cell>()
   for grid in word.grids { cells.extend(grid.cells()) }

@@ -1,5 +1,5 @@
 // Says, for proofs, when a derivation's steps account for its form. They're checked as a reader
-// would check them, by starting from the word's name and redoing each one.
+// would check them, by starting from the word's name, or a compound's base's, and redoing each one.
 part proofs/replay
 
 import ./cells { Cell }
@@ -12,11 +12,32 @@ pub spec fn accounts_for(
   steps: [Step],
   blocks: Blocks,
   word: Word,
+  base: Word,
   cell: Cell,
   outcome: Outcome,
 ) -> Bool {
-  replayed(steps, blocks, word, cell) is some(end)
-    and if outcome is :form(form) { end.form == form }
+  :form(form) = outcome else return replayed(steps, blocks, base, cell) is not none
+  if word.compound is none {
+    return replayed(steps, blocks, base, cell) is some(end) and end.form == form
+  }
+
+  steps.last() is some(last)
+    and replayed(steps[..steps.size - 1], blocks, base, cell) is some(end)
+    and finishes_compound(last, word, end, form)
+}
+
+// A compound's last step gives its own listed form if it has one, and otherwise puts its two parts
+// around the base's form.
+pub spec fn finishes_compound(step: Step, word: Word, end: Situation, form: Text) -> Bool {
+  compound = word.compound else return false
+  bare = word.situation(end.cell)
+  step.effect == :spelled(form)
+    and if word.listed_forms.has_match(bare) {
+      step.stage is :listed_forms and is_by_listing(step, word.listed_forms, bare)
+    } else {
+      step.stage is :compound
+        and form.bytes == compound.before.bytes + end.form.bytes + compound.after.bytes
+    }
 }
 
 // Where the steps leave the word. It's none if a step gives a spelling that its rule doesn't.
@@ -49,7 +70,7 @@ spec fn is_earned(step: Step, blocks: Blocks, word: Word, situation: Situation) 
     :listed_forms => is_by_listing(step, word.listed_forms, situation)
     :stems => is_by_listing(step, word.stems, situation)
     :block(name) => blocks.get(name) is some(rules) and is_by_rule(step, rules, situation)
-    :compound => false
+    :compound => false  // Only a last step may be one, and `finishes_compound` checks that.
   }
 }
 
