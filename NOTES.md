@@ -15,7 +15,7 @@ None.
 9. A condition with sets matches, wins and ties exactly as its alternatives would if I spelled them out.
 10. A change leaves every letter outside what it removes as it was, and in order.
 11. Adding a compound, or a form to one, changes no other word.
-12. A grammar without compounds pays nothing for them: it has the same derivations and the same speed.
+12. A grammar without compounds keeps its derivations and its speed.
 
 ## Other rules
 - A class doesn't outrank a feature, so `neuter` against `noun pl` is a tie.
@@ -42,7 +42,7 @@ None.
 - Any run of blanks may part `same` from `as`, so `same  as sg *s` is refused as `same as sg *s` is.
 - A word needs at least one cell. `class adverb:` gives one cell with no features, which is asked for by `""`. Such a bare colon is refused on a class whose parents inflect, as in `class strong is verb:`.
 - A printed table shows a control character as U+FFFD, and leaves out direction marks. Its `rows` have the exact forms.
-- A compound's `same as` borrows the compound's form, as rule 6 says. So a form that I list for its `past` is also its `pp` under `rule pp: same as past`, with nothing around it and no `compound` step. That's so unless the compound or its base lists a `pp`.
+- A form that a compound's base lists for a cell beats a rule that would borrow the compound's own. So listing a `past` for undertake leaves its `pp` as undertaken, even under `rule pp: same as past`.
 - A tie among a compound's own forms is its obstacle, even if its base has a form there. A tie among the base's is none where the compound lists a form.
 - A compound with two empty parts still gets its `compound` step.
 - In a `compound` line, blanks inside the brackets are part of the base's name, and a `]` before the `[` is refused like any other second bracket.

@@ -79,6 +79,7 @@ Write it as text for `parse`, or start from `Grammar()` and make the calls, or m
 | `word sing: strong` | `add_word` | A word and its classes. Its name is its default stem. |
 | `stem past: sang` | `add_stem` | Another stem of the word above, for the cells with those values. The blocks still apply. |
 | `form participle: sung` | `add_form` | A finished irregular form, for the cells with those values. No rule applies to it. |
+| `compound outsing: out[sing]` | `add_compound` | A word that's built on the one in brackets, and inflects as that does. |
 
 All of a rule's conditions have to hold. A rule with none matches everything.
 
@@ -102,6 +103,62 @@ All of a rule's conditions have to hold. A rule with none matches everything.
 | `same as participle -person` | `:same_as("participle -person")` | Takes that cell's whole form, even a listed one. The word has to have the cell. Here or after `like`, `-person` drops a feature. |
 
 In text, a condition can't hold a colon. A change can't hold `|`, `→` or a `>` that neither closes a set nor is part of its one `->`, and can't begin with `like` or `same as` and then a blank. So slips such as `*y => ies` and `same as sg *s` are refused. If those are letters of your words, use `add_rule` with `:change`, which takes any spelling. In every other change, and in conditions, a `<` has to begin a set. A line that two colons could divide, such as `rule pl *a:: *t`, is refused. If you mean the first, put a space before it.
+
+## Compounds
+A compound follows its *base*, the word that it's built on:
+
+```stet
+import local/wordforms
+
+const verbs = """
+  feature vform: base past pp
+  class verb: vform
+
+  block share
+    rule pp: same as past
+  block ending
+    rule past: *ed
+
+  word take: verb
+    form past: took
+    form pp: taken
+  word log: verb
+    stem past: logg
+  word fly: verb
+    form past: flew
+
+  compound undertake: under[take]
+  compound fly out: [fly] out
+    form past: flied out
+  """
+
+fn main() {
+  var grammar = wordforms.parse(verbs)
+  grammar.add_compound("log in", "log", before: "", after: " in")
+
+  Console.print("{grammar.paradigm("undertake")}")
+  Console.print("{grammar.derive("log in", "past")}")
+  Console.print("{grammar.derive("fly out", "pp")}")
+}
+```
+```text
+base  undertake
+past  undertook
+pp    undertaken
+log in (past): logged in
+  stems [past: logg] gives logg
+  block ending [past: *ed] gives logged
+  compound [[log] in] gives logged in
+fly out (pp): flied out
+  block share [pp: same as past] borrows from (past)
+  listed forms [past: flied out] gives flied out
+```
+
+The brackets hold the exact name of a word that's already added, and isn't a compound. The letters before and after them are literal, with their inner blanks, and either part may be empty. A line needs exactly one `[` and one later `]` after its colon, but a call takes any spelling.
+
+A compound has its base's classes and cells. Stems and rules see only the base's letters, and the two parts go around the finished form, so `auf[machen]` can give aufgemacht. It follows the stems and forms that its base gets later too, and can't have a stem of its own.
+
+Where it parts from its base, list the whole form. A compound's own forms compete among themselves, and come before its base's, even narrower ones. They get nothing around them, and a cell that borrows from one gets it as it is.
 
 ## Kinds of letters
 English doubles a consonant, Turkish picks an ending by the last vowel, and German changes that vowel:
@@ -217,8 +274,8 @@ Spellings are compared exactly, so use one letter case and one Unicode normal fo
 ## What's proved
 These hold for every grammar. They start from what your phrases were read as, since reading is only tested.
 
-- **Listed forms.** If you ask for a cell that has a listed form, you get the narrowest such form, whatever the rules say. The only thing that can stop it is a tie among the listed forms.
-- **One rule from each block.** A derivation has at most one respelling step from each block. Each such step is what that block's winner makes of the form so far, and redoing the steps from the word's name gives the form that's returned.
+- **Listed forms.** If you ask for a cell that has a listed form, you get the narrowest such form, whatever the rules say. The only thing that can stop it is a tie among the listed forms. For a compound, those are its own, or if it has none there, its base's.
+- **One rule from each block.** A derivation has at most one respelling step from each block. Each such step is what that block's winner makes of the form so far, and redoing the steps from the word's name, or a compound's base's, gives the form that's returned.
 - **Winners and ties.** A winner matches, and is narrower than every other match. If some rules match and none is the narrowest, there's a tie, and only then. It names just the matches that no other is narrower than, and you get no form.
 - **Narrowness.** A rule is narrower than another exactly when the other allows all the classes, values, beginnings, endings and spellings at each set's last letter that it does, and more. Those are compared one at a time.
 - **Sets.** Two conditions that differ only in how far their sets are spelled out match the same forms, and compare alike with every other rule.
@@ -226,19 +283,20 @@ These hold for every grammar. They start from what your phrases were read as, si
 - **Order.** Adding the same rules, stems and listed forms to a grammar in any order gives every cell of every word the same form, or the same obstacle.
 - **Deferring.** After a `like`, a block does just what it would for the other combination, whether or not the word has it. If one or more `like`s end outside the word's cells and no rule matches there, that's a missing cell, and they cause no other. A circle is reported wherever it runs.
 - **Borrowing.** A cell that gets as far as a `same as` has exactly its source's form, and lacks one only if the source does. An obstacle among its stems or in an earlier block stops it first. A circle is reported, and so is a cell that the word lacks.
+- **Compounds.** A compound has its base's classes and cells. In a cell that it lists no form for, it borrows where its base does, and otherwise has its base's obstacle, or its base's form with the two parts around it. So one that lists no forms follows its base in every cell. A derivation that gives a form ends with the compound's own listed form, or else with its only `compound` step. Adding a compound, or a form to one, changes no derivation of any other word.
 - **Requests.** `form`, `derive`, `paradigm` and `unresolved` always end, never panic while memory lasts, and agree on each cell's form or obstacle. A request for a word's own cell is refused only by `form`, and only for that cell's obstacle. A table has each of the word's cells once, and `unresolved` misses no obstacle.
 - **Inheritance.** A class has just its parents' ancestry and cells, besides its own, and a word has just those of its classes. Adding a class changes the meaning of no other name.
-- **Additions.** Adding a rule, a stem or a listed form stores it, and changes nothing else. An addition that's refused changes nothing.
+- **Additions.** Adding a rule, a stem, a listed form or a compound stores it, and changes nothing else. An addition that's refused changes nothing.
 
 src/meaning.stet says in a page what a grammar means, and each form and obstacle is proved to be the one that it gives.
 
 ## What's only tested
 - Reading: `parse`, `add_feature`, `add_letters`, what a phrase or a spelling with sets names, which removed letter a set on the right stands for, and which definitions are accepted.
 - A derivation's `deferred` and `borrowed` steps, and that its steps stay the same when rules are reordered.
-- The order of the rows that are returned, a rule's label, and how everything is printed.
+- The order of the rows that are returned, the label of a rule or a `compound` step, and how everything is printed.
 
-Besides examples, random grammars are compared with a slow, separate model, step by step, and are shuffled to see that whole derivations stay the same. Random rules with sets are compared with a model that spells them out. Random rules are read as text and compared with their calls, and random families of classes are checked for their cells and rules.
+Besides examples, random grammars with compounds are compared with a slow, separate model, step by step, and are shuffled to see that whole derivations stay the same. Random rules with sets are compared with a model that spells them out. Random rules are read as text and compared with their calls, and random families of classes are checked for their cells and rules.
 
-test/large.stet tries 100,000 words, 10,000 rules in a block, a table of 65,536 cells, and circles as long, inside a word's cells and outside them. Each takes about a second or less when built. Every rule is tested for each form, so time grows with the number of rules. A chain of `like`s takes time and memory for each combination that it visits, and rules that are written to count can visit them all, however few cells the word has. Four million took 20 s and 10 GB. The time to load a block grows with the square of its rules, and is about 5 s for 40,000. The same goes for one word's listed forms, and for one class's phrases of cells, which are compared again for each word.
+test/large.stet tries 100,000 words, as many compounds, 10,000 rules in a block, a table of 65,536 cells, and circles as long, inside a word's cells and outside them. Each takes about a second or less when built. Every rule is tested for each form, so time grows with the number of rules. A chain of `like`s takes time and memory for each combination that it visits, and rules that are written to count can visit them all, however few cells the word has. Four million took 20 s and 10 GB. The time to load a block grows with the square of its rules, and is about 5 s for 40,000. The same goes for one word's listed forms, and for one class's phrases of cells, which are compared again for each word.
 
 Sets aren't spelled out to compare two rules, but only split where the other rule divides them. test/large.stet tries a pattern of 200 sets against 201 alternatives, and 1,000 words among sets of 11,172 letters, at about 2 s each. Alternatives that are written to overlap in many independent ways can still double the time with each one that's added.
