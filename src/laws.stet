@@ -161,19 +161,7 @@ pub proof fn a_compound_with_no_forms_follows_its_base(
   require word.compound is not none, word.has_base(base), word.listed_forms.is_empty()
   claim follows(word, outcome(blocks, word, base, cell), outcome(blocks, base, base, cell))
 
-  prove every at: Cell {
-    lender(blocks, word, base, at) == lender(blocks, base, base, at)
-  } by {
-    a_compound_follows_its_base_where_it_lists_nothing(blocks, word, base, at)
-  }
-
   same_lenders_have_the_same_end(blocks, word, base, base, base, cell)
-  end = meaning.end_of_borrowings(blocks, base, base, cell, [])
-  if end is :at(last) {
-    a_compound_follows_its_base_where_it_lists_nothing(blocks, word, base, last)
-    prove outcome(blocks, base, base, cell) == outcome(blocks, base, base, last)
-    prove outcome(blocks, word, base, cell) == outcome(blocks, word, base, last)
-  }
 }
 
 // In a cell that it lists no form for, a compound borrows just where its base does, and otherwise

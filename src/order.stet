@@ -26,6 +26,8 @@ pub proof fn reordering_keeps_the_outcome(
   } by {
     order_is_ignored(word.listed_forms, twin.listed_forms, word.situation(at))
     inflections_agree(a, b, word, twin, at)
+
+    // A compound that lists no form here takes its base's.
     inflections_agree(a, b, base, twins_base, at)
   }
 
