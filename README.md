@@ -274,7 +274,7 @@ Spellings are compared exactly, so use one letter case and one Unicode normal fo
 ## What's proved
 These hold for every grammar. They start from what your phrases were read as, since reading is only tested.
 
-- **Listed forms.** If you ask for a cell that has a listed form, you get the narrowest such form, whatever the rules say. The only thing that can stop it is a tie among the listed forms. For a compound, those are its own, or if it has none there, its base's.
+- **Listed forms.** If you ask for a cell that has a listed form, you get the narrowest such form, whatever the rules say. The only thing that can stop it is a tie among the listed forms. A compound that lists none there gets its base's, with its two parts around it.
 - **One rule from each block.** A derivation has at most one respelling step from each block. Each such step is what that block's winner makes of the form so far, and redoing the steps from the word's name, or a compound's base's, gives the form that's returned.
 - **Winners and ties.** A winner matches, and is narrower than every other match. If some rules match and none is the narrowest, there's a tie, and only then. It names just the matches that no other is narrower than, and you get no form.
 - **Narrowness.** A rule is narrower than another exactly when the other allows all the classes, values, beginnings, endings and spellings at each set's last letter that it does, and more. Those are compared one at a time.
