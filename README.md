@@ -272,23 +272,24 @@ A set counts as all its alternatives spelled out, so `*<V>y` ties with `*ay|*ey|
 Spellings are compared exactly, so use one letter case and one Unicode normal form throughout.
 
 ## What's proved
-These hold for every grammar. They start from what your phrases were read as, since reading is only tested.
+These hold for every grammar. Reading your lines and phrases is only tested, so they hold for the grammar as it was read. Nothing is proved about how long a call takes.
 
 - **Listed forms.** If you ask for a cell that has a listed form, you get the narrowest such form, whatever the rules say. The only thing that can stop it is a tie among the listed forms. A compound that lists none there gets its base's, with its two parts around it.
-- **One rule from each block.** A derivation has at most one respelling step from each block. Each such step is what that block's winner makes of the form so far, and redoing the steps from the word's name, or a compound's base's, gives the form that's returned.
+- **One rule from each block.** A derivation has at most one respelling step from each block. Each such step is what that block's winner makes of the form so far. Redoing the steps gives the form that's returned, if you start from the word's name, or for a compound from its base's name.
 - **Winners and ties.** A winner matches, and is narrower than every other match. If some rules match and none is the narrowest, there's a tie, and only then. It names just the matches that no other is narrower than, and you get no form.
-- **Narrowness.** A rule is narrower than another exactly when the other allows all the classes, values, beginnings, endings and spellings at each set's last letter that it does, and more. Those are compared one at a time.
+- **Narrowness.** A rule is narrower than another exactly when the other allows all that it does, and more. Classes, values, beginnings, endings and each set's `last` terms are compared separately.
 - **Sets.** Two conditions that differ only in how far their sets are spelled out match the same forms, and compare alike with every other rule.
 - **Changes.** A change leaves every letter outside what it removes as it was, and in order. A rule matches only those forms that its conditions allow and that have what it removes.
 - **Order.** Adding the same rules, stems and listed forms to a grammar in any order gives every cell of every word the same form, or the same obstacle.
-- **Deferring.** After a `like`, a block does just what it would for the other combination, whether or not the word has it. If one or more `like`s end outside the word's cells and no rule matches there, that's a missing cell, and they cause no other. A circle is reported wherever it runs.
+- **Deferring.** After a `like`, a block does just what it would for the other combination, whether or not the word has it. A chain of `like`s gives a missing cell exactly when it ends outside the word's cells and no rule matches there. A circle is reported wherever it runs.
 - **Borrowing.** A cell that gets as far as a `same as` has exactly its source's form, and lacks one only if the source does. An obstacle among its stems or in an earlier block stops it first. A circle is reported, and so is a cell that the word lacks.
-- **Compounds.** A compound has its base's classes and cells. In a cell that it lists no form for, it borrows where its base does, and otherwise has its base's obstacle, or its base's form with the two parts around it. So one that lists no forms follows its base in every cell. A derivation that gives a form ends with the compound's own listed form, or else with its only `compound` step. Adding a compound, or a form to one, changes no derivation of any other word.
-- **Requests.** `form`, `derive`, `paradigm` and `unresolved` always end, never panic while memory lasts, and agree on each cell's form or obstacle. A request for a word's own cell is refused only by `form`, and only for that cell's obstacle. A table has each of the word's cells once, and `unresolved` misses no obstacle.
+- **Compounds.** A compound has its base's classes and cells. If it lists no forms, each cell has the base's form with the two parts around it, or the base's obstacle. If it lists some, its other cells still do that, except that one which borrows gets the compound's own form of the source. Adding a compound, or a form to one, changes no derivation of any other word.
+- **A compound's last step.** A derivation that gives a form ends with the compound's own listed form, or else with its only `compound` step.
+- **Requests.** `form`, `derive`, `paradigm` and `unresolved` always end, never panic while memory lasts, and agree on each cell's form or obstacle. If you ask for one of a word's cells, `derive` never fails, and `form` fails only with that cell's obstacle. A table has each of the word's cells once, and `unresolved` misses no obstacle.
 - **Inheritance.** A class has just its parents' ancestry and cells, besides its own, and a word has just those of its classes. Adding a class changes the meaning of no other name.
 - **Additions.** Adding a rule, a stem, a listed form or a compound stores it, and changes nothing else. An addition that's refused changes nothing.
 
-src/meaning.stet says in a page what a grammar means, and each form and obstacle is proved to be the one that it gives.
+src/meaning.stet says what a grammar means, and each form and obstacle is proved to be the one that it gives.
 
 ## What's only tested
 - Reading: `parse`, `add_feature`, `add_letters`, what a phrase or a spelling with sets names, which removed letter a set on the right stands for, and which definitions are accepted.
