@@ -1,4 +1,5 @@
 // Times large rules that compete for the words of a real word list, loading included.
+import random
 import tasks
 import wordforms { Grammar }
 
@@ -6,6 +7,9 @@ type Failure = stopped(Text, tasks.StopReport) | wrong_answer(Text)
 
 fn main() {
   in_time("50,000 nouns between two large sets", 5s, two_large_sets)
+
+  var rng = random.new(1)
+  for _ in 0..12 { try_rivals(random_rivals(edit rng)) }
 }
 
 // The limit is on CPU time, so a busy machine doesn't fail the test, and slow code fails it soon.
@@ -57,4 +61,79 @@ fn two_large_sets() -> Bool {
   grammar.unresolved().is_empty()
     and grammar.form("가가", "top") == "가가는"
     and grammar.form("가각", "top") == "가각은"
+}
+
+// The syllables that a rule asks for. Each kind has 갈, so any two rules compete.
+type Kind = syllable | all_but_the_last | closed | rieul | open_or_rieul | first_399 | scattered
+
+fn Kind.has(self, at: Int) -> Bool {
+  match self {
+    :syllable => true
+    :all_but_the_last => at < syllable_count - 1
+    :closed => at % 28 != 0
+    :rieul => at % 28 == 8
+    :open_or_rieul => at % 28 is 0 | 8
+    :first_399 => at < 399
+    :scattered => at * at % 101 < 70
+  }
+}
+
+fn Kind.is_within(self, other: Kind) -> Bool {
+  syllables(at => @has(at) and not other.has(at)).is_empty()
+}
+
+table Place   | start: Str   | before: Str | after: Str {
+  ending      | ""           | "*"         | ""
+  near_ending | ""           | "*"         | "요"
+  beginning   | ""           | "요"        | "*"
+  last        | "last<Any>=" | "요"        | ""
+}
+
+data Rivals { name: Text, grammar: Text, nouns: List<Text>, winner: Text? }
+
+fn random_rivals(edit rng: random.Rng) -> Rivals {
+  place = Place.all[rng.below(Place.all.size)]
+  a = Kind.all[rng.below(Kind.all.size)]
+  b = Kind.all[rng.below(Kind.all.size)]
+  grammar = "{korean_sets()}feature n: pl\nclass noun: n\nblock b\n"
+    + written_rule("A", a, place)
+    + written_rule("B", b, place)
+
+  count = 20_000
+  shared = syllables(at => a.has(at) and b.has(at))
+  nouns = List.filled_by(count, n => {
+    spelling = "{place.before}{shared[rng.below(shared.size)]}{place.after}"
+    if place is :last { "{spelling}{n}" } else { spelling.replace("*", "{n}") }
+  })
+
+  Rivals {
+    name: "{a} against {b}, at {place}",
+    grammar,
+    nouns,
+    winner: if a == b {
+      none
+    } else if a.is_within(b) {
+      "A"
+    } else if b.is_within(a) {
+      "B"
+    } else {
+      none
+    },
+  }
+}
+
+// The rule adds its name to a word.
+fn written_rule(name: Str, kind: Kind, place: Place) -> Text {
+  "letters {name}: {syllables(at => kind.has(at)).join(" ")}\n"
+    + "rule {place.start}{place.before}<{name}>{place.after}: *{name}\n"
+}
+
+fn try_rivals(rivals: Rivals) {
+  in_time(rivals.name, 5s, () => {
+    grammar = with_nouns(rivals.grammar, rivals.nouns)
+    rivals.nouns.all(noun => match grammar.derive(noun, "pl").outcome {
+      :form(form) => rivals.winner is some(name) and form == "{noun}{name}"
+      :unresolved(obstacle) => rivals.winner is none and obstacle is :tie(_)
+    })
+  })
 }
