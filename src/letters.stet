@@ -1,9 +1,15 @@
 // Sets of letters. A letter is one Unicode code point.
+import ./bits { Bits }
 
-// The members are kept in order, since a set may have thousands, as one of Korean syllables does.
-pub type Letters { pub readonly members: List<Char> }
+// A set may have thousands of members, as one of Korean syllables does. So they're kept in order,
+// and a large set also has them as bits, which are compared 64 at a time.
+pub type Letters { pub readonly members: List<Char>, bits: Frozen<Bits>? }
   claim not @members.is_empty()
   claim @members.sorted((a, b) => a < b)
+  claim if @bits is some(bits) { bits.are_just(@members) }
+
+// A few letters can lie far apart, so a smaller set is quicker to compare without bits.
+const large_size = 64
 
 pub data NamedSet { name: Text, letters: Letters }
 
@@ -27,32 +33,63 @@ pub fn Letters.of(letters: [Char]) -> Letters? {
   if letters.is_empty() { return none }
   var members = letters.sorted()
   members.dedup()
-  Letters { members }
+  Letters.in_order(members)
 }
 
-pub fn Letters.only(letter: Char) -> Letters { Letters { members: [letter] } }
+pub fn Letters.only(letter: Char) -> Letters { Letters { members: [letter], bits: none } }
+
+fn Letters.in_order(take members: List<Char>) -> Letters {
+  proved require not members.is_empty(), members.sorted((a, b) => a < b)
+  claim result.members == old members
+
+  bits: Frozen<Bits>? = if members.size < large_size { none } else { Frozen.of(Bits.of(members)) }
+  Letters { members, bits }
+}
 
 pub fn Letters.has(self, letter: Char) -> Bool {
   claim result == @members.has(letter)
 
+  if @bits is some(bits) { return bits.has(letter) }
   @members.get(@members.partition_point(member => member < letter)) == letter
 }
 
 pub fn Letters.is_within(self, other: Letters) -> Bool {
   claim result == every letter in @members { other.members.has(letter) }
 
+  if @bits is some(own) and other.bits is some(others) {
+    prove every letter in @members {
+      own.has_code(Int(letter)) and others.has_code(Int(letter)) == other.members.has(letter)
+    }
+
+    return own.is_within(others)
+  }
+
   // Two rules often name the same set, and that's quick to see.
   @members == other.members or @members.all(letter => other.has(letter))
 }
 
-pub fn Letters.overlaps(self, other: Letters) -> Bool { @members.any(letter => other.has(letter)) }
+pub fn Letters.overlaps(self, other: Letters) -> Bool {
+  claim result == any letter in @members { other.members.has(letter) }
+
+  match (@bits, other.bits) {
+    (some(own), some(others)) => {
+      prove every letter in @members {
+        own.has_code(Int(letter)) and others.has_code(Int(letter)) == other.members.has(letter)
+      }
+
+      own.overlaps(others)
+    }
+    (some(_), none) => other.members.any(letter => @has(letter))
+    (none, _) => @members.any(letter => other.has(letter))
+  }
+}
 
 pub fn Letters.shared_with(self, other: Letters) -> Letters {
   proved require @overlaps(other)
   claim every letter: Char { result.has(letter) == (@has(letter) and other.has(letter)) }
   claim @is_within(other) or result.members.size < @members.size
 
-  Letters { members: @members.filter(letter => other.has(letter)) }
+  Letters.in_order(@members.filter(letter => other.has(letter)))
 }
 
 pub fn Letters.without(self, other: Letters) -> Letters {
@@ -63,7 +100,7 @@ pub fn Letters.without(self, other: Letters) -> Letters {
 
   claim not @overlaps(other) or result.members.size < @members.size
 
-  Letters { members: @members.filter(letter => not other.has(letter)) }
+  Letters.in_order(@members.filter(letter => not other.has(letter)))
 }
 
 test "a set has just its letters" (letters: List<Char>, other: Char) {

@@ -92,19 +92,29 @@ pub spec fn Pattern.can_fit_with(self, other: Pattern) -> Bool {
 
 // The answer is the same as if every set were spelled out, however the two sides divide them.
 pub fn are_covered(narrow: [Pattern], wide: [Pattern]) -> Bool {
+  claim never panics
+  claim terminates
   claim result == allow_no_more(narrow, wide)
 
-  narrow.all(pattern => pattern.is_covered_by(wide))
+  narrow.all(
+    pattern => wide.any(other => pattern.is_within(other)) or pattern.is_shared_among(wide)
+  )
 }
 
-fn Pattern.is_covered_by(self, wide: [Pattern]) -> Bool {
+// Whether a pattern that's within none of `wide` is within all of them together.
+fn Pattern.is_shared_among(self, wide: [Pattern]) -> Bool {
+  proved require not wide.any(other => @is_within(other))
+  claim never panics
+  claim terminates
   claim result == @has_no_word_outside(wide)
 
-  proof is_uncovered_if_it_meets_none(self, wide)
-
   // Most patterns are settled here, with nothing to copy.
-  if wide.any(other => @is_within(other)) { return true }
-  wide.any(other => @meets(other)) and pieces_are_covered(self, wide)
+  if wide.count(other => @meets(other)) < 2 {
+    proof it_takes_two_to_share(self, wide)
+    return false
+  }
+
+  pieces_are_covered(self, wide)
 }
 
 // Splits the pattern wherever one of `wide` has only part of a slot, until each piece is within one

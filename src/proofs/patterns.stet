@@ -27,6 +27,64 @@ spec fn Pattern.first_spelling(self) -> List<Char> {
   @slots.map(slot => slot.members[0])
 }
 
+spec fn Pattern.allows_at(self, at: Int, letter: Char) -> Bool {
+  if 0 <= at < @slots.size { @slots[at].members.has(letter) } else { true }
+}
+
+spec fn allow_each_at(patterns: [Pattern], at: Int, letters: Letters) -> Bool {
+  every letter in letters.members {
+    any pattern in patterns { pattern.allows_at(at, letter) }
+  }
+}
+
+// Between them, `wide` have all of the slot's letters.
+spec fn Pattern.is_pooled_at(self, at: Int, wide: [Pattern]) -> Bool {
+  0 <= at < @slots.size and allow_each_at(wide, at, @slots[at])
+}
+
+proof fn only_those_that_it_meets_count(whole: Pattern, wide: [Pattern], met: [Pattern]) {
+  require identical(met, wide.filter(other => whole.meets(other)))
+  claim whole.has_no_word_outside(wide) == whole.has_no_word_outside(met)
+
+  if whole.has_no_word_outside(wide) {
+    prove every word: List<Char> { not whole.fits(word) or any_fits(met, word) } by {
+      if whole.fits(word) {
+        spelling = word[..whole.slots.size].list()
+        prove whole.fits(spelling) and any_fits(wide, spelling)
+      }
+    }
+  }
+}
+
+proof fn is_uncovered_if_a_letter_is(whole: Pattern, wide: [Pattern], at: Int) {
+  require 0 <= at < whole.slots.size, not whole.is_pooled_at(at, wide)
+  claim not whole.has_no_word_outside(wide)
+
+  letters = whole.slots[at].members
+  if letters.first_where(letter => not wide.any(other => other.allows_at(at, letter)))
+      is some(lost) {
+    first = whole.first_spelling()
+    word = first[..at] + [lost] + first[at + 1..]
+    prove whole.fits(word) and not any_fits(wide, word)
+  }
+}
+
+proof fn it_takes_two_to_share(whole: Pattern, wide: [Pattern]) {
+  require not wide.any(other => whole.is_within(other)), wide.count(other => whole.meets(other)) < 2
+  claim not whole.has_no_word_outside(wide)
+
+  is_uncovered_if_it_meets_none(whole, wide)
+  met = wide.filter(other => whole.meets(other))
+  only_those_that_it_meets_count(whole, wide, met)
+  if met.size == 1 {
+    prove every at in 0..met[0].slots.size {
+      whole.slots[at].is_within(met[0].slots[at]) or not whole.has_no_word_outside(met)
+    } by {
+      if not whole.is_pooled_at(at, met) { is_uncovered_if_a_letter_is(whole, met, at) }
+    }
+  }
+}
+
 spec fn Pattern.has_halves(self, a: Pattern, b: Pattern) -> Bool {
   opaque
 
