@@ -7,6 +7,7 @@ type Failure = stopped(Text, tasks.StopReport) | wrong_answer(Text)
 
 fn main() {
   in_time("50,000 nouns between two large sets", 5s, two_large_sets)
+  in_time("5,000 exceptions in one rule", 5s, many_exceptions)
 
   var rng = random.new(1)
   for _ in 0..12 { try_rivals(random_rivals(edit rng)) }
@@ -61,6 +62,24 @@ fn two_large_sets() -> Bool {
   grammar.unresolved().is_empty()
     and grammar.form("가가", "top") == "가가는"
     and grammar.form("가각", "top") == "가각은"
+}
+
+fn many_exceptions() -> Bool {
+  exceptions = List.filled_by(5000, n => "w{n.zero_pad(4)}")
+  text = """
+    feature n: sg pl
+    class noun: n
+    block b
+      rule pl: *s
+      rule pl *{exceptions.join("|*")}: *en
+      rule pl *w0007: *x
+    word cat: noun
+    """
+
+  grammar = with_nouns(text, exceptions)
+  grammar.unresolved().is_empty()
+    and ["cat", "w0007", "w4999"].map(word => grammar.form(word, "pl"))
+      == ["cats", "w0007x", "w4999en"]
 }
 
 // The syllables that a rule asks for. Each kind has 갈, so any two rules compete.
