@@ -10,7 +10,9 @@ fn main() {
   in_time("5,000 exceptions in one rule", 5s, many_exceptions)
 
   var rng = random.new(1)
-  for _ in 0..12 { try_rivals(random_rivals(edit rng)) }
+  for style in Style.all {
+    for _ in 0..12 { try_rivals(random_rivals(edit rng, style, style)) }
+  }
 }
 
 // The limit is on CPU time, so a busy machine doesn't fail the test, and slow code fails it soon.
@@ -101,6 +103,9 @@ fn Kind.is_within(self, other: Kind) -> Bool {
   syllables(at => @has(at) and not other.has(at)).is_empty()
 }
 
+// How a rule's syllables are written.
+type Style = one_set | list
+
 table Place   | start: Str   | before: Str | after: Str {
   ending      | ""           | "*"         | ""
   near_ending | ""           | "*"         | "요"
@@ -110,15 +115,17 @@ table Place   | start: Str   | before: Str | after: Str {
 
 data Rivals { name: Text, grammar: Text, nouns: List<Text>, winner: Text? }
 
-fn random_rivals(edit rng: random.Rng) -> Rivals {
+fn random_rivals(edit rng: random.Rng, first: Style, second: Style) -> Rivals {
   place = Place.all[rng.below(Place.all.size)]
   a = Kind.all[rng.below(Kind.all.size)]
   b = Kind.all[rng.below(Kind.all.size)]
   grammar = "{korean_sets()}feature n: pl\nclass noun: n\nblock b\n"
-    + written_rule("A", a, place)
-    + written_rule("B", b, place)
+    + written_rule(edit rng, "A", a, first, place)
+    + written_rule(edit rng, "B", b, second, place)
 
-  count = 20_000
+  // A form may take time for each alternative, but none for each pair, or for a set's letters.
+  set_count = grammar.count("<") - grammar.count("last<")
+  count = 1_000_000 / (grammar.count("|") + 25 * set_count)
   shared = syllables(at => a.has(at) and b.has(at))
   nouns = List.filled_by(count, n => {
     spelling = "{place.before}{shared[rng.below(shared.size)]}{place.after}"
@@ -126,7 +133,7 @@ fn random_rivals(edit rng: random.Rng) -> Rivals {
   })
 
   Rivals {
-    name: "{a} against {b}, at {place}",
+    name: "{a} as {first} against {b} as {second}, at {place}",
     grammar,
     nouns,
     winner: if a == b {
@@ -142,9 +149,22 @@ fn random_rivals(edit rng: random.Rng) -> Rivals {
 }
 
 // The rule adds its name to a word.
-fn written_rule(name: Str, kind: Kind, place: Place) -> Text {
-  "letters {name}: {syllables(at => kind.has(at)).join(" ")}\n"
-    + "rule {place.start}{place.before}<{name}>{place.after}: *{name}\n"
+fn written_rule(edit rng: random.Rng, name: Str, kind: Kind, style: Style, place: Place) -> Text {
+  var letters = syllables(at => kind.has(at))
+  rng.shuffle(edit letters)
+  (set_size, listed) = match style {
+    :one_set => (letters.size, 0)
+    :list => (1, letters.size)
+  }
+
+  var lines = "", spellings = copy letters[..listed]
+  for at, set in letters[listed..].chunks(set_size) {
+    lines.add("letters {name}{at}: {set.join(" ")}\n")
+    spellings.push("<{name}{at}>")
+  }
+
+  term = spellings.map(spelling => "{place.before}{spelling}{place.after}").join("|")
+  "{lines}rule {place.start}{term}: *{name}\n"
 }
 
 fn try_rivals(rivals: Rivals) {
