@@ -96,7 +96,16 @@ fn judge<Effect: Owned>(rivals: [Frozen<Entry<Effect>>]) -> Verdict<Effect> {
 }
 
 fn unbeaten<Effect: Owned>(rivals: [Frozen<Entry<Effect>>]) -> List<Frozen<Entry<Effect>>> {
-  rivals.filter(entry => not rivals.any(rival => rival.beats(entry)))
+  claim identical(result, rivals.filter(entry => not rivals.any(rival => rival.beats(entry))))
+
+  var leaders = List<Frozen<Entry<Effect>>>()
+  for at, entry in rivals {
+    // An entry never beats itself, and a large one would take long to find that out.
+    is_beaten = any other, rival in rivals { other != at and rival.beats(entry) }
+    if not is_beaten { leaders.push(entry) }
+  }
+
+  leaders
 }
 
 fn Entry.beats(self, other: Entry<Effect>) -> Bool {

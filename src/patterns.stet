@@ -2,6 +2,7 @@
 part proofs/patterns
 
 import ./letters { Letters }
+import ./search { Search }
 
 // The slots run inward from a place in the word, so an ending's first slot is its last letter. A
 // plain letter is a set of one.
@@ -54,6 +55,12 @@ pub proof fn same_spellings_fit_the_same_words(a: [Pattern], b: [Pattern], word:
   }
 }
 
+// The key that puts alternatives in order for a Search. One with a set may cover many plain ones,
+// so it comes before them.
+pub fn Pattern.search_order(self) -> (Bool, List<Char>) {
+  (@slots.all(slot => slot.members.size == 1), @slots.map(slot => slot.members[0]))
+}
+
 // Returns none if one of the patterns has no word in common with the other.
 pub fn each_shared_with(patterns: [Pattern], other: Pattern) -> List<Pattern>? {
   claim (result is not none) == every pattern in patterns { pattern.can_fit_with(other) }
@@ -96,9 +103,13 @@ pub fn are_covered(narrow: [Pattern], wide: [Pattern]) -> Bool {
   claim terminates
   claim result == allow_no_more(narrow, wide)
 
-  narrow.all(
-    pattern => wide.any(other => pattern.is_within(other)) or pattern.is_shared_among(wide)
-  )
+  var search = Search()
+  for pattern in narrow {
+    if search.finds(wide, other => pattern.is_within(other)) { continue }
+    if not pattern.is_shared_among(wide) { return false }
+  }
+
+  true
 }
 
 // Whether a pattern that's within none of `wide` is within all of them together.

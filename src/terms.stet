@@ -1,6 +1,7 @@
 // What a rule asks of the form so far.
 import ./patterns { Pattern, allow_no_more, any_fits, are_covered }
 import ./places { Place, letters_of }
+import ./search { Search }
 
 // The form has to have one of the spellings at the place. If none holds a set, `plain` has them as
 // text, which is several times quicker to match and compare.
@@ -11,8 +12,13 @@ pub type Term {
 }
   claim if @plain is some(texts) { are_spelled(@spellings, texts, @place) }
 
+// A shorter list is quick to search as it's written.
+const long_list = 32
+
 pub fn Term.new(take place: Place, take spellings: List<Pattern>) -> Term {
-  claim result.place == old place and result.spellings == old spellings
+  claim result.place == old place and is_permutation(result.spellings, old spellings)
+
+  if spellings.size >= long_list { spellings.sort_by(spelling => spelling.search_order()) }
 
   var texts = List<Text>()
   for spelling in spellings { texts.push(place.spelling_of(spelling) else break) }
@@ -37,7 +43,12 @@ fn Term.entails(self, other: Term) -> Bool {
 
   if @place != other.place { return false }
   if @plain is some(longs) and other.plain is some(shorts) {
-    return longs.all(long => shorts.any(short => @place.extends(long, short)))
+    var search = Search()
+    for long in longs {
+      if not search.finds(shorts, short => @place.extends(long, short)) { return false }
+    }
+
+    return true
   }
 
   are_covered(@spellings, other.spellings)
