@@ -1,13 +1,16 @@
 // Times large rules that compete for the words of a real word list, loading included.
 import random
 import tasks
-import wordforms { Grammar }
+import wordforms { Change, Grammar }
 
 type Failure = stopped(Text, tasks.StopReport) | wrong_answer(Text)
 
 fn main() {
   in_time("50,000 nouns between two large sets", 5s, two_large_sets)
   in_time("5,000 exceptions in one rule", 5s, many_exceptions)
+  in_time("100 nouns between a large set and a list", 1s, set_beside_a_list)
+  in_time("50,000 nouns between a large set and a list", 5s, many_nouns_beside_a_list)
+  in_time("a rule that's added after forms were asked for", 1s, late_rule)
 
   var rng = random.new(1)
   for style in Style.all {
@@ -82,6 +85,51 @@ fn many_exceptions() -> Bool {
   grammar.unresolved().is_empty()
     and ["cat", "w0007", "w4999"].map(word => grammar.form(word, "pl"))
       == ["cats", "w0007x", "w4999en"]
+}
+
+fn rule_for_rieul() -> Text { "ins *{syllables(at => at % 28 == 8).join("|*")}: *로" }
+
+fn instrumental(nouns: [Text]) -> Grammar {
+  text = """
+    feature case: nom ins
+    class noun: case
+    {korean_sets()}
+    block b
+      rule ins: *로
+      rule ins *<Closed>: *으로
+      rule {rule_for_rieul()}
+    """
+
+  with_nouns(text, nouns)
+}
+
+fn nouns_in_ul() -> List<Text> { List.filled_by(100, at => "{syllable(at)}울") }
+
+fn set_beside_a_list() -> Bool {
+  grammar = instrumental(nouns_in_ul() + ["집", "차"])
+  grammar.unresolved().is_empty()
+    and ["가울", "집", "차"].map(word => grammar.form(word, "ins")) == ["가울로", "집으로", "차로"]
+}
+
+fn many_nouns_beside_a_list() -> Bool {
+  grammar = instrumental(korean_nouns())
+  grammar.unresolved().is_empty()
+    and ["가울", "가집", "가차"].map(word => grammar.form(word, "ins"))
+      == ["가울로", "가집으로", "가차로"]
+}
+
+fn late_rule() -> Bool {
+  nouns = nouns_in_ul() + ["집", "차"]
+  var grammar = instrumental(nouns)
+  for noun in nouns { _ = grammar.form(noun, "ins") }
+  grammar.add_rule("b", "ins *울|*차", :change(Change { suffix: "요" }))
+
+  rows = grammar.unresolved()
+  tied = [rule_for_rieul(), "ins *울|*차: *요"]
+  grammar.form("차", "ins") == "차요"
+    and grammar.form("집", "ins") == "집으로"
+    and rows.map(row => "{row.word} {row.cell}") == nouns_in_ul().map(noun => "{noun} ins")
+    and rows.all(row => row.outcome is :unresolved(:tie(tie)) and tie.rules == tied)
 }
 
 // The syllables that a rule asks for. Each kind has 갈, so any two rules compete.
