@@ -11,10 +11,15 @@ fn main() {
   in_time("100 nouns between a large set and a list", 1s, set_beside_a_list)
   in_time("50,000 nouns between a large set and a list", 5s, many_nouns_beside_a_list)
   in_time("a rule that's added after forms were asked for", 1s, late_rule)
+  in_time("2,000 words between four sets and a list", 5s, sets_beside_random_words)
 
   var rng = random.new(1)
-  for style in Style.all {
-    for _ in 0..12 { try_rivals(random_rivals(edit rng, style, style)) }
+  for first in Style.all {
+    for second in Style.all {
+      for _ in 0..(if first == second { 12 } else { 4 }) {
+        try_rivals(random_rivals(edit rng, first, second))
+      }
+    }
   }
 }
 
@@ -132,6 +137,28 @@ fn late_rule() -> Bool {
     and rows.all(row => row.outcome is :unresolved(:tie(tie)) and tie.rules == tied)
 }
 
+// Each slot of the pattern has all its letters in the list, but the list is far from all of it.
+fn sets_beside_random_words() -> Bool {
+  var rng = random.new(1), words = Set<Text>()
+  alphabet = "a b c d e f g h i j k l m n o p q r s t u v w x y z"
+  letters = alphabet.words().list()
+  while words.size < 2000 {
+    words.add(List.filled_by(4, _ => letters[rng.below(26)].text()).join(""))
+  }
+
+  text = """
+    letters L: {alphabet}
+    feature n: pl
+    class noun: n
+    block b
+      rule *<L><L><L><L>: *s
+      rule *{words.keys().join("|*")}: *en
+    """
+
+  grammar = with_nouns(text, words.keys())
+  words.all(word => grammar.form(word, "pl") == "{word}en")
+}
+
 // The syllables that a rule asks for. Each kind has 갈, so any two rules compete.
 type Kind = syllable | all_but_the_last | closed | rieul | open_or_rieul | first_399 | scattered
 
@@ -152,7 +179,7 @@ fn Kind.is_within(self, other: Kind) -> Bool {
 }
 
 // How a rule's syllables are written.
-type Style = one_set | list
+type Style = one_set | three_sets | list | list_and_set
 
 table Place   | start: Str   | before: Str | after: Str {
   ending      | ""           | "*"         | ""
@@ -202,7 +229,9 @@ fn written_rule(edit rng: random.Rng, name: Str, kind: Kind, style: Style, place
   rng.shuffle(edit letters)
   (set_size, listed) = match style {
     :one_set => (letters.size, 0)
+    :three_sets => (letters.size.ceil_div(3), 0)
     :list => (1, letters.size)
+    :list_and_set => (letters.size, letters.size / 2)
   }
 
   var lines = "", spellings = copy letters[..listed]
