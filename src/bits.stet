@@ -23,6 +23,13 @@ pub fn Bits.has(self, letter: Char) -> Bool {
   (@word(Int(letter) / 64) & bit_of(letter)) != 0
 }
 
+pub fn Bits.is_empty(self) -> Bool {
+  claim result == every code: Int { not @has_code(code) }
+
+  proof has_code_by_words(self, self)
+  @words.all(word => word == 0)
+}
+
 pub fn Bits.is_within(self, other: Bits) -> Bool {
   claim result == every code: Int { not @has_code(code) or other.has_code(code) }
 
@@ -35,6 +42,23 @@ pub fn Bits.overlaps(self, other: Bits) -> Bool {
 
   proof has_code_by_words(self, other)
   any at, word in @words { (word & other.word(@first + at)) != 0 }
+}
+
+pub fn Bits.remove(edit self, letter: Char) {
+  claim every code: Int {
+    @has_code(code) == ((old self).has_code(code) and code != Int(letter))
+  }
+
+  edit word = @words.get(Int(letter) / 64 - @first) else return
+  word &= ~bit_of(letter)
+}
+
+pub fn Bits.remove_all(edit self, other: Bits) {
+  claim every code: Int {
+    @has_code(code) == ((old self).has_code(code) and not other.has_code(code))
+  }
+
+  for at in 0..@words.size { @words[at] &= ~other.word(@first + at) }
 }
 
 fn Bits.word(self, at: Int) -> u64 {

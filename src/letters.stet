@@ -84,6 +84,46 @@ pub fn Letters.overlaps(self, other: Letters) -> Bool {
   }
 }
 
+// Whether the sets have all of these letters between them.
+pub fn Letters.is_within_union(self, sets: [Letters]) -> Bool {
+  claim never panics
+  claim result == every letter in @members {
+    any set in sets { set.members.has(letter) }
+  }
+
+  var missing = if @bits is some(bits) { bits.value } else { Bits.of(@members) }
+  spec all = missing
+  for at, set in sets {
+    invariant every code: Int {
+      missing.has_code(code)
+        == (all.has_code(code) and not any done in sets[..at] { done.has_code(code) })
+    }
+
+    set.remove_from(edit missing)
+  }
+
+  prove every letter in @members {
+    missing.has_code(Int(letter)) == not any set in sets { set.members.has(letter) }
+  }
+
+  missing.is_empty()
+}
+
+fn Letters.remove_from(self, edit bits: Bits) {
+  claim every code: Int {
+    bits.has_code(code) == ((old bits).has_code(code) and not @has_code(code))
+  }
+
+  match @bits {
+    some(own) => bits.remove_all(own)
+    none => for letter in @members { bits.remove(letter) }
+  }
+}
+
+spec fn Letters.has_code(self, code: Int) -> Bool {
+  any letter in @members { Int(letter) == code }
+}
+
 pub fn Letters.shared_with(self, other: Letters) -> Letters {
   proved require @overlaps(other)
   claim every letter: Char { result.has(letter) == (@has(letter) and other.has(letter)) }

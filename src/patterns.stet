@@ -112,7 +112,8 @@ pub fn are_covered(narrow: [Pattern], wide: [Pattern]) -> Bool {
   true
 }
 
-// Whether a pattern that's within none of `wide` is within all of them together.
+// Whether a pattern that's within none of `wide` is within all of them together. Splitting it takes
+// a pass over `wide` for each piece, so that's only done if its slots can't settle it one by one.
 fn Pattern.is_shared_among(self, wide: [Pattern]) -> Bool {
   proved require not wide.any(other => @is_within(other))
   claim never panics
@@ -120,12 +121,50 @@ fn Pattern.is_shared_among(self, wide: [Pattern]) -> Bool {
   claim result == @has_no_word_outside(wide)
 
   // Most patterns are settled here, with nothing to copy.
+  if not wide.any(other => @first_spelling_fits(other)) {
+    prove @fits(@first_spelling()) and not any_fits(wide, @first_spelling())
+    return false
+  }
+
   if wide.count(other => @meets(other)) < 2 {
     proof it_takes_two_to_share(self, wide)
     return false
   }
 
-  pieces_are_covered(self, wide)
+  met = wide.filter(other => @meets(other))
+  proof only_those_that_it_meets_count(self, wide, met)
+  var divided = List<Size>()
+  for at, slot in @slots {
+    invariant every done in 0..at { divided.has(done) or @is_whole_at(done, met) }
+
+    if met.all(other => other.has_all_at(at, slot)) { continue }
+    if not have_each_at(met, at, slot) {
+      proof is_uncovered_if_a_letter_is(self, met, at)
+      return false
+    }
+
+    divided.push(at)
+  }
+
+  proof if divided.size == 1 { is_covered_if_its_one_divided_slot_is(self, met, divided[0]) }
+  divided.size == 1 or pieces_are_covered(self, met)
+}
+
+fn Pattern.first_spelling_fits(self, other: Pattern) -> Bool {
+  other.slots.size <= @slots.size
+    and every at, slot in other.slots { slot.has(@slots[at].members[0]) }
+}
+
+// A pattern allows any letter beyond its last slot.
+fn Pattern.has_all_at(self, at: Size, letters: Letters) -> Bool {
+  at >= @slots.size or letters.is_within(@slots[at])
+}
+
+fn have_each_at(patterns: [Pattern], at: Size, letters: Letters) -> Bool {
+  claim result == allow_each_at(patterns, at, letters)
+
+  patterns.any(pattern => pattern.slots.size <= at)
+    or letters.is_within_union(patterns.map(pattern => pattern.slots[at]))
 }
 
 // Splits the pattern wherever one of `wide` has only part of a slot, until each piece is within one

@@ -37,6 +37,13 @@ spec fn allow_each_at(patterns: [Pattern], at: Int, letters: Letters) -> Bool {
   }
 }
 
+// Each of `wide` has all of the slot's letters.
+spec fn Pattern.is_whole_at(self, at: Int, wide: [Pattern]) -> Bool {
+  0 <= at < @slots.size and every other in wide {
+    every letter in @slots[at].members { other.allows_at(at, letter) }
+  }
+}
+
 // Between them, `wide` have all of the slot's letters.
 spec fn Pattern.is_pooled_at(self, at: Int, wide: [Pattern]) -> Bool {
   0 <= at < @slots.size and allow_each_at(wide, at, @slots[at])
@@ -83,6 +90,12 @@ proof fn it_takes_two_to_share(whole: Pattern, wide: [Pattern]) {
       if not whole.is_pooled_at(at, met) { is_uncovered_if_a_letter_is(whole, met, at) }
     }
   }
+}
+
+proof fn is_covered_if_its_one_divided_slot_is(whole: Pattern, met: [Pattern], divided: Int) {
+  require every other in met { whole.meets(other) }, whole.is_pooled_at(divided, met)
+  require every at in 0..whole.slots.size { at == divided or whole.is_whole_at(at, met) }
+  claim whole.has_no_word_outside(met)
 }
 
 spec fn Pattern.has_halves(self, a: Pattern, b: Pattern) -> Bool {
