@@ -1,5 +1,6 @@
 // Tries mistyped lines, which have to be refused and not read as something else.
-import wordforms { BadLine, Grammar }
+import random
+import wordforms { Action, BadLine, Change, Grammar, InnerChange }
 
 const nouns = """
   feature n: sg pl
@@ -24,4 +25,51 @@ test "a long arrow is refused" {
 test "a hyphen that isn't directly before the arrow is a letter" {
   expect with_line("rule pl: *- -> *x").form("co-", "pl") == "cox"
   expect with_line("rule pl *y: *y->*-ies").form("city", "pl") == "cit-ies"
+}
+
+fn pick(edit rng: random.Rng, choices: [Text]) -> Text { choices[rng.below(choices.size)] }
+
+fn random_text(edit rng: random.Rng, pieces: [Text], least: Size) -> Text {
+  List.filled_by(least + rng.below(3), _ => pick(edit rng, pieces)).join("")
+}
+
+// This set has a hyphen as a letter, and another at the end of its name.
+const hyphens = "letters H-: a -"
+
+test "a change loads as it's meant, or is refused for its arrow" (seed: u64) {
+  var rng = random.new(seed)
+  for _ in 0..50 {
+    removed = random_text(edit rng, ["a", "-", "<H->"], 1)
+    added = random_text(edit rng, ["a", "-"], 0)
+    (left, right, action) = match rng.below(3) {
+      0 => (
+        "*{removed}",
+        "*{added}",
+        Action.change_with_sets(Change { remove: :ending(removed), suffix: added }),
+      )
+      1 => (
+        "{removed}*",
+        "{added}*",
+        Action.change_with_sets(Change { remove: :beginning(removed), prefix: added }),
+      )
+      else => (
+        "last<H->={removed}",
+        added,
+        Action.change_inside(InnerChange { set: "H-", remove: removed, insert: added }),
+      )
+    }
+
+    arrow = pick(edit rng, ["->", "->", "->", "-->", "--->", "=>", "=->>", "->>", "-→"])
+    gaps = List.filled_by(2, _ => pick(edit rng, ["", " ", "\t"]))
+    lines = "{hyphens}\nrule pl: {left}{gaps[0]}{arrow}{gaps[1]}{right}"
+
+    // A hyphen that touches the arrow can't be told from a part of it.
+    if arrow == "->" and not "{left}{gaps[0]}".ends_with("-") {
+      var meant = with_line(hyphens)
+      meant.add_rule("b", "pl", action)
+      expect with_line(lines) == meant
+    } else {
+      expect with_line(lines) fails BadLine { line_number: 12, .. }
+    }
+  }
 }
