@@ -102,7 +102,7 @@ All of a rule's conditions have to hold. A rule with none matches everything.
 | `like dat` | `:like("dat")` | Does what this block would do with those values instead, even if the word has no such cell. |
 | `same as participle -person` | `:same_as("participle -person")` | Takes that cell's whole form, even a listed one. The word has to have the cell. Here or after `like`, `-person` drops a feature. |
 
-In text, a condition can't hold a colon. A change can't hold `|`, `→` or a `>` that neither closes a set nor is part of its one `->`, and can't begin with `like` or `same as` and then a blank. So slips such as `*y => ies` and `same as sg *s` are refused. If those are letters of your words, use `add_rule` with `:change`, which takes any spelling. In every other change, and in conditions, a `<` has to begin a set. A line that two colons could divide, such as `rule pl *a:: *t`, is refused. If you mean the first, put a space before it.
+In text, a condition can't hold a colon. A change can't hold `|`, `→` or a `>` that neither closes a set nor is part of its one `->`, and can't begin with `like` or `same as` and then a blank. It can't have a `-` directly before its `->` either, so to remove a hyphen leave a blank there, as in `*- -> *x`. Slips such as `*y => ies`, `*y --> *ies` and `same as sg *s` are thus refused. If those are letters of your words, use `add_rule` with `:change`, which takes any spelling. In every other change, and in conditions, a `<` has to begin a set. A line that two colons could divide, such as `rule pl *a:: *t`, is refused. If you mean the first, put a space before it.
 
 ## Compounds
 A compound follows its *base*, the word that it's built on:

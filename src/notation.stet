@@ -162,6 +162,10 @@ fn check_for_slips(written: Str) fails Problem {
     fail :expected("a change such as *y -> *ies, with no → and no other >")
   }
 
+  if change.contains("-->") {
+    fail :expected("a change such as *y -> *ies, with no - directly before the ->")
+  }
+
   if names(change) is ["like", ..] | ["same", "as", ..] {
     fail :expected("like VALUES or same as VALUES, with no *")
   }
