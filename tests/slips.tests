@@ -73,3 +73,18 @@ test "a change loads as it's meant, or is refused for its arrow" (seed: u64) {
     }
   }
 }
+
+test "a compound's line that two colons could divide is refused" {
+  line = each("compound 16:9 screen: 16:9 [screen]", "compound wide screen: 16:9 [screen]")
+  expect with_line(line) fails BadLine { line_number: 11, problem: :expected(_) }
+}
+
+test "a compound may have a colon after a spaced one, after its base, or by a call" {
+  expect with_line("compound wide screen : 16:9 [screen]").form("wide screen", "pl")
+    == "16:9 screens"
+  expect with_line("compound test: [screen]: test").form("test", "pl") == "screens: test"
+
+  var grammar = with_line("")
+  grammar.add_compound("16:9 screen", "screen", before: "16:9 ")
+  expect grammar.form("16:9 screen", "pl") == "16:9 screens"
+}
