@@ -88,3 +88,22 @@ test "a compound may have a colon after a spaced one, after its base, or by a ca
   grammar.add_compound("16:9 screen", "screen", before: "16:9 ")
   expect grammar.form("16:9 screen", "pl") == "16:9 screens"
 }
+
+test "a compound's line loads as it's meant, or is refused for a colon" (seed: u64) {
+  var rng = random.new(seed)
+  for _ in 0..50 {
+    // A blank before a name's own colon would say that the name ends there.
+    name = "x{random_text(edit rng, ["a", " a", ":", "[", "]"], 0)}"
+    before = random_text(edit rng, ["a", "a ", ":", ": "], 0)
+    after = random_text(edit rng, ["a", " a", ":", " :"], 0)
+    gap = pick(edit rng, ["", " ", "\t"])
+    line = "compound {name}{gap}: {before}[screen]{after}"
+    if name.has(':') or (before.has(':') and gap.is_empty()) {
+      expect with_line(line) fails BadLine { line_number: 11, .. }
+    } else {
+      var meant = with_line("")
+      meant.add_compound(name, "screen", before, after)
+      expect with_line(line) == meant
+    }
+  }
+}
