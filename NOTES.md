@@ -46,5 +46,6 @@ None.
 - A tie among a compound's own forms is its obstacle, even if its base has a form there. A tie among the base's is none where the compound lists a form.
 - A compound with two empty parts still gets its `compound` step.
 - In a `compound` line, blanks inside the brackets are part of the base's name, and a `]` before the `[` is refused like any other second bracket.
+- A tab counts as the space that marks a line's first colon. A colon with a blank before it ends a compound's name, so a name with a colon needs a call.
 - A call can't add a compound with an empty name either, or a stem to a compound.
 - Two words or two blocks can't share a name, and a compound counts as a word. Give homonyms different names, and each a `stem:` with no values.

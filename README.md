@@ -154,7 +154,7 @@ fly out (pp): flied out
   listed forms [past: flied out] gives flied out
 ```
 
-The brackets hold the exact name of a word that's already added, and isn't a compound. The letters before and after them are literal, with their inner blanks, and either part may be empty. A line needs exactly one `[` and one later `]` after its colon, but a call takes any spelling.
+The brackets hold the exact name of a word that's already added, and isn't a compound. The letters before and after them are literal, with their inner blanks, and either part may be empty. A line needs exactly one `[` and one later `]` after its colon. It's refused if it has a second colon before the `[`, as `compound 16:9 screen: 16:9 [screen]` does. If you mean the first, put a space before it, as in `compound wide screen : 16:9 [screen]`. A call takes any name and parts.
 
 A compound has its base's classes and cells. Stems and rules see only the base's letters, and the two parts go around the finished form, so `auf[machen]` can give aufgemacht. It follows the stems and forms that its base gets later too, and can't have a stem of its own.
 

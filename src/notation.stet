@@ -82,6 +82,12 @@ fn read_line(edit grammar: Grammar, section: Section, line: Str) -> Section fail
     "compound" => {
       spelling = body else fail :expected("compound NAME: BEFORE[BASE]AFTER")
       (before, base, after) = around_brackets(spelling.trim())
+
+      // "compound 16:9 screen: 16:9 [screen]" would otherwise add a word "16".
+      if before.has(':') and before_colon.trim_end() == before_colon {
+        fail :expected("one colon before the [, or a space before the first colon")
+      }
+
       grammar.add_compound(head, base, before, after)
       :word(head)
     }

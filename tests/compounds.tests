@@ -147,7 +147,7 @@ test "a compound's line does what its call does" {
     ("compound retake: re[take]", "retake", "re", ""),
     ("compound\ttake  on :\t[take]  on  # a comment", "take  on", "", "  on"),
     ("compound take2:[take]", "take2", "", ""),
-    ("compound [x]: é: <V>* [take]#->|", "[x]", "é: <V>* ", "#->|"),
+    ("compound [x] : é: <V>* [take]#->|", "[x]", "é: <V>* ", "#->|"),
   )
 
   var called = verbs()
