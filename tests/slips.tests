@@ -107,3 +107,20 @@ test "a compound's line loads as it's meant, or is refused for a colon" (seed: u
     }
   }
 }
+
+test "last<V>= is refused where it's written twice" {
+  line = each("rule pl last<V>=e|last<V>=i: *x", "rule pl: last<V>=<V> -> last<V>=i")
+  expect with_line(line) fails BadLine { line_number: 11, problem: :expected(_) }
+
+  var grammar = with_line("")
+  expect grammar.add_rule("b", "pl last<V>=e|last<V>=i", :change(Change {
+    suffix: "x",
+  })) fails :expected(_)
+
+  expect grammar == with_line("")
+}
+
+test "last<V>= is written once for all its spellings" {
+  expect with_line("rule pl last<V>=e|i: *x").form("bit", "pl") == "bitx"
+  expect with_line("rule pl *t: last<V>=<V> -> i").form("bet", "pl") == "bit"
+}
