@@ -124,3 +124,70 @@ test "last<V>= is written once for all its spellings" {
   expect with_line("rule pl last<V>=e|i: *x").form("bit", "pl") == "bitx"
   expect with_line("rule pl *t: last<V>=<V> -> i").form("bet", "pl") == "bit"
 }
+
+// Both sets have the letter that each of these spellings ends in.
+const other_vowels = "letters W: a e"
+const last_starts: List<Text> = ["last<V>=", "last<W>="]
+
+// Some of these begin as a term about a last letter does, and the rest only come close.
+fn random_last_spelling(edit rng: random.Rng) -> Text {
+  near_misses: List<Text> = ["", "last", "last=", "last<V>", "<V>=", "alast<V>="]
+  "{pick(edit rng, if rng.below(3) == 0 { last_starts } else { near_misses })}e"
+}
+
+fn repeats_last(spellings: [Text]) -> Bool {
+  spellings.any(spelling => last_starts.any(start => spelling.starts_with(start)))
+}
+
+test "a last term asks for each of its spellings, or is refused if one repeats its start" (
+  seed: u64,
+) {
+  var rng = random.new(seed)
+  for _ in 0..20 {
+    spellings = List.filled_by(1 + rng.below(3), _ => random_last_spelling(edit rng))
+    when = "pl {pick(edit rng, last_starts)}{spellings.join("|")}"
+    lines = "{other_vowels}\nrule {when}: *x"
+    var called = with_line(other_vowels)
+    if repeats_last(spellings) {
+      expect with_line(lines) fails BadLine { line_number: 12, .. }
+      expect called.add_rule("b", when, :change(Change { suffix: "x" })) fails :expected(_)
+    } else {
+      called.add_rule("b", when, :change(Change { suffix: "x" }))
+      expect with_line(lines) == called
+      for word in Set<Text>.of(spellings.map(spelling => "{spelling.replace("<V>", "a")}t")) {
+        called.add_word(word, ["noun"])
+        expect called.form(word, "pl") == "{word}x"
+      }
+    }
+  }
+}
+
+test "a change inside a word loads as its call does, or is refused if it repeats its start" (
+  seed: u64,
+) {
+  var rng = random.new(seed)
+  for _ in 0..20 {
+    change = InnerChange {
+      set: pick(edit rng, ["V", "W"]),
+      remove: random_last_spelling(edit rng),
+      insert: random_last_spelling(edit rng),
+    }
+
+    gap = pick(edit rng, ["", " "])
+    lines =
+      "{other_vowels}\nrule pl: last<{change.set}>={gap}{change.remove} ->{gap}{change.insert}"
+
+    // A call takes either spelling, so long as it removes each set that it adds.
+    var called = with_line(other_vowels)
+    if ["<V>", "<W>"].any(set => change.insert.contains(set) and not change.remove.contains(set)) {
+      continue
+    }
+
+    called.add_rule("b", "pl", :change_inside(change))
+    if repeats_last([change.remove, change.insert]) {
+      expect with_line(lines) fails BadLine { line_number: 12, .. }
+    } else {
+      expect with_line(lines) == called
+    }
+  }
+}
