@@ -104,6 +104,8 @@ All of a rule's conditions have to hold. A rule with none matches everything.
 
 In text, a condition can't hold a colon. A change can't hold `|`, `→` or a `>` that neither closes a set nor is part of its one `->`, and can't begin with `like` or `same as` and then a blank. It can't have a `-` directly before its `->` either, so to remove a hyphen leave a blank there, as in `*- -> *x`. Slips such as `*y => ies`, `*y --> *ies` and `same as sg *s` are thus refused. If those are letters of your words, use `add_rule` with `:change`, which takes any spelling. In every other change, and in conditions, a `<` has to begin a set. A line that two colons could divide, such as `rule pl *a:: *t`, is refused. If you mean the first, put a space before it.
 
+Write `last<V>=` once for all its spellings. An alternative that itself begins that way, for any set, is refused in a line and in a call's conditions, as in `last<V>=e|last<V>=i`. In text, so is either spelling of a change inside a word, as in `last<V>=<V> -> last<V>=i`.
+
 ## Compounds
 A compound follows its *base*, the word that it's built on:
 

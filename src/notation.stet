@@ -70,6 +70,10 @@ fn read_line(edit grammar: Grammar, section: Section, line: Str) -> Section fail
 
       action = read_action(written.trim())
       if action is :change_with_sets(_) | :change_inside(_) { check_for_slips(written) }
+      if action is :change_inside(change) {
+        vocabulary.check_last_is_written_once(change.set, [change.remove, change.insert])
+      }
+
       grammar.add_rule(block, head, action)
       section
     }

@@ -233,8 +233,16 @@ pub fn cut_last_term(text: Str) -> (Str, Str)? {
   (name, try (try after).strip_prefix("="))
 }
 
+// In "last<V>=e|last<V>=i", the second "last<V>=" would otherwise be taken for letters and a set.
+pub fn check_last_is_written_once(set: Str, spellings: [Text]) fails Problem {
+  if spellings.any(spelling => cut_last_term(spelling) is not none) {
+    fail :expected("last<{set}>= just once, before all its spellings")
+  }
+}
+
 fn Vocabulary.last_term(self, set: Str, spellings: Str) -> Term fails Problem {
   if spellings.has('*') { fail :expected("spellings with no * after last<{set}>=") }
+  check_last_is_written_once(set, spellings.split('|').map(spelling => spelling.text()))
   place = Place.last(@set(set))
   Term(place, spellings.split('|').map(text => place.pattern(@last_spelling(set, text))))
 }
