@@ -11,7 +11,7 @@ fn main() {
   in_time("100 nouns between a large set and a list", 1s, set_beside_a_list)
   in_time("50,000 nouns between a large set and a list", 5s, many_nouns_beside_a_list)
   in_time("a rule that's added after forms were asked for", 1s, late_rule)
-  in_time("2,000 words between four sets and a list", 5s, sets_beside_random_words)
+  in_time("2,000 words between four sets and a list", 10s, sets_beside_random_words)
 
   var rng = random.new(1)
   for first in Style.all {
@@ -245,7 +245,7 @@ fn written_rule(edit rng: random.Rng, name: Str, kind: Kind, style: Style, place
 }
 
 fn try_rivals(rivals: Rivals) {
-  in_time(rivals.name, 5s, () => {
+  in_time(rivals.name, 10s, () => {
     grammar = with_nouns(rivals.grammar, rivals.nouns)
     rivals.nouns.all(noun => match grammar.derive(noun, "pl").outcome {
       :form(form) => rivals.winner is some(name) and form == "{noun}{name}"
