@@ -16,6 +16,7 @@ None.
 10. A change leaves every letter outside what it removes as it was, and in order.
 11. Adding a compound, or a form to one, changes no other word.
 12. A grammar without compounds keeps its derivations and its speed.
+13. A rule that I add after asking for forms competes just as if it had been there from the start.
 
 ## Other rules
 - A class doesn't outrank a feature, so `neuter` against `noun pl` is a tie.
@@ -35,6 +36,7 @@ None.
 - `last<V>=<V>` is narrower than no such term, since a form may have no letter from V. Two sets with the same letters and different names are different sets to a `last` term.
 - The `<V>` in `last<V>=` only names the place, so it doesn't count as a set on the left of the arrow. `last<V>=<V> -> <V><V>` loads, and `last<V>=a -> <V>` is refused.
 - A term or an action that begins like `last<V>=` is about a last letter, and is refused if it has a `*`. But a value or a class that's named so keeps its meaning.
+- A call's change inside a word may have a spelling that begins like `last<V>=`, which is read as letters and a set.
 - Blanks around either spelling of a change inside a word are left out, so `last<V>= a -> e` is `last<V>=a -> e`.
 - A call's conditions are read as a line's are, so a stray `<` is refused there too. To ask for a `<`, put it in a set.
 - A set's name is no part of an arrow or a slip, so `*<V-> -> *` removes a letter of the set `V-`.

@@ -298,8 +298,14 @@ src/meaning.stet says what a grammar means, and each form and obstacle is proved
 - A derivation's `deferred` and `borrowed` steps, and that its steps stay the same when rules are reordered.
 - The order of the rows that are returned, the label of a rule or a `compound` step, and how everything is printed.
 
-Besides examples, random grammars with compounds are compared with a slow, separate model, step by step, and are shuffled to see that whole derivations stay the same. Random rules with sets are compared with a model that spells them out. Random rules are read as text and compared with their calls, and random families of classes are checked for their cells and rules.
+Besides examples, random grammars with compounds are compared with a slow, separate model, step by step, and are shuffled to see that whole derivations stay the same. Random rules with sets are compared with a model that spells them out. Random rules and compounds, some of them mistyped, are read as text and compared with their calls, and random families of classes are checked for their cells and rules.
 
 test/large.stet tries 100,000 words, as many compounds, 10,000 rules in a block, a table of 65,536 cells, and circles as long, inside a word's cells and outside them. Each takes about a second or less when built. Every rule is tested for each form, so time grows with the number of rules. A chain of `like`s takes time and memory for each combination that it visits, and rules that are written to count can visit them all, however few cells the word has. Four million took 20 s and 10 GB. The time to load a block grows with the square of its rules, and is about 5 s for 40,000. The same goes for one word's listed forms, and for one class's phrases of cells, which are compared again for each word.
 
-Sets aren't spelled out to compare two rules, but only split where the other rule divides them. test/large.stet tries a pattern of 200 sets against 201 alternatives, and 1,000 words among sets of 11,172 letters, at about 2 s each. Alternatives that are written to overlap in many independent ways can still double the time with each one that's added.
+The rules that match are compared afresh for each form. A set of thousands of letters adds about a microsecond to that. test/rivals.stet puts a time limit on large rules that compete, whether they're written as sets, as lists or as both. When built, 50,000 nouns between two sets of some 11,000 letters take under a second, and so does a rule with 5,000 exceptions, along with those words.
+
+These are still slow:
+- **A long list** takes time for each of its alternatives, in each form. Where a list of 5,000 competes with another large rule, that's up to half a millisecond a form. A set in its place is quicker.
+- **A spelling with several sets** is split into pieces if the other rule's alternatives divide two or more of its sets, and have all their letters between them. With sets of 11,172 letters, a few pieces take half a millisecond a form. If a list spells it out in full, the time grows with the square of the list: `*<L><L>` against its 676 spellings takes 20 ms a form, and `*<L><L><L>` against its 17,576 takes 17 s. test/large.stet tries a pattern of 200 sets against 201 alternatives, at about 2 s.
+- **Many alternatives with sets** each take a pass through the other rule, unless one alternative there covers them. 1,000 of them against their 5,000 spellings take half a second a form.
+- **Alternatives that overlap** in many independent ways can double the time with each one that's added.
