@@ -1,4 +1,5 @@
 import random
+import ../tests/helpers { random_spelling, refusal }
 
 const verbs = """
   # German, in part
@@ -90,14 +91,11 @@ test "a malformed line is reported with its number" {
     "past: *t",
   )
 
-  expect read_grammar("feature tense: past\n\nblock ending\n{line}") fails BadLine {
-    line_number: 4,
-    problem: :expected(_),
-  }
+  expect refusal("feature tense: past\n\nblock ending", line) is some(:expected(_))
 }
 
 test "a rule can't follow a word, and a name can't be used before it's defined" {
-  expect read_grammar("{verbs}\nrule past: *t") fails BadLine { problem: :expected(_), .. }
+  expect refusal(verbs, "rule past: *t") is some(:expected(_))
   _ = read_grammar("word go: verb\nclass verb:") catch error {
     expect error.text() == "line 1: unknown class \"verb\""
     return
@@ -129,7 +127,7 @@ const nouns = """
 
 test "a colon in a condition isn't taken for the start of the action" {
   rule = each("pl *a:: *t", "pl *:n: *kin", "*a: pl: *t", "pl *a:|*e:: like sg", "pl *a::*t")
-  expect read_grammar("{nouns}\nrule {rule}") fails BadLine { problem: :expected(_), .. }
+  expect refusal(nouns, "rule {rule}") is some(:expected(_))
 }
 
 test "an action may hold colons, if its line has just one reading" {
@@ -143,10 +141,6 @@ test "an action may hold colons, if its line has just one reading" {
   )
 
   expect read_grammar("{nouns}\nrule {rule}\nword aha: noun").form("aha", "pl") == plural
-}
-
-fn random_spelling(edit rng: random.Rng, pieces: [Text]) -> Text {
-  List.filled_by(1 + rng.below(3), _ => pieces[rng.below(pieces.size)]).join("")
 }
 
 fn random_conditions(edit rng: random.Rng, pieces: [Text]) -> Text {
@@ -194,7 +188,7 @@ test "a rule's line does just what its call does, or is refused for a sign in it
 }
 
 test "a change can't remove one of several endings" {
-  expect read_grammar("{nouns}\nrule pl: *f|fe -> *ves") fails BadLine { problem: :expected(_), .. }
+  expect refusal(nouns, "rule pl: *f|fe -> *ves") is some(:expected(_))
 }
 
 test "a pattern that's removed picks the same words as it does in a condition" (seed: u64) {
@@ -216,11 +210,7 @@ test "a pattern that's removed picks the same words as it does in a condition" (
 }
 
 test "a stray colon after a subclass doesn't give it another cell" {
-  expect read_grammar("{nouns}\nclass strong is noun:") fails BadLine { problem: :expected(_), .. }
-}
-
-fn plural_of_city(action: Str) -> Text {
-  read_grammar("{nouns}\n  rule pl: {action}\nword city: noun").form("city", "pl")
+  expect refusal(nouns, "class strong is noun:") is some(:expected(_))
 }
 
 test "a mistyped change is refused" {
@@ -236,7 +226,7 @@ test "a mistyped change is refused" {
     "like *",
   )
 
-  expect plural_of_city(action) fails BadLine { line_number: 4, problem: :expected(_) }
+  expect refusal(nouns, "  rule pl: {action}") is some(:expected(_))
 }
 
 test "a change that only resembles a slip is read" {
@@ -249,12 +239,12 @@ test "a change that only resembles a slip is read" {
     ("*=que", "city=que"),
   )
 
-  expect plural_of_city(action) == plural
+  expect read_grammar("{nouns}\n  rule pl: {action}\nword city: noun").form("city", "pl") == plural
 }
 
 test "a line with two readings is refused even if the second has a slip" {
   rule = each("pl *a:: like sg *s", "pl *a:: same as sg *s")
-  expect read_grammar("{nouns}\nrule {rule}") fails BadLine { problem: :expected(_), .. }
+  expect refusal(nouns, "rule {rule}") is some(:expected(_))
 }
 
 test "outside a change, those signs and keywords are still letters" {
@@ -293,14 +283,14 @@ test "a line is refused just if its change would take the notation for letters" 
         }
 
         called = with_rule("pl", :change(change))
-        text = "{nouns}\nrule pl: {keyword}{change}"
+        line = "rule pl: {keyword}{change}"
         has_sign = change.prefix.contains(sign)
           or change.suffix.contains(sign)
           or (change.remove is not :nothing and removed.contains(sign))
         if keyword.is_empty() and not has_sign {
-          expect read_grammar(text) == called
+          expect read_grammar("{nouns}\n{line}") == called
         } else {
-          expect read_grammar(text) fails BadLine { line_number: 4, problem: :expected(_) }
+          expect refusal(nouns, line) is some(:expected(_))
         }
       }
     }

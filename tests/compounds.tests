@@ -1,7 +1,8 @@
 // Tries words that are built on other words.
 import wordforms { Change, Grammar }
+import ./helpers { refusal, with_lines }
 
-const simple_verbs = """
+const english = """
   feature vform: base past pp
   class verb: vform
   block share
@@ -15,15 +16,12 @@ const simple_verbs = """
     form past: led
   word log: verb
     stem past: logg
-  """
-
-const compounds = """
   compound undertake: under[take]
   compound mislead: mis[lead]
   compound log in: [log] in
   """
 
-fn verbs(lines: Str = "") -> Grammar { wordforms.parse("{simple_verbs}\n{compounds}\n{lines}") }
+fn verbs(lines: Str = "") -> Grammar { with_lines(english, lines) }
 
 fn forms(grammar: Grammar, word: Str) -> Text {
   grammar.paradigm(word).rows.map(row => row.outcome.text()).join(", ")
@@ -176,11 +174,6 @@ test "a compound from a line follows a form that a call lists later" {
   expect grammar.form("overhang", "past") == "overhung"
 }
 
-fn refusal(line: Str) -> Text {
-  _ = verbs(line) catch error { return error.text() }
-  "accepted"
-}
-
 test "a mistaken line is refused" {
   (line, problem) = each(
     ("compound take: re[take]", `"take" is already defined`),
@@ -197,7 +190,7 @@ test "a mistaken line is refused" {
     ("rule past: *t", "expected a block above this rule"),
   )
 
-  expect refusal(line) == "line 17: {problem}"
+  expect refusal(english, line)?.text() == problem
 }
 
 test "a line needs just one pair of brackets, in order" {
@@ -212,8 +205,8 @@ test "a line needs just one pair of brackets, in order" {
     "[take]]",
     "][take]",
   )
-  expect refusal("compound retake: {spelling}")
-    == "line 17: expected one [ and one later ] in \"{spelling}\""
+  expect refusal(english, "compound retake: {spelling}")?.text()
+    == "expected one [ and one later ] in \"{spelling}\""
 }
 
 test "a beginning that a rule adds goes inside the compound's" {

@@ -1,5 +1,6 @@
 // Tries rules that look inside a word, at its last letter of some kind.
-import wordforms { BadLine, Change, InnerChange }
+import wordforms { Change, InnerChange }
+import ./helpers { refusal }
 
 const turkish = """
   letters V: a ı o u e i ö ü
@@ -71,11 +72,6 @@ test "a last letter can lead to another cell, and is seen there too" {
   expect noun("rule nom last<V>=ö: {action}", "ev", "sg nom") == "ev"
 }
 
-fn refusal(line: Str) -> Text {
-  _ = wordforms.parse("{turkish}\n{line}") catch BadLine(bad) { return bad.problem.text() }
-  "none"
-}
-
 test "a malformed term about a last letter is refused" {
   (term, problem) = each(
     ("last<V>=<Hard>", `"<Hard>" isn't sure to end in a letter of V`),
@@ -89,7 +85,7 @@ test "a malformed term about a last letter is refused" {
     ("last<V>", `unknown condition "last<V>"`),
   )
 
-  expect refusal("rule {term}: *") == problem
+  expect refusal(turkish, "rule {term}: *")?.text() == problem
 }
 
 test "a beginning or a name that only resembles such a term keeps its meaning" {
@@ -188,5 +184,5 @@ test "a malformed change inside a word is refused" {
     (": last<W>=a -> e", `unknown set "W"`),
   )
 
-  expect refusal("rule {rule}").starts_with(problem)
+  expect refusal(turkish, "rule {rule}") is some(found) and found.text().starts_with(problem)
 }

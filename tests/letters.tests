@@ -1,5 +1,6 @@
 // Tries rules that see kinds of letters.
-import wordforms { BadLine, Change }
+import wordforms { Change }
+import ./helpers { refusal, with_lines }
 
 const english = """
   letters V: a e i o u
@@ -16,12 +17,7 @@ const english = """
     rule past *<V><C>it: *ed
   """
 
-fn english_with(lines: Str) -> wordforms.Grammar { wordforms.parse("{english}\n{lines}") }
-
-fn refusal(line: Str) -> Text {
-  _ = english_with(line) catch BadLine(bad) { return bad.text() }
-  "none"
-}
+fn english_with(lines: Str) -> wordforms.Grammar { with_lines(english, lines) }
 
 test "a set needs a new name, and some single letters" {
   (line, problem) = each(
@@ -32,7 +28,7 @@ test "a set needs a new name, and some single letters" {
     ("letters X", "expected letters NAME: LETTERS"),
   )
 
-  expect refusal(line) == "line 13: {problem}"
+  expect refusal(english, line)?.text() == problem
 }
 
 test "a set that's refused changes nothing" {
@@ -50,8 +46,8 @@ test "a repeated letter counts once, in a line or a call" {
 }
 
 test "a set may share its name with a feature, a value or a class" {
-  expect refusal("letters {each("tense", "past", "verb")}: a") == "none"
-  expect refusal("feature V: C D\nclass N: V") == "none"
+  expect refusal(english, "letters {each("tense", "past", "verb")}: a") is none
+  expect refusal(english, "feature V: C D\nclass N: V") is none
 }
 
 test "a set can be defined among a block's rules" {
@@ -96,7 +92,7 @@ test "a < in a condition has to begin a set" {
     ("rule past *<V: *ed", `expected a > after the < in "<V"`),
   )
 
-  expect refusal(line) == "line 13: {problem}"
+  expect refusal(english, line)?.text() == problem
 }
 
 test "a set can hold the notation's own signs" {
@@ -106,7 +102,8 @@ test "a set can hold the notation's own signs" {
 test "a rule asks for just those spellings that have what it removes" {
   rules = "rule present *<D>: *t -> *1\nrule present *p|*t: *2"
   expect verb(rules, "sit", "present") == "si1" and verb(rules, "stop", "present") == "stop2"
-  expect refusal("rule past *<V>: *t -> *").ends_with("asks for words that lack what it removes")
+  expect refusal(english, "rule past *<V>: *t -> *")?.text()
+    == "[past *<V>: *t -> *] asks for words that lack what it removes"
 }
 
 test "a consonant is doubled, or a y replaced, by the letters around it" {
@@ -145,15 +142,12 @@ test "a change is refused if its sets are unknown, unclear or can't be there" {
     ),
   )
 
-  expect refusal(line) == "line 13: {problem}"
+  expect refusal(english, line)?.text() == problem
 }
 
 test "the other slips are still refused beside a set" {
   change = each("*<C> => x", "*<C>> -> *", "*<C> → x", "*<C> -> *a|b", "like <C>* -> *")
-  expect english_with("rule past: {change}") fails BadLine {
-    line_number: 13,
-    problem: :expected(_),
-  }
+  expect refusal(english, "rule past: {change}") is some(:expected(_))
 }
 
 test "a set's name is no part of an arrow or a slip" {
@@ -212,5 +206,5 @@ test "a mistaken rule about a last letter is refused at its line" {
     "rule past: last<V>=a|e -> i",
   )
 
-  expect english_with(line) fails BadLine { line_number: 13, .. }
+  expect refusal(english, line) is not none
 }

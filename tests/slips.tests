@@ -1,6 +1,7 @@
 // Tries mistyped lines, which have to be refused and not read as something else.
 import random
-import wordforms { Action, BadLine, Change, Grammar, InnerChange }
+import wordforms { Action, Change, Grammar, InnerChange }
+import ./helpers { pick, random_spelling, refusal }
 
 const nouns = """
   feature n: sg pl
@@ -19,18 +20,12 @@ fn with_line(line: Str) -> Grammar { wordforms.parse("{nouns}\n{line}") }
 
 test "a long arrow is refused" {
   line = each("rule pl: *y --> *ies", "rule pl: *y-->*ies", "rule pl: *y ---> *ies")
-  expect with_line(line) fails BadLine { line_number: 11, problem: :expected(_) }
+  expect refusal(nouns, line) is some(:expected(_))
 }
 
 test "a hyphen that isn't directly before the arrow is a letter" {
   expect with_line("rule pl: *- -> *x").form("co-", "pl") == "cox"
   expect with_line("rule pl *y: *y->*-ies").form("city", "pl") == "cit-ies"
-}
-
-fn pick(edit rng: random.Rng, choices: [Text]) -> Text { choices[rng.below(choices.size)] }
-
-fn random_text(edit rng: random.Rng, pieces: [Text], least: Size) -> Text {
-  List.filled_by(least + rng.below(3), _ => pick(edit rng, pieces)).join("")
 }
 
 // This set has a hyphen as a letter, and another at the end of its name.
@@ -39,8 +34,8 @@ const hyphens = "letters H-: a -"
 test "a change loads as it's meant, or is refused for its arrow" (seed: u64) {
   var rng = random.new(seed)
   for _ in 0..50 {
-    removed = random_text(edit rng, ["a", "-", "<H->"], 1)
-    added = random_text(edit rng, ["a", "-"], 0)
+    removed = random_spelling(edit rng, ["a", "-", "<H->"])
+    added = random_spelling(edit rng, ["a", "-"], 0)
     (left, right, action) = match rng.below(3) {
       0 => (
         "*{removed}",
@@ -69,14 +64,14 @@ test "a change loads as it's meant, or is refused for its arrow" (seed: u64) {
       meant.add_rule("b", "pl", action)
       expect with_line(lines) == meant
     } else {
-      expect with_line(lines) fails BadLine { line_number: 12, .. }
+      expect refusal(nouns, lines) is not none
     }
   }
 }
 
 test "a compound's line that two colons could divide is refused" {
   line = each("compound 16:9 screen: 16:9 [screen]", "compound wide screen: 16:9 [screen]")
-  expect with_line(line) fails BadLine { line_number: 11, problem: :expected(_) }
+  expect refusal(nouns, line) is some(:expected(_))
 }
 
 test "a compound may have a colon after a spaced one, after its base, or by a call" {
@@ -93,13 +88,13 @@ test "a compound's line loads as it's meant, or is refused for a colon" (seed: u
   var rng = random.new(seed)
   for _ in 0..50 {
     // A blank before a name's own colon would say that the name ends there.
-    name = "x{random_text(edit rng, ["a", " a", ":", "[", "]"], 0)}"
-    before = random_text(edit rng, ["a", "a ", ":", ": "], 0)
-    after = random_text(edit rng, ["a", " a", ":", " :"], 0)
+    name = "x{random_spelling(edit rng, ["a", " a", ":", "[", "]"], 0)}"
+    before = random_spelling(edit rng, ["a", "a ", ":", ": "], 0)
+    after = random_spelling(edit rng, ["a", " a", ":", " :"], 0)
     gap = pick(edit rng, ["", " ", "\t"])
     line = "compound {name}{gap}: {before}[screen]{after}"
     if name.has(':') or (before.has(':') and gap.is_empty()) {
-      expect with_line(line) fails BadLine { line_number: 11, .. }
+      expect refusal(nouns, line) is not none
     } else {
       var meant = with_line("")
       meant.add_compound(name, "screen", before, after)
@@ -110,7 +105,7 @@ test "a compound's line loads as it's meant, or is refused for a colon" (seed: u
 
 test "last<V>= is refused where it's written twice" {
   line = each("rule pl last<V>=e|last<V>=i: *x", "rule pl: last<V>=<V> -> last<V>=i")
-  expect with_line(line) fails BadLine { line_number: 11, problem: :expected(_) }
+  expect refusal(nouns, line) is some(:expected(_))
 
   var grammar = with_line("")
   expect grammar.add_rule("b", "pl last<V>=e|last<V>=i", :change(Change {
@@ -149,7 +144,7 @@ test "a last term asks for each of its spellings, or is refused if one repeats i
     lines = "{other_vowels}\nrule {when}: *x"
     var called = with_line(other_vowels)
     if repeats_last(spellings) {
-      expect with_line(lines) fails BadLine { line_number: 12, .. }
+      expect refusal(nouns, lines) is not none
       expect called.add_rule("b", when, :change(Change { suffix: "x" })) fails :expected(_)
     } else {
       called.add_rule("b", when, :change(Change { suffix: "x" }))
@@ -185,7 +180,7 @@ test "a change inside a word loads as its call does, or is refused if it repeats
 
     called.add_rule("b", "pl", :change_inside(change))
     if repeats_last([change.remove, change.insert]) {
-      expect with_line(lines) fails BadLine { line_number: 12, .. }
+      expect refusal(nouns, lines) is not none
     } else {
       expect with_line(lines) == called
     }
