@@ -1,3 +1,5 @@
+import ./tests/helpers { city_grammar, with_lines }
+
 fn english() -> Grammar {
   var grammar = Grammar()
   grammar.add_feature("number", ["sg", "pl"])
@@ -60,6 +62,32 @@ test "form fails on a tie, until a narrower rule settles it" {
   expect grammar.form("larva", "pl plain") == "larvae"
 }
 
+fn obstacle(grammar: Grammar, word: Str, cell: Str) -> Text? {
+  _ = grammar.form(word, cell) catch Obstacle(found) { return found.text() }
+  none
+}
+
+test "two listed forms tie, even if they're spelled alike" {
+  grammar = with_lines(city_grammar, "word sheep: noun\nform pl: sheep\nform gen: sheep")
+  expect grammar.form("sheep", "pl nom") == "sheep"
+  expect obstacle(grammar, "sheep", "pl gen")
+    == "a tie in listed forms for (pl gen) between [gen: sheep] and [pl: sheep]"
+}
+
+test "a tie stops a derivation, even if a later block would borrow the form" {
+  grammar = with_lines(city_grammar, "rule gen: *'s\nblock c\nrule pl gen: same as pl nom")
+  expect grammar.form("city", "pl nom") == "citys"
+  expect obstacle(grammar, "city", "pl gen")
+    == "a tie in block b for (pl gen) between [gen: *'s] and [pl: *s]"
+}
+
+test "a value ties with a class, even if no other class has that value" {
+  grammar = with_lines(city_grammar, "rule noun: *x")
+  expect grammar.form("city", "sg nom") == "cityx"
+  expect obstacle(grammar, "city", "pl nom")
+    == "a tie in block b for (pl nom) between [noun: *x] and [pl: *s]"
+}
+
 test "a request has to name a word and one of its cells" {
   expect english().has_word("cat") and not english().has_word("dog")
   expect english().form("dog", "pl gen") fails :unknown(:word, "dog")
@@ -101,6 +129,18 @@ test "a table has each cell once, even if two classes give it" {
     pl gen    cafés'
     present   café
     past      café
+    """
+}
+
+test "a printed table hides control characters and direction marks, and a form keeps them" {
+  plural = "o\u{7}x\u{200f}en"
+  grammar = with_lines(city_grammar, "word ox: noun\nform pl: {plural}")
+  expect grammar.form("ox", "pl nom") == plural
+  expect grammar.paradigm("ox").text() == """
+    sg nom  ox
+    sg gen  ox
+    pl nom  o\u{fffd}xen
+    pl gen  o\u{fffd}xen
     """
 }
 

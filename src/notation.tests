@@ -1,5 +1,5 @@
 import random
-import ../tests/helpers { random_spelling, refusal }
+import ../tests/helpers { city_grammar, random_spelling, refusal, with_lines }
 
 const verbs = """
   # German, in part
@@ -65,6 +65,11 @@ test "a spelling may be empty, or hold spaces and signs" {
 
 test "a class with nothing after its colon doesn't inflect" {
   expect read_grammar("class adverb:\nword soon: adverb").form("soon", "") == "soon"
+}
+
+test "a set can be defined between a word and its forms" {
+  grammar = with_lines(city_grammar, "word ox: noun\nletters X: x\nform pl: oxen")
+  expect grammar.form("ox", "pl nom") == "oxen"
 }
 
 test "a malformed line is reported with its number" {
@@ -227,6 +232,18 @@ test "a mistyped change is refused" {
   )
 
   expect refusal(nouns, "  rule pl: {action}") is some(:expected(_))
+}
+
+test "a line with several mistakes is refused for the first that's looked for" {
+  long_arrow = "a change such as *y -> *ies, with no - directly before the ->"
+  (line, wanted) = each(
+    ("rule pl: *f|fe -> *ves", "one beginning or ending to remove, with no |"),
+    ("rule pl: *y --> *ies|ys", "one spelling in a change, with no |"),
+    ("rule plural: *y --> *ies", long_arrow),
+    ("rule pl: last<V>=e --> last<V>=i", long_arrow),
+  )
+
+  expect refusal(city_grammar, line)?.text() == "expected {wanted}"
 }
 
 test "a change that only resembles a slip is read" {

@@ -1,6 +1,6 @@
 // Tries words that are built on other words.
 import wordforms { Change, Grammar }
-import ./helpers { refusal, with_lines }
+import ./helpers { city_grammar, refusal, with_lines }
 
 const english = """
   feature vform: base past pp
@@ -207,6 +207,13 @@ test "a line needs just one pair of brackets, in order" {
   )
   expect refusal(english, "compound retake: {spelling}")?.text()
     == "expected one [ and one later ] in \"{spelling}\""
+}
+
+test "a line's brackets are checked before its colons, and its colons before its base" {
+  expect refusal(city_grammar, "compound a: b: city")?.text()
+    == `expected one [ and one later ] in "b: city"`
+  expect refusal(city_grammar, "compound a: b: [town]")?.text()
+    == "expected one colon before the [, or a space before the first colon"
 }
 
 test "a beginning that a rule adds goes inside the compound's" {

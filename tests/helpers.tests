@@ -2,6 +2,17 @@
 import random
 import wordforms { Grammar, Problem }
 
+// It ends inside a block, so that a test can add a rule.
+pub const city_grammar = """
+  feature n: sg pl
+  feature case: nom gen
+  class noun: n case
+  letters V: a e i o u
+  word city: noun
+  block b
+    rule pl: *s
+  """
+
 pub fn with_lines(grammar: Str, lines: Str) -> Grammar { wordforms.parse("{grammar}\n{lines}") }
 
 // Adds lines to a grammar, and returns why the last of them is refused, or none if they all load.
