@@ -1,9 +1,8 @@
 // Reads a grammar from text. Each line is "KEYWORD HEAD: BODY", and makes one addition to a
 // Grammar.
-import ../wordforms { Action, Grammar }
-import ./changes { Change, InnerChange, Removal }
+import ../wordforms { Grammar }
+import ./actions { looks_like_action, read_action }
 import ./problems { Problem }
-import ./vocabulary
 
 // Lines are numbered from 1.
 pub data BadLine { line_number: Int, problem: Problem }
@@ -68,13 +67,7 @@ fn read_line(edit grammar: Grammar, section: Section, line: Str) -> Section fail
         fail :expected("conditions without a colon in them")
       }
 
-      action = read_action(written.trim())
-      if action is :change_with_sets(_) | :change_inside(_) { check_for_slips(written) }
-      if action is :change_inside(change) {
-        vocabulary.check_last_is_written_once(change.set, [change.remove, change.insert])
-      }
-
-      grammar.add_rule(block, head, action)
+      grammar.add_rule(block, head, read_action(written.trim()))
       section
     }
     "word" => {
@@ -141,106 +134,12 @@ fn has_second_reading(grammar: Grammar, line: Str, first_colon: Size) -> Bool {
   for at, byte in line.bytes {
     if byte != ':' or at <= first_colon { continue }
     (_, when) = first_word(line[..at])
-    if not grammar.can_read_conditions(when) { continue }
-    _ = read_action(line[at + 1..].trim()) catch _ { continue }
-    return true
-  }
-
-  false
-}
-
-fn read_action(text: Str) -> Action fails Problem {
-  if vocabulary.cut_last_term(text) is some((set, spellings)) {
-    return :change_inside(read_inner_change(set, spellings))
-  }
-
-  if text.has('*') { return :change_with_sets(read_change(text)) }
-  words = names(text)
-  match words {
-    ["like", _, ..] => :like(words[1..].join(" "))
-    ["same", "as", _, ..] => :same_as(words[2..].join(" "))
-    else => fail :expected("a change such as *s, or like VALUES, or same as VALUES")
-  }
-}
-
-// Refuses a change that would take the notation's own signs or keywords for letters. This isn't
-// part of `read_action`, since a line's second reading counts even if it has a slip.
-fn check_for_slips(written: Str) fails Problem {
-  change = with_sets_hidden(written)
-  if change.has('|') { fail :expected("one spelling in a change, with no |") }
-  if change.contains("→") or change.count(">") > change.count("->") {
-    fail :expected("a change such as *y -> *ies, with no → and no other >")
-  }
-
-  if change.contains("-->") {
-    fail :expected("a change such as *y -> *ies, with no - directly before the ->")
-  }
-
-  if names(change) is ["like", ..] | ["same", "as", ..] {
-    fail :expected("like VALUES or same as VALUES, with no *")
-  }
-}
-
-fn read_change(text: Str) -> Change fails Problem {
-  (before_arrow, after_arrow) = around_arrow(text)
-  (prefix, suffix) = around_star(after_arrow else text)
-  remove: Removal = if after_arrow is none { :nothing } else { read_removal(before_arrow) }
-  Change { remove, prefix, suffix }
-}
-
-fn read_inner_change(set: Str, spellings: Str) -> InnerChange fails Problem {
-  if around_arrow(spellings) is (remove, some(insert)) and not spellings.has('*') {
-    return InnerChange { set, remove: remove.trim(), insert: insert.trim() }
-  }
-
-  fail :expected("a change such as last<{set}>=a -> e, with no *")
-}
-
-fn read_removal(pattern: Str) -> Removal fails Problem {
-  // "*f|fe" would otherwise be read as one ending, which no word has.
-  if pattern.has('|') {
-    fail :expected("one beginning or ending to remove, with no |")
-  }
-
-  match around_star(pattern) {
-    ("", "") => :nothing
-    ("", ending) => :ending(ending)
-    (beginning, "") => :beginning(beginning)
-    else => fail :expected("a beginning or an ending to remove, and not both")
-  }
-}
-
-fn around_arrow(change: Str) -> (Str, Str?) fails Problem {
-  match with_sets_hidden(change).split_text("->") {
-    [before, after] => (change[..before.size], change[change.size - after.size..])
-    [_] => (change, none)
-
-    // A second arrow would otherwise end up in the word.
-    else => fail :expected("at most one -> in a change")
-  }
-}
-
-// Writes an underscore over each byte of a <NAME>, so that none is taken for an arrow or a slip.
-fn with_sets_hidden(change: Str) -> Text {
-  var hidden = "", rest = change
-  while rest.cut('<') is (before, some(opened)) {
-    hidden.add(before)
-    if opened.cut('>') is (name, some(after)) and vocabulary.is_set_name(name) {
-      hidden.add("_".repeat(name.size + 2))
-      rest = after
-    } else {
-      hidden.push('<')
-      rest = opened
+    if grammar.can_read_conditions(when) and looks_like_action(line[at + 1..].trim()) {
+      return true
     }
   }
 
-  hidden + rest
-}
-
-fn around_star(pattern: Str) -> (Str, Str) fails Problem {
-  [before, after] =
-    pattern.trim().split('*').list() else fail :expected("one * in \"{pattern.trim()}\"")
-  (before, after)
+  false
 }
 
 // Returns what's before the brackets, inside them and after them.

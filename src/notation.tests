@@ -1,5 +1,7 @@
 import random
 import ../tests/helpers { city_grammar, random_spelling, refusal, with_lines }
+import ../wordforms { Action }
+import ./changes { Change, Removal }
 
 const verbs = """
   # German, in part
