@@ -11,20 +11,25 @@ pub BadLine is Shown {
   fn text(self) -> Text { "line {@line_number}: {@problem}" }
 }
 
+// `head` has no blanks around it. `body` is all that follows the first colon, if there is one.
+type Line { text: Str, keyword: Str, head: Str, body: Str? }
+
 // What the lines that follow belong to.
 type Section = top | block(Text) | word(Text)
 
+type Reader { grammar: Grammar, section: Section }
+
 pub fn read_grammar(text: Str) -> Grammar fails BadLine {
-  var grammar = Grammar(), section = Section.top
+  var reader = Reader { grammar: Grammar(), section: :top }
   for index, line in text.trim_prefix("\u{feff}").lines() {
     content = without_comment(line).trim()
     if content.is_empty() { continue }
-    section = read_line(edit grammar, section, content) catch problem {
+    reader.read_line(Line(content)) catch problem {
       fail BadLine { line_number: index + 1, problem }
     }
   }
 
-  grammar
+  reader.grammar
 }
 
 // A # inside a word, as in "C#", doesn't begin a comment.
@@ -36,83 +41,48 @@ fn without_comment(line: Str) -> Str {
   line
 }
 
-// Returns the section that the next line is in.
-fn read_line(edit grammar: Grammar, section: Section, line: Str) -> Section fails Problem {
-  (before_colon, body) = line.cut(':')
+fn Line.new(text: Str) -> Line {
+  (before_colon, body) = text.cut(':')
   (keyword, head) = first_word(before_colon)
-  match keyword {
-    "feature" => {
-      values = body else fail :expected("feature NAME: VALUES")
-      grammar.add_feature(head, names(values))
-      :top
-    }
-    "letters" => {
-      members = body else fail :expected("letters NAME: LETTERS")
-      grammar.add_letters(head, names(members))
-      section
-    }
-    "class" => {
-      read_class(edit grammar, head, body)
-      :top
-    }
-    "block" => {
-      if head.is_empty() or body is not none { fail :expected("block NAME") }
-      grammar.add_block(head)
-      :block(head)
-    }
-    "rule" => {
-      :block(block) = section else fail :expected("a block above this rule")
-      written = body else fail :expected("rule CONDITIONS: ACTION")
-      if has_second_reading(grammar, line, before_colon.size) {
-        fail :expected("conditions without a colon in them")
-      }
+  Line { text, keyword, head, body }
+}
 
-      grammar.add_rule(block, head, read_action(written.trim()))
-      section
-    }
-    "word" => {
-      classes = body else fail :expected("word NAME: CLASSES")
-      if head.is_empty() { fail :expected("word NAME: CLASSES") }
-      grammar.add_word(head, names(classes))
-      :word(head)
-    }
-    "compound" => {
-      spelling = body else fail :expected("compound NAME: BEFORE[BASE]AFTER")
-      (before, base, after) = around_brackets(spelling.trim())
-
-      // "compound 16:9 screen: 16:9 [screen]" would otherwise add a word "16".
-      if before.has(':') and before_colon.trim_end() == before_colon {
-        fail :expected("one colon before the [, or a space before the first colon")
-      }
-
-      grammar.add_compound(head, base, before, after)
-      :word(head)
-    }
-    "stem" => {
-      :word(word) = section else fail :expected("a word above this stem")
-      stem = body else fail :expected("stem VALUES: SPELLING")
-      grammar.add_stem(word, head, stem.trim())
-      section
-    }
-    "form" => {
-      :word(word) = section else fail :expected("a word above this form")
-      form = body else fail :expected("form VALUES: SPELLING")
-      grammar.add_form(word, head, form.trim())
-      section
-    }
+fn Reader.read_line(edit self, line: Line) fails Problem {
+  match line.keyword {
+    "feature" => @read_feature(line)
+    "letters" => @read_letters(line)
+    "class" => @read_class(line)
+    "block" => @read_block(line)
+    "rule" => @read_rule(line)
+    "word" => @read_word(line)
+    "compound" => @read_compound(line)
+    "stem" => @read_stem(line)
+    "form" => @read_form(line)
     else => fail :expected("feature, letters, class, block, rule, word, compound, stem or form")
   }
 }
 
-fn read_class(edit grammar: Grammar, head: Str, body: Str?) fails Problem {
-  (name, ancestry) = first_word(head)
+fn Reader.read_feature(edit self, line: Line) fails Problem {
+  values = line.body else fail :expected("feature NAME: VALUES")
+  @grammar.add_feature(line.head, names(values))
+  @section = :top
+}
+
+// The section goes on, so that a set can stand beside the rules that use it.
+fn Reader.read_letters(edit self, line: Line) fails Problem {
+  members = line.body else fail :expected("letters NAME: LETTERS")
+  @grammar.add_letters(line.head, names(members))
+}
+
+fn Reader.read_class(edit self, line: Line) fails Problem {
+  (name, ancestry) = first_word(line.head)
   (link, parents) = first_word(ancestry)
   if not ancestry.is_empty() and (link != "is" or parents.is_empty()) {
     fail :expected("class NAME is PARENTS: CELLS")
   }
 
   var cells = List<Text>()
-  if body is some(phrases) {
+  if line.body is some(phrases) {
     for phrase in phrases.split(',') { cells.push(phrase) }
   }
 
@@ -121,25 +91,65 @@ fn read_class(edit grammar: Grammar, head: Str, body: Str?) fails Problem {
     fail :expected("cells on both sides of a comma")
   }
 
-  if cells.any(phrase => phrase.is_blank()) and grammar.inflects(names(parents)) {
+  if cells.any(phrase => phrase.is_blank()) and @grammar.inflects(names(parents)) {
     fail :expected("cells after the colon, or no colon")
   }
 
-  grammar.add_class(name, names(parents), cells)
+  @grammar.add_class(name, names(parents), cells)
+  @section = :top
+}
+
+fn Reader.read_block(edit self, line: Line) fails Problem {
+  if line.head.is_empty() or line.body is not none { fail :expected("block NAME") }
+  @grammar.add_block(line.head)
+  @section = :block(line.head)
+}
+
+fn Reader.read_rule(edit self, line: Line) fails Problem {
+  :block(block) = @section else fail :expected("a block above this rule")
+  action = line.body else fail :expected("rule CONDITIONS: ACTION")
+  if line.has_second_reading(@grammar) { fail :expected("conditions without a colon in them") }
+  @grammar.add_rule(block, line.head, read_action(action.trim()))
 }
 
 // Whether a later colon could end a rule's conditions too. "rule pl *a:: *t" would otherwise give
-// the prefix ": " to the words in "a".
-fn has_second_reading(grammar: Grammar, line: Str, first_colon: Size) -> Bool {
-  for at, byte in line.bytes {
-    if byte != ':' or at <= first_colon { continue }
-    (_, when) = first_word(line[..at])
-    if grammar.can_read_conditions(when) and looks_like_action(line[at + 1..].trim()) {
+// the prefix ": " to the words in "a". That reading counts even if its action is mistyped.
+fn Line.has_second_reading(self, grammar: Grammar) -> Bool {
+  body = @body else return false
+  for at in @text.size - body.size..@text.size {
+    if @text[at] != ':' { continue }
+    (_, when) = first_word(@text[..at])
+    if grammar.can_read_conditions(when) and looks_like_action(@text[at + 1..].trim()) {
       return true
     }
   }
 
   false
+}
+
+fn Reader.read_word(edit self, line: Line) fails Problem {
+  classes = line.body else fail :expected("word NAME: CLASSES")
+  if line.head.is_empty() { fail :expected("word NAME: CLASSES") }
+  @grammar.add_word(line.head, names(classes))
+  @section = :word(line.head)
+}
+
+fn Reader.read_compound(edit self, line: Line) fails Problem {
+  spelling = line.body else fail :expected("compound NAME: BEFORE[BASE]AFTER")
+  (before, base, after) = around_brackets(spelling.trim())
+
+  // "compound 16:9 screen: 16:9 [screen]" would otherwise add a word "16".
+  if before.has(':') and not line.has_blank_before_first_colon() {
+    fail :expected("one colon before the [, or a space before the first colon")
+  }
+
+  @grammar.add_compound(line.head, base, before, after)
+  @section = :word(line.head)
+}
+
+// That's how a writer says that the first of several colons is the one that ends the head.
+fn Line.has_blank_before_first_colon(self) -> Bool {
+  @text.find(':') is some(at) and at > 0 and @text[at - 1].is_space()
 }
 
 // Returns what's before the brackets, inside them and after them.
@@ -151,6 +161,18 @@ fn around_brackets(spelling: Str) -> (Str, Str, Str) fails Problem {
   }
 
   fail :expected("one [ and one later ] in \"{spelling}\"")
+}
+
+fn Reader.read_stem(edit self, line: Line) fails Problem {
+  :word(word) = @section else fail :expected("a word above this stem")
+  stem = line.body else fail :expected("stem VALUES: SPELLING")
+  @grammar.add_stem(word, line.head, stem.trim())
+}
+
+fn Reader.read_form(edit self, line: Line) fails Problem {
+  :word(word) = @section else fail :expected("a word above this form")
+  form = line.body else fail :expected("form VALUES: SPELLING")
+  @grammar.add_form(word, line.head, form.trim())
 }
 
 const blank = ascii_set(" \t")
