@@ -173,8 +173,8 @@ fn rule_effect(vocabulary: Vocabulary, action: Action) -> engine.Action fails Pr
   claim if succeeds {
     result == match action {
       :change(change) => :change(Rewrite.plain(change))
-      :change_with_sets(change) => :change(vocabulary.rewrite(change))
-      :change_inside(change) => :change(vocabulary.inner_rewrite(change))
+      :change_with_sets(change) => :change(vocabulary.sets.rewrite(change))
+      :change_inside(change) => :change(vocabulary.sets.inner_rewrite(change))
       :like(phrase) => :like(vocabulary.redirect(phrase))
       :same_as(phrase) => :same_as(vocabulary.redirect(phrase))
     }
@@ -182,8 +182,8 @@ fn rule_effect(vocabulary: Vocabulary, action: Action) -> engine.Action fails Pr
 
   match action {
     :change(change) => :change(Rewrite.plain(change))
-    :change_with_sets(change) => :change(vocabulary.rewrite(change))
-    :change_inside(change) => :change(vocabulary.inner_rewrite(change))
+    :change_with_sets(change) => :change(vocabulary.sets.rewrite(change))
+    :change_inside(change) => :change(vocabulary.sets.inner_rewrite(change))
     :like(phrase) => :like(vocabulary.redirect(phrase))
     :same_as(phrase) => :same_as(vocabulary.redirect(phrase))
   }

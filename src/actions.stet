@@ -6,6 +6,7 @@
 import ../wordforms { Action }
 import ./changes { Change, InnerChange, Removal }
 import ./problems { Problem }
+import ./spellings { check_last_is_written_once, cut_last_term }
 import ./vocabulary
 
 pub fn read_action(text: Str) -> Action fails Problem {
@@ -21,7 +22,7 @@ pub fn looks_like_action(text: Str) -> Bool {
 }
 
 fn read_shape(text: Str) -> Action fails Problem {
-  (set, change): (Str?, Str) = match vocabulary.cut_last_term(text) {
+  (set, change): (Str?, Str) = match cut_last_term(text) {
     some((name, rest)) => (name, rest)
     none if text.has('*') => (none, text)
     none => return read_referral(text)
@@ -75,7 +76,7 @@ fn check_for_slips(action: Action, text: Str) fails Problem {
   }
 
   if action is :change_inside(inner) {
-    vocabulary.check_last_is_written_once(inner.set, [inner.remove, inner.insert])
+    check_last_is_written_once(inner.set, [inner.remove, inner.insert])
   }
 }
 

@@ -1,21 +1,14 @@
 // A grammar's features, values, classes and letter sets, and the phrases that are made of their
 // names.
 import ./cells { Alternatives, Cell, Grid, Redirect, Value }
-import ./changes { Change, InnerChange }
 import ./conditions { Conditions }
-import ./letters { Letters, NamedSet, Symbol }
-import ./places { Place }
 import ./problems { Problem }
-import ./rewrites { Rewrite }
-import ./terms { Term, Terms }
+import ./spellings { Sets, cut_last_term }
+import ./terms { Terms }
 
 // Features, values and classes share one map, so a phrase needn't say which kind it means. A set's
 // name is always in angle brackets, so it can't be taken for one of those.
-pub type Vocabulary {
-  meanings: Map<Text, Meaning>,
-  feature_count: Size,
-  sets: Map<Text, Frozen<NamedSet>>,
-}
+pub type Vocabulary { meanings: Map<Text, Meaning>, feature_count: Size, pub readonly sets: Sets }
 
 type Meaning = feature(Feature) | value(Value) | class(Lineage)
 
@@ -29,7 +22,7 @@ const reserved = ascii_set("|*:,#")
 const reserved_in_sets = ascii_set("<>=")
 
 pub fn Vocabulary.new() -> Vocabulary {
-  Vocabulary { meanings: Map(), feature_count: 0, sets: Map() }
+  Vocabulary { meanings: Map(), feature_count: 0, sets: Sets() }
 }
 
 pub fn Vocabulary.add_feature(edit self, name: Str, value_names: [Text]) fails Problem {
@@ -61,14 +54,7 @@ pub fn Vocabulary.add_class(edit self, name: Str, parents: [Text], cells: [Text]
 pub fn Vocabulary.add_letters(edit self, name: Str, members: [Text]) fails Problem {
   if not is_name(name) { fail :bad_name(name) }
   if not is_set_name(name) { fail :bad_set_name(name) }
-  if @sets.has(name) { fail :already_defined(name) }
-  letters = Letters.of(members.map(member => only_letter(member))) else fail :no_letters(name)
-  @sets[name] = Frozen.of(NamedSet { name, letters })
-}
-
-fn only_letter(member: Str) -> Char fails Problem {
-  [letter] = member.char_list() else fail :bad_letter(member)
-  letter
+  @sets.add(name, members)
 }
 
 fn Vocabulary.check_new_name(self, name: Str) fails Problem {
@@ -157,9 +143,9 @@ pub fn Vocabulary.conditions(self, phrase: Str) -> Conditions fails Problem {
   var classes = List<Text>(), values = List<Alternatives>(), form_terms = Terms()
   for term in phrase.words() {
     if cut_last_term(term) is some((set, spellings)) and not @meanings.has(term.cut('|').0) {
-      if not form_terms.add(@last_term(set, spellings)) { fail :repeated(term) }
+      if not form_terms.add(@sets.last_term(set, spellings)) { fail :repeated(term) }
     } else if term.has('*') {
-      if not form_terms.add(@edge_term(term)) { fail :repeated(term) }
+      if not form_terms.add(@sets.edge_term(term)) { fail :repeated(term) }
     } else if term.has('|') or @meanings.get(term) is some(:value(_)) {
       add_axis(edit values, @alternatives(term), term)
     } else if @meanings.get(term) is some(:class(_)) {
@@ -212,81 +198,6 @@ fn Vocabulary.value(self, name: Str) -> Value fails Problem {
 fn add_axis(edit axes: List<Alternatives>, take axis: Alternatives, term: Str) fails Problem {
   if axes.any(other => other.first()?.feature == axis.first()?.feature) { fail :repeated(term) }
   axes.push(axis)
-}
-
-// Reads a term such as "*s|*x" or "a*|e*".
-fn Vocabulary.edge_term(self, term: Str) -> Term fails Problem {
-  place: Place = if term.starts_with("*") { :ending } else { :beginning }
-  spellings = term.split('|').map(starred => {
-    bare = if place is :ending { starred.strip_prefix("*") } else { starred.strip_suffix("*") }
-    spelling = bare else fail Problem.bad_alternatives(term)
-    if spelling.has('*') { fail Problem.bad_alternatives(term) }
-    place.pattern(@symbols(spelling))
-  })
-
-  Term(place, spellings)
-}
-
-// Returns the set's name and all that follows it, if the text begins like "last<V>=".
-pub fn cut_last_term(text: Str) -> (Str, Str)? {
-  (name, after) = (try text.strip_prefix("last<")).cut('>')
-  (name, try (try after).strip_prefix("="))
-}
-
-// In "last<V>=e|last<V>=i", the second "last<V>=" would otherwise be taken for letters and a set.
-pub fn check_last_is_written_once(set: Str, spellings: [Text]) fails Problem {
-  if spellings.any(spelling => cut_last_term(spelling) is not none) {
-    fail :expected("last<{set}>= just once, before all its spellings")
-  }
-}
-
-fn Vocabulary.last_term(self, set: Str, spellings: Str) -> Term fails Problem {
-  if spellings.has('*') { fail :expected("spellings with no * after last<{set}>=") }
-  check_last_is_written_once(set, spellings.split('|').map(spelling => spelling.text()))
-  place = Place.last(@set(set))
-  Term(place, spellings.split('|').map(text => place.pattern(@last_spelling(set, text))))
-}
-
-fn Vocabulary.last_spelling(self, set: Str, spelling: Str) -> List<Symbol> fails Problem {
-  symbols = @symbols(spelling)
-  if not (symbols.last() is some(last) and last.letters().is_within(@set(set).letters)) {
-    fail :bad_last_letter(set, spelling)
-  }
-
-  symbols
-}
-
-// Reads a change whose spellings may hold sets.
-pub fn Vocabulary.rewrite(self, change: Change) -> Rewrite fails Problem {
-  (place, removed) = change.remove.parts()
-  Rewrite.of(place, @symbols(removed), @symbols(change.prefix), @symbols(change.suffix))
-    else fail :cannot_keep(change.text())
-}
-
-pub fn Vocabulary.inner_rewrite(self, change: InnerChange) -> Rewrite fails Problem {
-  removed = @last_spelling(change.set, change.remove)
-  Rewrite.of(:last(@set(change.set)), removed, [], @symbols(change.insert))
-    else fail :cannot_keep(change.text())
-}
-
-// Reads a spelling such as "<C>y", in which every < has to begin a set.
-fn Vocabulary.symbols(self, spelling: Str) -> List<Symbol> fails Problem {
-  var symbols = List<Symbol>(), rest = spelling
-  while rest.next_char() is some(letter) {
-    if letter == '<' {
-      (name, after) = rest.cut('>')
-      rest = after else fail :expected("a > after the < in \"{spelling}\"")
-      symbols.push(:set(@set(name)))
-    } else {
-      symbols.push(:letter(letter))
-    }
-  }
-
-  symbols
-}
-
-fn Vocabulary.set(self, name: Str) -> Frozen<NamedSet> fails Problem {
-  @sets.get(name) else fail :unknown(:set, name)
 }
 
 // The new class is itself and all that its parents are. It has their cells and its own, and every
