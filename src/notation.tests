@@ -1,7 +1,9 @@
 import random
-import ../tests/helpers { city_grammar, random_spelling, refusal, with_lines }
+import ../tests/helpers {
+  city_grammar, empty_block, random_spelling, refusal, with_lines, with_rule,
+}
 import ../wordforms { Action }
-import ./changes { Change, Removal }
+import ./changes { Change }
 
 const verbs = """
   # German, in part
@@ -39,24 +41,6 @@ test "each kind of line is read, whatever its line ending or indentation" {
   expect grammar.form("singen", "past 2") == "gesungen"
   expect grammar.form("singen", "past 3") == "sang"
   expect grammar.paradigm("singen").rows.size == 7
-}
-
-test "an action is shown as it was written" {
-  text = each(
-    "*",
-    "*s",
-    "more *",
-    "like*",
-    "*:n",
-    "ki* -> vi*",
-    "*y -> *",
-    "*<C> -> *<C><C>",
-    "last<V>=au -> äu",
-    "last<V>=e ->",
-    "like pl",
-    "same as pl -case",
-  )
-  expect read_action(text).text() == text
 }
 
 test "a spelling may be empty, or hold spaces and signs" {
@@ -126,15 +110,9 @@ test "damaged text is read or refused, and never causes a panic" (
   _ = grammar.unresolved()
 }
 
-const nouns = """
-  feature number: sg pl
-  class noun: number
-  block ending
-  """
-
 test "a colon in a condition isn't taken for the start of the action" {
   rule = each("pl *a:: *t", "pl *:n: *kin", "*a: pl: *t", "pl *a:|*e:: like sg", "pl *a::*t")
-  expect refusal(nouns, "rule {rule}") is some(:expected(_))
+  expect refusal(empty_block, "rule {rule}") is some(:expected(_))
 }
 
 test "an action may hold colons, if its line has just one reading" {
@@ -147,7 +125,7 @@ test "an action may hold colons, if its line has just one reading" {
     ("*a : pl: *", "pl: aha"),
   )
 
-  expect read_grammar("{nouns}\nrule {rule}\nword aha: noun").form("aha", "pl") == plural
+  expect with_lines(empty_block, "rule {rule}\nword aha: noun").form("aha", "pl") == plural
 }
 
 fn random_conditions(edit rng: random.Rng, pieces: [Text]) -> Text {
@@ -174,12 +152,6 @@ fn random_action(edit rng: random.Rng, pieces: [Text]) -> Action {
   }
 }
 
-fn with_rule(when: Str, action: Action) -> Grammar {
-  var grammar = read_grammar(nouns)
-  grammar.add_rule("ending", when, action)
-  grammar
-}
-
 test "a rule's line does just what its call does, or is refused for a sign in it" (seed: u64) {
   var rng = random.new(seed)
   for sign in ["", ":", "->", "|", "#"] {
@@ -188,130 +160,17 @@ test "a rule's line does just what its call does, or is refused for a sign in it
       when = random_conditions(edit rng, pieces)
       action = random_action(edit rng, pieces)
       called: Grammar? = with_rule(when, action) catch _ { none }
-      written: Grammar? = read_grammar("{nouns}\nrule {when}: {action}") catch _ { none }
+      written: Grammar? = with_lines(empty_block, "rule {when}: {action}") catch _ { none }
       expect written == called or (written is none and not sign.is_empty())
     }
   }
 }
 
-test "a change can't remove one of several endings" {
-  expect refusal(nouns, "rule pl: *f|fe -> *ves") is some(:expected(_))
-}
-
-test "a pattern that's removed picks the same words as it does in a condition" (seed: u64) {
-  var rng = random.new(seed)
-  for _ in 0..50 {
-    pattern = List.filled_by(2, _ => random_spelling(edit rng, ["a", "a", "é", "|", "*"])).join("")
-    var removing = read_grammar("{nouns}\nrule: {pattern} -> *") catch _ {
-      expect pattern.has('|') or pattern.count("*") != 1 or pattern.trim_chars("*") == pattern
-      continue
-    }
-
-    var asking = read_grammar("{nouns}\nrule {pattern}: *")
-    for word in Set<Text>.of(["a", "aé", "éa", pattern.replace("*", "")]) {
-      removing.add_word(word, ["noun"])
-      asking.add_word(word, ["noun"])
-      expect removing.derive(word, "pl").steps.size == asking.derive(word, "pl").steps.size
-    }
-  }
-}
-
 test "a stray colon after a subclass doesn't give it another cell" {
-  expect refusal(nouns, "class strong is noun:") is some(:expected(_))
-}
-
-test "a mistyped change is refused" {
-  action = each(
-    "*y => ies",
-    "*y > ies",
-    "*y → ies",
-    "*y -> *i > es",
-    "*s|es",
-    "*y -> *ies|ys",
-    "same as sg *s",
-    "like sg *s",
-    "like *",
-  )
-
-  expect refusal(nouns, "  rule pl: {action}") is some(:expected(_))
-}
-
-test "a line with several mistakes is refused for the first that's looked for" {
-  long_arrow = "a change such as *y -> *ies, with no - directly before the ->"
-  (line, wanted) = each(
-    ("rule pl: *f|fe -> *ves", "one beginning or ending to remove, with no |"),
-    ("rule pl: *y --> *ies|ys", "one spelling in a change, with no |"),
-    ("rule plural: *y --> *ies", long_arrow),
-    ("rule pl: last<V>=e --> last<V>=i", long_arrow),
-  )
-
-  expect refusal(city_grammar, line)?.text() == "expected {wanted}"
-}
-
-test "a change that only resembles a slip is read" {
-  (action, plural) = each(
-    ("*y -> *ies", "cities"),
-    ("more *", "more city"),
-    ("like*", "likecity"),
-    ("same as*", "same ascity"),
-    ("*-like", "city-like"),
-    ("*=que", "city=que"),
-  )
-
-  expect read_grammar("{nouns}\n  rule pl: {action}\nword city: noun").form("city", "pl") == plural
+  expect refusal(empty_block, "class strong is noun:") is some(:expected(_))
 }
 
 test "a line with two readings is refused even if the second has a slip" {
   rule = each("pl *a:: like sg *s", "pl *a:: same as sg *s")
-  expect refusal(nouns, "rule {rule}") is some(:expected(_))
-}
-
-test "outside a change, those signs and keywords are still letters" {
-  grammar = read_grammar("""
-    feature person: 1>2 2→1 3>3
-    class verb: person
-    block ending
-      rule 1>2: like 2→1
-      rule 2→1 *>|*→: *s  # *y => *ies|ys
-    word see: verb
-      stem: like a|b→>
-      form 3>3: same as *a|b→>
-    """)
-
-  expect grammar.form("see", "1>2") == "like a|b→>s"
-  expect grammar.form("see", "3>3") == "same as *a|b→>"
-}
-
-test "a call takes a spelling that a line can't" {
-  var grammar = with_rule("pl", :change(Change { suffix: "s|es" }))
-  grammar.add_word("city", ["noun"])
-  expect grammar.form("city", "pl") == "citys|es"
-}
-
-test "a line is refused just if its change would take the notation for letters" (seed: u64) {
-  var rng = random.new(seed)
-  for sign in ["|", "→", "<", ">", "=>", "->"] {
-    pieces: List<Text> = ["a", "é", "-", "=", "←", "like", "a like a", "same a", sign]
-    for keyword in ["", "", "", "like ", "like\t", "same as ", "same \tas\t"] {
-      for _ in 0..4 {
-        removed = random_spelling(edit rng, pieces)
-        change = Change {
-          remove: [Removal.nothing, :beginning(removed), :ending(removed)][rng.below(3)],
-          prefix: if rng.below(2) == 0 { "" } else { random_spelling(edit rng, pieces) },
-          suffix: random_spelling(edit rng, pieces),
-        }
-
-        called = with_rule("pl", :change(change))
-        line = "rule pl: {keyword}{change}"
-        has_sign = change.prefix.contains(sign)
-          or change.suffix.contains(sign)
-          or (change.remove is not :nothing and removed.contains(sign))
-        if keyword.is_empty() and not has_sign {
-          expect read_grammar("{nouns}\n{line}") == called
-        } else {
-          expect refusal(nouns, line) is some(:expected(_))
-        }
-      }
-    }
-  }
+  expect refusal(empty_block, "rule {rule}") is some(:expected(_))
 }

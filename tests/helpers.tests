@@ -1,8 +1,14 @@
 // What the tests of reading share.
 import random
-import wordforms { Grammar, Problem }
+import wordforms { Action, Grammar, Problem }
 
-// It ends inside a block, so that a test can add a rule.
+// Both grammars end inside a block, so that a test can add a rule.
+pub const empty_block = """
+  feature number: sg pl
+  class noun: number
+  block ending
+  """
+
 pub const city_grammar = """
   feature n: sg pl
   feature case: nom gen
@@ -14,6 +20,12 @@ pub const city_grammar = """
   """
 
 pub fn with_lines(grammar: Str, lines: Str) -> Grammar { wordforms.parse("{grammar}\n{lines}") }
+
+pub fn with_rule(when: Str, action: Action) -> Grammar {
+  var grammar = wordforms.parse(empty_block)
+  grammar.add_rule("ending", when, action)
+  grammar
+}
 
 // Adds lines to a grammar, and returns why the last of them is refused, or none if they all load.
 // The test fails if any other line is blamed.

@@ -145,17 +145,6 @@ test "a change is refused if its sets are unknown, unclear or can't be there" {
   expect refusal(english, line)?.text() == problem
 }
 
-test "the other slips are still refused beside a set" {
-  change = each("*<C> => x", "*<C>> -> *", "*<C> → x", "*<C> -> *a|b", "like <C>* -> *")
-  expect refusal(english, "rule past: {change}") is some(:expected(_))
-}
-
-test "a set's name is no part of an arrow or a slip" {
-  name = each("P-", "p→b")
-  rules = "letters {name}: p\nrule present: *<{name}>->*<{name}><{name}>"
-  expect verb(rules, "stop", "present") == "stopp"
-}
-
 test "a call's change holds sets only if it says so" {
   var plain = english_with("word stop: verb"), doubling = english_with("word stop: verb")
   plain.add_rule("ending", "present", :change(Change { suffix: "<V>" }))

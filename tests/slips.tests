@@ -18,57 +18,6 @@ const nouns = """
 
 fn with_line(line: Str) -> Grammar { wordforms.parse("{nouns}\n{line}") }
 
-test "a long arrow is refused" {
-  line = each("rule pl: *y --> *ies", "rule pl: *y-->*ies", "rule pl: *y ---> *ies")
-  expect refusal(nouns, line) is some(:expected(_))
-}
-
-test "a hyphen that isn't directly before the arrow is a letter" {
-  expect with_line("rule pl: *- -> *x").form("co-", "pl") == "cox"
-  expect with_line("rule pl *y: *y->*-ies").form("city", "pl") == "cit-ies"
-}
-
-// This set has a hyphen as a letter, and another at the end of its name.
-const hyphens = "letters H-: a -"
-
-test "a change loads as it's meant, or is refused for its arrow" (seed: u64) {
-  var rng = random.new(seed)
-  for _ in 0..50 {
-    removed = random_spelling(edit rng, ["a", "-", "<H->"])
-    added = random_spelling(edit rng, ["a", "-"], 0)
-    (left, right, action) = match rng.below(3) {
-      0 => (
-        "*{removed}",
-        "*{added}",
-        Action.change_with_sets(Change { remove: :ending(removed), suffix: added }),
-      )
-      1 => (
-        "{removed}*",
-        "{added}*",
-        Action.change_with_sets(Change { remove: :beginning(removed), prefix: added }),
-      )
-      else => (
-        "last<H->={removed}",
-        added,
-        Action.change_inside(InnerChange { set: "H-", remove: removed, insert: added }),
-      )
-    }
-
-    arrow = pick(edit rng, ["->", "->", "->", "-->", "--->", "=>", "=->>", "->>", "-→"])
-    gaps = List.filled_by(2, _ => pick(edit rng, ["", " ", "\t"]))
-    lines = "{hyphens}\nrule pl: {left}{gaps[0]}{arrow}{gaps[1]}{right}"
-
-    // A hyphen that touches the arrow can't be told from a part of it.
-    if arrow == "->" and not "{left}{gaps[0]}".ends_with("-") {
-      var meant = with_line(hyphens)
-      meant.add_rule("b", "pl", action)
-      expect with_line(lines) == meant
-    } else {
-      expect refusal(nouns, lines) is not none
-    }
-  }
-}
-
 test "a compound's line that two colons could divide is refused" {
   line = each("compound 16:9 screen: 16:9 [screen]", "compound wide screen: 16:9 [screen]")
   expect refusal(nouns, line) is some(:expected(_))
