@@ -1,7 +1,5 @@
 import random
-import ../tests/helpers {
-  city_grammar, empty_block, random_spelling, refusal, with_lines, with_rule,
-}
+import ../tests/helpers { empty_block, random_spelling, refusal, with_lines, with_rule }
 import ../wordforms { Action }
 import ./changes { Change }
 
@@ -53,9 +51,8 @@ test "a class with nothing after its colon doesn't inflect" {
   expect read_grammar("class adverb:\nword soon: adverb").form("soon", "") == "soon"
 }
 
-test "a set can be defined between a word and its forms" {
-  grammar = with_lines(city_grammar, "word ox: noun\nletters X: x\nform pl: oxen")
-  expect grammar.form("ox", "pl nom") == "oxen"
+test "a stray colon after a subclass doesn't give it another cell" {
+  expect refusal(empty_block, "class strong is noun:") is some(:expected(_))
 }
 
 test "a malformed line is reported with its number" {
@@ -115,6 +112,11 @@ test "a colon in a condition isn't taken for the start of the action" {
   expect refusal(empty_block, "rule {rule}") is some(:expected(_))
 }
 
+test "a line with two readings is refused even if the second has a slip" {
+  rule = each("pl *a:: like sg *s", "pl *a:: same as sg *s")
+  expect refusal(empty_block, "rule {rule}") is some(:expected(_))
+}
+
 test "an action may hold colons, if its line has just one reading" {
   (rule, plural) = each(
     ("pl *a: *:n", "aha:n"),
@@ -164,13 +166,4 @@ test "a rule's line does just what its call does, or is refused for a sign in it
       expect written == called or (written is none and not sign.is_empty())
     }
   }
-}
-
-test "a stray colon after a subclass doesn't give it another cell" {
-  expect refusal(empty_block, "class strong is noun:") is some(:expected(_))
-}
-
-test "a line with two readings is refused even if the second has a slip" {
-  rule = each("pl *a:: like sg *s", "pl *a:: same as sg *s")
-  expect refusal(empty_block, "rule {rule}") is some(:expected(_))
 }

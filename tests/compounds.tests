@@ -1,6 +1,7 @@
 // Tries words that are built on other words.
+import random
 import wordforms { Change, Grammar }
-import ./helpers { city_grammar, refusal, with_lines }
+import ./helpers { city_grammar, pick, random_spelling, refusal, with_lines }
 
 const english = """
   feature vform: base past pp
@@ -207,6 +208,43 @@ test "a line needs just one pair of brackets, in order" {
   )
   expect refusal(english, "compound retake: {spelling}")?.text()
     == "expected one [ and one later ] in \"{spelling}\""
+}
+
+const screens = "{city_grammar}\nword screen: noun"
+
+test "a compound's line that two colons could divide is refused" {
+  line = each("compound 16:9 screen: 16:9 [screen]", "compound wide screen: 16:9 [screen]")
+  expect refusal(screens, line) is some(:expected(_))
+}
+
+test "a compound may have a colon after a spaced one, after its base, or by a call" {
+  expect with_lines(screens, "compound wide screen : 16:9 [screen]").form("wide screen", "pl nom")
+    == "16:9 screens"
+  expect with_lines(screens, "compound test: [screen]: test").form("test", "pl nom")
+    == "screens: test"
+
+  var grammar = wordforms.parse(screens)
+  grammar.add_compound("16:9 screen", "screen", before: "16:9 ")
+  expect grammar.form("16:9 screen", "pl nom") == "16:9 screens"
+}
+
+test "a compound's line loads as it's meant, or is refused for a colon" (seed: u64) {
+  var rng = random.new(seed)
+  for _ in 0..50 {
+    // A blank before a name's own colon would say that the name ends there.
+    name = "x{random_spelling(edit rng, ["a", " a", ":", "[", "]"], 0)}"
+    before = random_spelling(edit rng, ["a", "a ", ":", ": "], 0)
+    after = random_spelling(edit rng, ["a", " a", ":", " :"], 0)
+    gap = pick(edit rng, ["", " ", "\t"])
+    line = "compound {name}{gap}: {before}[screen]{after}"
+    if name.has(':') or (before.has(':') and gap.is_empty()) {
+      expect refusal(screens, line) is not none
+    } else {
+      var meant = wordforms.parse(screens)
+      meant.add_compound(name, "screen", before, after)
+      expect with_lines(screens, line) == meant
+    }
+  }
 }
 
 test "a line's brackets are checked before its colons, and its colons before its base" {

@@ -1,6 +1,7 @@
 // Tries rules that look inside a word, at its last letter of some kind.
+import random
 import wordforms { Change, InnerChange }
-import ./helpers { refusal }
+import ./helpers { city_grammar, pick, refusal, with_lines }
 
 const turkish = """
   letters V: a ı o u e i ö ü
@@ -156,6 +157,14 @@ test "a change inside a word may hold sets, and needs all that it removes" {
   expect noun("rule nom: {change}", "çiçek", "sg nom") == form
 }
 
+test "a vowel can be dropped from inside a word" {
+  grammar = with_lines(city_grammar, "rule sg: last<V>=e ->\nword open: noun")
+  expect grammar.derive("open", "sg nom").text() == """
+    open (sg nom): opn
+      block b [sg: last<V>=e ->] gives opn
+    """
+}
+
 test "what a change inside a word removes narrows the term about its set" {
   rules = "rule nom last<V>=<Front>: last<V>=t<V> -> <V>\nrule nom last<V>=t<Front>: *2"
   expect noun(rules, "ateş", "sg nom").starts_with("unresolved: a tie")
@@ -185,4 +194,102 @@ test "a malformed change inside a word is refused" {
   )
 
   expect refusal(turkish, "rule {rule}") is some(found) and found.text().starts_with(problem)
+}
+
+test "a mistaken rule about a last letter is refused at its line" {
+  line = each(
+    "rule pl last<V>=<N>: *ed",
+    "rule pl last<V>=a last<V>=e: *ed",
+    "rule pl last<V>=a: last<V>=e -> i",
+    "rule pl: last<V>=a|e -> i",
+  )
+
+  expect refusal(city_grammar, "letters N: a n\n{line}") is not none
+}
+
+test "last<V>= is refused where it's written twice" {
+  line = each("rule pl last<V>=e|last<V>=i: *x", "rule pl: last<V>=<V> -> last<V>=i")
+  expect refusal(city_grammar, line) is some(:expected(_))
+
+  var grammar = wordforms.parse(city_grammar)
+  expect grammar.add_rule("b", "pl last<V>=e|last<V>=i", :change(Change {
+    suffix: "x",
+  })) fails :expected(_)
+
+  expect grammar == wordforms.parse(city_grammar)
+}
+
+test "last<V>= is written once for all its spellings" {
+  expect with_lines(city_grammar, "rule pl last<V>=e|i: *x\nword bit: noun").form("bit", "pl nom")
+    == "bitx"
+  expect with_lines(city_grammar, "rule pl *t: last<V>=<V> -> i\nword bet: noun")
+      .form("bet", "pl nom")
+    == "bit"
+}
+
+// Both sets have the letter that each of these spellings ends in.
+const other_vowels = "letters W: a e"
+const last_starts: List<Text> = ["last<V>=", "last<W>="]
+
+// Some of these begin as a term about a last letter does, and the rest only come close.
+fn random_last_spelling(edit rng: random.Rng) -> Text {
+  near_misses: List<Text> = ["", "last", "last=", "last<V>", "<V>=", "alast<V>="]
+  "{pick(edit rng, if rng.below(3) == 0 { last_starts } else { near_misses })}e"
+}
+
+fn repeats_last(spellings: [Text]) -> Bool {
+  spellings.any(spelling => last_starts.any(start => spelling.starts_with(start)))
+}
+
+test "a last term asks for each of its spellings, or is refused if one repeats its start" (
+  seed: u64,
+) {
+  var rng = random.new(seed)
+  for _ in 0..20 {
+    spellings = List.filled_by(1 + rng.below(3), _ => random_last_spelling(edit rng))
+    when = "pl {pick(edit rng, last_starts)}{spellings.join("|")}"
+    lines = "{other_vowels}\nrule {when}: *x"
+    var called = with_lines(city_grammar, other_vowels)
+    if repeats_last(spellings) {
+      expect refusal(city_grammar, lines) is not none
+      expect called.add_rule("b", when, :change(Change { suffix: "x" })) fails :expected(_)
+    } else {
+      called.add_rule("b", when, :change(Change { suffix: "x" }))
+      expect with_lines(city_grammar, lines) == called
+      for word in Set<Text>.of(spellings.map(spelling => "{spelling.replace("<V>", "a")}t")) {
+        called.add_word(word, ["noun"])
+        expect called.form(word, "pl nom") == "{word}x"
+      }
+    }
+  }
+}
+
+test "a change inside a word loads as its call does, or is refused if it repeats its start" (
+  seed: u64,
+) {
+  var rng = random.new(seed)
+  for _ in 0..20 {
+    change = InnerChange {
+      set: pick(edit rng, ["V", "W"]),
+      remove: random_last_spelling(edit rng),
+      insert: random_last_spelling(edit rng),
+    }
+
+    gap = pick(edit rng, ["", " "])
+    lines =
+      "{other_vowels}\nrule pl: last<{change.set}>={gap}{change.remove} ->{gap}{change.insert}"
+
+    // A call takes either spelling, so long as it removes each set that it adds.
+    var called = with_lines(city_grammar, other_vowels)
+    if ["<V>", "<W>"].any(set => change.insert.contains(set) and not change.remove.contains(set)) {
+      continue
+    }
+
+    called.add_rule("b", "pl", :change_inside(change))
+    if repeats_last([change.remove, change.insert]) {
+      expect refusal(city_grammar, lines) is not none
+    } else {
+      expect with_lines(city_grammar, lines) == called
+    }
+  }
 }

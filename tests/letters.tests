@@ -1,6 +1,6 @@
 // Tries rules that see kinds of letters.
 import wordforms { Change }
-import ./helpers { refusal, with_lines }
+import ./helpers { city_grammar, refusal, with_lines }
 
 const english = """
   letters V: a e i o u
@@ -53,6 +53,11 @@ test "a set may share its name with a feature, a value or a class" {
 test "a set can be defined among a block's rules" {
   grammar = english_with("letters X: x\nrule present: *s\nword fix: verb")
   expect grammar.form("fix", "present") == "fixs"
+}
+
+test "a set can be defined between a word and its forms" {
+  grammar = with_lines(city_grammar, "word ox: noun\nletters X: x\nform pl: oxen")
+  expect grammar.form("ox", "pl nom") == "oxen"
 }
 
 fn verb(lines: Str, word: Str, tense: Str) -> Text {
@@ -175,25 +180,4 @@ test "a syllable is copied and an infix put in, also after a `like`" {
   (word, forms) = each(("sulat", "sumulat sumusulat susulat"), ("alis", "umalis umaalis aalis"))
   expect wordforms.parse(tagalog).paradigm(word).rows.map(row => row.outcome.text()).join(" ")
     == forms
-}
-
-test "a vowel can be dropped from inside a word" {
-  expect english_with("rule present: last<V>=e ->\nword open: verb")
-      .derive("open", "present")
-      .text()
-    == """
-      open (present): opn
-        block ending [present: last<V>=e ->] gives opn
-      """
-}
-
-test "a mistaken rule about a last letter is refused at its line" {
-  line = each(
-    "rule past last<V>=<N>: *ed",
-    "rule past last<V>=a last<V>=e: *ed",
-    "rule past last<V>=a: last<V>=e -> i",
-    "rule past: last<V>=a|e -> i",
-  )
-
-  expect refusal(english, line) is not none
 }
