@@ -1,5 +1,6 @@
 // Uses grammars that are larger than a real language's, in each way that one can be large.
 import wordforms
+import ./timing { timed }
 
 fn main() {
   timed("100,000 words", many_words)
@@ -14,16 +15,9 @@ fn main() {
   timed("a circle of 65,536 borrowings", () => long_circle("same as"))
   timed("65,535 deferrals outside a word's cells", () => long_chain("like", "zero"))
   timed("a circle of 65,536 through a word's only cell", () => long_circle("like", "zero"))
-  timed("runs of five and six consonants", consonant_runs)
+  timed("runs of five and six consonants", consonant_runs, limit: 1s)
   timed("patterns of 200 sets, divided 201 ways", divided_patterns)
-  timed("1,000 words among sets of 11,172 letters", large_sets)
   timed("a change inside a word of a million letters", long_word)
-}
-
-fn timed<E>(name: Str, is_right: fn() -> Bool fails E) fails E {
-  start = Clock.monotonic()
-  if not is_right() { panic("a wrong answer for {name}") }
-  Console.print("{name}: {Clock.monotonic() - start}")
 }
 
 const nouns = "feature number: sg pl\nclass noun: number\nblock ending\nrule pl: *s\n"
@@ -119,12 +113,9 @@ fn with_rules(rules: Str, words: [Text]) -> wordforms.Grammar {
 }
 
 fn consonant_runs() -> Bool {
-  start = Clock.monotonic()
   rules = "rule pl *{"<C>".repeat(6)}: *6\nrule pl *{"<C>".repeat(5)}: *5"
   grammar = with_rules(rules, ["tsktsk", "warmths"])
-  grammar.form("tsktsk", "pl") == "tsktsk6"
-    and grammar.form("warmths", "pl") == "warmths5"
-    and Clock.monotonic() - start < 1s
+  grammar.form("tsktsk", "pl") == "tsktsk6" and grammar.form("warmths", "pl") == "warmths5"
 }
 
 // Any 200 letters either have a vowel somewhere or are all consonants, so the two rules tie.
@@ -133,17 +124,6 @@ fn divided_patterns() -> Bool {
   rules = "rule pl *{"<L>".repeat(200)}: *1\nrule pl {vowels}|*{"<C>".repeat(200)}: *2"
   word = "b".repeat(200)
   with_rules(rules, [word]).derive(word, "pl").outcome is :unresolved(:tie(_))
-}
-
-// Every 28th Korean syllable ends in a vowel.
-fn large_sets() -> Bool {
-  syllables = List.filled_by(11_172, at => "{Char.of(u32(0xac00 + at)) else panic("a syllable")}")
-  closed = syllables.chunks(28).map(row => row[1..].join(" ")).join(" ")
-  sets = "letters Any: {syllables.join(" ")}\nletters Closed: {closed}\n"
-  grammar = with_rules("{sets}rule pl *<Any>: *는\nrule pl *<Closed>: *은", syllables[..1000])
-  grammar.unresolved().is_empty()
-    and grammar.form("가", "pl") == "가는"
-    and grammar.form("각", "pl") == "각은"
 }
 
 fn long_word() -> Bool {

@@ -1,38 +1,25 @@
 // Times large rules that compete for the words of a real word list, loading included.
 import random
-import tasks
 import wordforms { Change, Grammar }
-
-type Failure = stopped(Text, tasks.StopReport) | wrong_answer(Text)
+import ./timing { timed }
 
 fn main() {
-  in_time("50,000 nouns between two large sets", 5s, two_large_sets)
-  in_time("5,000 exceptions in one rule", 5s, many_exceptions)
-  in_time("100 nouns between a large set and a list", 1s, set_beside_a_list)
-  in_time("50,000 nouns between a large set and a list", 5s, many_nouns_beside_a_list)
-  in_time("a rule that's added after forms were asked for", 1s, late_rule)
-  in_time("2,000 words between four sets and a list", 10s, sets_beside_random_words)
+  timed("51,000 nouns between two large sets", two_large_sets, limit: 5s)
+  timed("5,000 exceptions in one rule", many_exceptions, limit: 5s)
+  timed("100 nouns between a large set and a list", set_beside_a_list, limit: 1s)
+  timed("50,000 nouns between a large set and a list", many_nouns_beside_a_list, limit: 5s)
+  timed("a rule that's added after forms were asked for", late_rule, limit: 1s)
+  timed("2,000 words between four sets and a list", sets_beside_random_words, limit: 10s)
 
   var rng = random.new(1)
   for first in Style.all {
     for second in Style.all {
       for _ in 0..(if first == second { 12 } else { 4 }) {
-        try_rivals(random_rivals(edit rng, first, second))
+        rivals = random_rivals(edit rng, first, second)
+        timed(rivals.name, () => rivals.are_judged_rightly(), limit: 10s)
       }
     }
   }
-}
-
-// The limit is on CPU time, so a busy machine doesn't fail the test, and slow code fails it soon.
-fn in_time<E: Copy>(name: Str, limit: Duration, is_right: concurrent fn() -> Bool fails E) {
-  start = Clock.monotonic()
-  limits = tasks.Limits { cpu: :total(limit) }
-  was_right = tasks.isolated(limits, f: is_right) catch tasks.StopReport(report) {
-    fail Failure.stopped(name, report)
-  }
-
-  if not was_right { fail Failure.wrong_answer(name) }
-  Console.print("{name}: {Clock.monotonic() - start}")
 }
 
 const syllable_count = 11_172
@@ -68,10 +55,12 @@ fn two_large_sets() -> Bool {
     text.add("rule {case} *<Any>: *{open}\nrule {case} *<Closed>: *{closed}\n")
   }
 
-  grammar = with_nouns(text, korean_nouns())
+  // Both sets have to beat a rule that has none, even in a noun that's just one of their letters.
+  text.add("rule top: *s\n")
+  grammar = with_nouns(text, korean_nouns() + syllables(at => at < 1000))
   grammar.unresolved().is_empty()
-    and grammar.form("가가", "top") == "가가는"
-    and grammar.form("가각", "top") == "가각은"
+    and ["가가", "가각", "가", "각"].map(word => grammar.form(word, "top"))
+      == ["가가는", "가각은", "가는", "각은"]
 }
 
 fn many_exceptions() -> Bool {
@@ -198,11 +187,8 @@ fn random_rivals(edit rng: random.Rng, first: Style, second: Style) -> Rivals {
     + written_rule(edit rng, "A", a, first, place)
     + written_rule(edit rng, "B", b, second, place)
 
-  // A form may take time for each alternative, but none for each pair, or for a set's letters.
-  set_count = grammar.count("<") - grammar.count("last<")
-  count = 1_000_000 / (grammar.count("|") + 25 * set_count)
   shared = syllables(at => a.has(at) and b.has(at))
-  nouns = List.filled_by(count, n => {
+  nouns = List.filled_by(noun_count(grammar), n => {
     spelling = "{place.before}{shared[rng.below(shared.size)]}{place.after}"
     if place is :last { "{spelling}{n}" } else { spelling.replace("*", "{n}") }
   })
@@ -221,6 +207,17 @@ fn random_rivals(edit rng: random.Rng, first: Style, second: Style) -> Rivals {
       none
     },
   }
+}
+
+// A form may take time for each alternative, but none for each pair of them, or for a set's
+// letters. So two rules get as many nouns as make a fixed amount of work, and one time limit suits
+// every pair. Code that does more than that for each form goes far past the limit.
+fn noun_count(grammar: Str) -> Size {
+  total_work = 1_000_000  // The unit is one listed alternative, in one form.
+  work_for_a_set = 25  // This gives 20,000 nouns, a real word list, to two rules with one set each.
+
+  set_count = grammar.count("<") - grammar.count("last<")
+  total_work / (grammar.count("|") + work_for_a_set * set_count)
 }
 
 // The rule adds its name to a word.
@@ -244,12 +241,10 @@ fn written_rule(edit rng: random.Rng, name: Str, kind: Kind, style: Style, place
   "{lines}rule {place.start}{term}: *{name}\n"
 }
 
-fn try_rivals(rivals: Rivals) {
-  in_time(rivals.name, 10s, () => {
-    grammar = with_nouns(rivals.grammar, rivals.nouns)
-    rivals.nouns.all(noun => match grammar.derive(noun, "pl").outcome {
-      :form(form) => rivals.winner is some(name) and form == "{noun}{name}"
-      :unresolved(obstacle) => rivals.winner is none and obstacle is :tie(_)
-    })
+fn Rivals.are_judged_rightly(self) -> Bool {
+  grammar = with_nouns(@grammar, @nouns)
+  @nouns.all(noun => match grammar.derive(noun, "pl").outcome {
+    :form(form) => @winner is some(name) and form == "{noun}{name}"
+    :unresolved(obstacle) => @winner is none and obstacle is :tie(_)
   })
 }
