@@ -106,48 +106,35 @@ pub fn are_covered(narrow: [Pattern], wide: [Pattern]) -> Bool {
   var search = Search()
   for pattern in narrow {
     if search.finds(wide, other => pattern.is_within(other)) { continue }
-    if not pattern.is_shared_among(wide) { return false }
+    if not pattern.is_covered_jointly_by(wide) { return false }
   }
 
   true
 }
 
-// Whether a pattern that's within none of `wide` is within all of them together. Splitting it takes
-// a pass over `wide` for each piece, so that's only done if its slots can't settle it one by one.
-fn Pattern.is_shared_among(self, wide: [Pattern]) -> Bool {
+// Whether a pattern that's within none of `wide` is within all of them together. Most patterns fail
+// one of the two tests here, which copy nothing.
+fn Pattern.is_covered_jointly_by(self, wide: [Pattern]) -> Bool {
   proved require not wide.any(other => @is_within(other))
   claim never panics
   claim terminates
   claim result == @has_no_word_outside(wide)
 
-  // Most patterns are settled here, with nothing to copy.
+  // Every spelling has to fit one of them, and the first is quick to try.
   if not wide.any(other => @first_spelling_fits(other)) {
     prove @fits(@first_spelling()) and not any_fits(wide, @first_spelling())
     return false
   }
 
+  // None covers it alone, and one that it doesn't meet can't help.
   if wide.count(other => @meets(other)) < 2 {
-    proof it_takes_two_to_share(self, wide)
+    proof joint_cover_takes_two(self, wide)
     return false
   }
 
   met = wide.filter(other => @meets(other))
   proof only_those_that_it_meets_count(self, wide, met)
-  var divided = List<Size>()
-  for at, slot in @slots {
-    invariant every done in 0..at { divided.has(done) or @is_whole_at(done, met) }
-
-    if met.all(other => other.has_all_at(at, slot)) { continue }
-    if not have_each_at(met, at, slot) {
-      proof is_uncovered_if_a_letter_is(self, met, at)
-      return false
-    }
-
-    divided.push(at)
-  }
-
-  proof if divided.size == 1 { is_covered_if_its_one_divided_slot_is(self, met, divided[0]) }
-  divided.size == 1 or pieces_are_covered(self, met)
+  @settle_by_slots(met) else pieces_are_covered(self, met)
 }
 
 fn Pattern.first_spelling_fits(self, other: Pattern) -> Bool {
@@ -155,16 +142,52 @@ fn Pattern.first_spelling_fits(self, other: Pattern) -> Bool {
     and every at, slot in other.slots { slot.has(@slots[at].members[0]) }
 }
 
-// A pattern allows any letter beyond its last slot.
-fn Pattern.has_all_at(self, at: Size, letters: Letters) -> Bool {
-  at >= @slots.size or letters.is_within(@slots[at])
+// Says whether the pattern is covered, if its slots show that one by one. That's much quicker than
+// splitting it, which takes a pass over `met` for each piece.
+fn Pattern.settle_by_slots(self, met: [Pattern]) -> Bool? {
+  proved require every other in met { @meets(other) }
+  claim never panics
+  claim terminates
+  claim if result is some(is_covered) { is_covered == @has_no_word_outside(met) }
+
+  var divided = List<Size>()
+  for at in 0..@slots.size {
+    invariant every done in 0..at { divided.has(done) or @slot_is_within_each(done, met) }
+
+    match @cover_of_slot(at, met) {
+      :whole => {}
+      :divided => divided.push(at)
+      :letter_missing => {
+        proof is_uncovered_if_a_letter_is(self, met, at)
+        return false
+      }
+    }
+  }
+
+  // With one divided slot, a word fits whichever of `met` has its letter there, since they all
+  // allow the rest of it. With two, its letters might be in different ones: "ax" and "by" have all
+  // of "[ab][xy]" slot by slot, but miss "ay".
+  if divided.size != 1 { return none }
+  proof is_covered_if_its_one_divided_slot_is(self, met, divided[0])
+  true
 }
 
-fn have_each_at(patterns: [Pattern], at: Size, letters: Letters) -> Bool {
-  claim result == allow_each_at(patterns, at, letters)
+// How some patterns cover the letters of another's slot.
+type SlotCover =
+  | whole    // Each of them has all the letters.
+  | divided  // They have them all only between them.
+  | letter_missing
 
-  patterns.any(pattern => pattern.slots.size <= at)
-    or letters.is_within_union(patterns.map(pattern => pattern.slots[at]))
+fn Pattern.cover_of_slot(self, at: Size, wide: [Pattern]) -> SlotCover {
+  proved require at < @slots.size
+  claim (result is :whole) == @slot_is_within_each(at, wide)
+  claim result is :whole or (result is :divided) == @slot_is_within_union(at, wide)
+
+  // A pattern allows any letter beyond its last slot.
+  slot = @slots[at]
+  if wide.all(other => other.slots.size <= at or slot.is_within(other.slots[at])) { return :whole }
+  if wide.any(other => other.slots.size <= at) { return :divided }
+  if slot.is_within_union(wide.map(other => other.slots[at])) { :divided } else { :letter_missing }
 }
 
 // Splits the pattern wherever one of `wide` has only part of a slot, until each piece is within one

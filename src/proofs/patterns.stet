@@ -1,4 +1,6 @@
-// Says what stays true while a pattern is split into pieces, and why the splitting ends.
+// Proves that `are_covered` is exact: first why each shortcut gives the answer that splitting
+// would, then what stays true while a pattern is split into pieces, and last why the splitting
+// ends.
 part of patterns
 
 spec fn Pattern.has_no_word_outside(self, wide: [Pattern]) -> Bool {
@@ -31,22 +33,18 @@ spec fn Pattern.allows_at(self, at: Int, letter: Char) -> Bool {
   if 0 <= at < @slots.size { @slots[at].members.has(letter) } else { true }
 }
 
-spec fn allow_each_at(patterns: [Pattern], at: Int, letters: Letters) -> Bool {
-  every letter in letters.members {
-    any pattern in patterns { pattern.allows_at(at, letter) }
-  }
-}
-
 // Each of `wide` has all of the slot's letters.
-spec fn Pattern.is_whole_at(self, at: Int, wide: [Pattern]) -> Bool {
+spec fn Pattern.slot_is_within_each(self, at: Int, wide: [Pattern]) -> Bool {
   0 <= at < @slots.size and every other in wide {
     every letter in @slots[at].members { other.allows_at(at, letter) }
   }
 }
 
 // Between them, `wide` have all of the slot's letters.
-spec fn Pattern.is_pooled_at(self, at: Int, wide: [Pattern]) -> Bool {
-  0 <= at < @slots.size and allow_each_at(wide, at, @slots[at])
+spec fn Pattern.slot_is_within_union(self, at: Int, wide: [Pattern]) -> Bool {
+  0 <= at < @slots.size and every letter in @slots[at].members {
+    any other in wide { other.allows_at(at, letter) }
+  }
 }
 
 proof fn only_those_that_it_meets_count(whole: Pattern, wide: [Pattern], met: [Pattern]) {
@@ -64,7 +62,7 @@ proof fn only_those_that_it_meets_count(whole: Pattern, wide: [Pattern], met: [P
 }
 
 proof fn is_uncovered_if_a_letter_is(whole: Pattern, wide: [Pattern], at: Int) {
-  require 0 <= at < whole.slots.size, not whole.is_pooled_at(at, wide)
+  require 0 <= at < whole.slots.size, not whole.slot_is_within_union(at, wide)
   claim not whole.has_no_word_outside(wide)
 
   letters = whole.slots[at].members
@@ -76,7 +74,7 @@ proof fn is_uncovered_if_a_letter_is(whole: Pattern, wide: [Pattern], at: Int) {
   }
 }
 
-proof fn it_takes_two_to_share(whole: Pattern, wide: [Pattern]) {
+proof fn joint_cover_takes_two(whole: Pattern, wide: [Pattern]) {
   require not wide.any(other => whole.is_within(other)), wide.count(other => whole.meets(other)) < 2
   claim not whole.has_no_word_outside(wide)
 
@@ -87,14 +85,14 @@ proof fn it_takes_two_to_share(whole: Pattern, wide: [Pattern]) {
     prove every at in 0..met[0].slots.size {
       whole.slots[at].is_within(met[0].slots[at]) or not whole.has_no_word_outside(met)
     } by {
-      if not whole.is_pooled_at(at, met) { is_uncovered_if_a_letter_is(whole, met, at) }
+      if not whole.slot_is_within_union(at, met) { is_uncovered_if_a_letter_is(whole, met, at) }
     }
   }
 }
 
 proof fn is_covered_if_its_one_divided_slot_is(whole: Pattern, met: [Pattern], divided: Int) {
-  require every other in met { whole.meets(other) }, whole.is_pooled_at(divided, met)
-  require every at in 0..whole.slots.size { at == divided or whole.is_whole_at(at, met) }
+  require every other in met { whole.meets(other) }, whole.slot_is_within_union(divided, met)
+  require every at in 0..whole.slots.size { at == divided or whole.slot_is_within_each(at, met) }
   claim whole.has_no_word_outside(met)
 }
 
