@@ -152,7 +152,7 @@ fn rule_entry(vocabulary: Vocabulary, when: Str, action: Action) -> Entry<engine
   claim if succeeds { engine.asks_for_what_it_removes(result) }
   claim if succeeds { result.effect == rule_effect(vocabulary, action) }
   claim if succeeds {
-    if result.effect is :change(rewrite) {
+    if result.effect is :rewrite(rewrite) {
       vocabulary.conditions(when).narrowed_to_fit(rewrite) == result.conditions
     } else {
       vocabulary.conditions(when) == result.conditions
@@ -162,7 +162,7 @@ fn rule_entry(vocabulary: Vocabulary, when: Str, action: Action) -> Entry<engine
   label = "{when}: {action}"
   var conditions = vocabulary.conditions(when)
   effect = rule_effect(vocabulary, action)
-  if effect is :change(rewrite) {
+  if effect is :rewrite(rewrite) {
     conditions = conditions.narrowed_to_fit(rewrite) else fail :cannot_remove(label)
   }
 
@@ -172,18 +172,18 @@ fn rule_entry(vocabulary: Vocabulary, when: Str, action: Action) -> Entry<engine
 fn rule_effect(vocabulary: Vocabulary, action: Action) -> engine.Action fails Problem {
   claim if succeeds {
     result == match action {
-      :change(change) => :change(Rewrite.plain(change))
-      :change_with_sets(change) => :change(vocabulary.sets.rewrite(change))
-      :change_inside(change) => :change(vocabulary.sets.inner_rewrite(change))
+      :change(change) => :rewrite(Rewrite.plain(change))
+      :change_with_sets(change) => :rewrite(vocabulary.sets.rewrite(change))
+      :change_inside(change) => :rewrite(vocabulary.sets.inner_rewrite(change))
       :like(phrase) => :like(vocabulary.redirect(phrase))
       :same_as(phrase) => :same_as(vocabulary.redirect(phrase))
     }
   }
 
   match action {
-    :change(change) => :change(Rewrite.plain(change))
-    :change_with_sets(change) => :change(vocabulary.sets.rewrite(change))
-    :change_inside(change) => :change(vocabulary.sets.inner_rewrite(change))
+    :change(change) => :rewrite(Rewrite.plain(change))
+    :change_with_sets(change) => :rewrite(vocabulary.sets.rewrite(change))
+    :change_inside(change) => :rewrite(vocabulary.sets.inner_rewrite(change))
     :like(phrase) => :like(vocabulary.redirect(phrase))
     :same_as(phrase) => :same_as(vocabulary.redirect(phrase))
   }
@@ -359,7 +359,7 @@ pub fn Grammar.paradigm(self, word: Str) -> Paradigm fails Problem {
   }
 
   entry = @word(word)
-  paradigm.build(@blocks, entry, @base_of(entry))
+  paradigm.derive_table(@blocks, entry, @base_of(entry))
 }
 
 // Checks the whole grammar, and returns each cell of each word that has an obstacle.
@@ -376,7 +376,7 @@ pub fn Grammar.unresolved(self) -> List<Derivation> {
 
   var rows = List<Derivation>()
   for _, word in @lexicon {
-    rows.append(paradigm.build(@blocks, word, @base_of(word)).unresolved())
+    rows.append(paradigm.derive_table(@blocks, word, @base_of(word)).unresolved())
   }
 
   rows

@@ -26,7 +26,11 @@ pub InnerChange is Shown {
   }
 }
 
-// Returns none if the form lacks what's to be removed.
+// Lets a caller try a change on a form, with every sign taken for a letter. Returns none if the
+// form lacks what's to be removed.
+//
+// The engine never calls this, but runs a `Rewrite`. `a_plain_change_is_made_as_given` proves that
+// the two agree, which is only worth something while they share no code.
 pub fn Change.apply(self, form: Str) -> Text? {
   claim (result is not none) == @remove.is_part_of(form)
   claim if result is some(changed) {

@@ -27,9 +27,10 @@ pub fn Word.situation(self, cell: Cell) -> Situation {
   Situation { classes: @classes, cell, form: @name }
 }
 
-// `like` does what this block would do for another cell, which the word needn't have. `same_as`
-// takes the whole form of one that it has.
-pub type Action = change(Rewrite) | like(Redirect) | same_as(Redirect)
+// `rewrite` is any of a caller's three kinds of change, with its sets looked up. `like` does what
+// this block would do for another cell, which the word needn't have. `same_as` takes the whole form
+// of one that it has.
+pub type Action = rewrite(Rewrite) | like(Redirect) | same_as(Redirect)
 
 // Each block's rules, by its name, in the order that the blocks apply.
 pub type Blocks = Map<Text, Contest<Action>>
@@ -80,7 +81,7 @@ fn follow_borrowings(
     invariant every name: Text { changes_by(steps, name) == changes_by(old steps, name) }
 
     spec done = steps
-    progress = build(blocks, word, base, cell, edit steps)
+    progress = inflect_word(blocks, word, base, cell, edit steps)
     prove identical(steps, done + steps[done.size..])
     proof if (old steps).is_empty() {
       replay.add_cell(done, steps[done.size..], blocks, base, start, cell)
@@ -106,8 +107,16 @@ fn follow_borrowings(
   }
 }
 
-// Where a compound's base borrows, so does the compound, which may list a form for the source.
-fn build(blocks: Blocks, word: Word, base: Word, cell: Cell, edit steps: List<Step>) -> Progress {
+// Inflects the whole word in one cell, without following a borrowing. A compound takes its own
+// listed form, or else puts its two parts around what `inflect_base` gives. Where its base borrows,
+// so does the compound, which may list a form for the source.
+fn inflect_word(
+  blocks: Blocks,
+  word: Word,
+  base: Word,
+  cell: Cell,
+  edit steps: List<Step>,
+) -> Progress {
   proved require word.has_cell(cell), word.has_base(base)
   proved require every _, rules in blocks { ask_for_what_they_remove(rules) }
   claim never panics
@@ -124,10 +133,10 @@ fn build(blocks: Blocks, word: Word, base: Word, cell: Cell, edit steps: List<St
     every block: Text { changes_by(steps, block) == changes_by(old steps, block) }
   }
 
-  compound = word.compound else return inflect(blocks, base, cell, edit steps)
+  compound = word.compound else return inflect_base(blocks, base, cell, edit steps)
   if look_up(word, word.situation(cell), edit steps) is some(listed) { return listed }
 
-  progress = inflect(blocks, base, cell, edit steps)
+  progress = inflect_base(blocks, base, cell, edit steps)
   :spelled(inner) = progress else return progress
   form = compound.around(inner)
   steps.push(Step { stage: :compound, rule: compound.text(), effect: :spelled(form) })
@@ -146,7 +155,9 @@ fn look_up(word: Word, situation: Situation, edit steps: List<Step>) -> Progress
   }
 }
 
-fn inflect(blocks: Blocks, word: Word, cell: Cell, edit steps: List<Step>) -> Progress {
+// Inflects a word that's no compound in one cell: by its listed form, or else by its stem and the
+// blocks.
+fn inflect_base(blocks: Blocks, word: Word, cell: Cell, edit steps: List<Step>) -> Progress {
   proved require word.has_cell(cell)
   proved require every _, rules in blocks { ask_for_what_they_remove(rules) }
   claim never panics
@@ -261,8 +272,8 @@ fn apply_block(
     }
 
     match rule.effect {
-      :change(change) => {
-        form = change.apply(start.form) else panic("a rule's conditions ask for what it removes")
+      :rewrite(rewrite) => {
+        form = rewrite.apply(start.form) else panic("a rule's conditions ask for what it removes")
         steps.push(Step { stage, rule: rule.label, effect: :spelled(form) })
         return :spelled(form)
       }
@@ -324,9 +335,9 @@ pub spec fn ask_for_what_they_remove(rules: Contest<Action>) -> Bool {
 }
 
 pub spec fn asks_for_what_it_removes(rule: Entry<Action>) -> Bool {
-  :change(change) = rule.effect else return true
+  :rewrite(rewrite) = rule.effect else return true
   every situation: Situation {
-    if rule.conditions.matches(situation) { change.applies_to(situation.form) }
+    if rule.conditions.matches(situation) { rewrite.applies_to(situation.form) }
   }
 }
 
@@ -376,7 +387,7 @@ spec fn obeys_verdict(rules: Contest<Action>, start: Situation, progress: Progre
     :no_match => progress is :spelled(form) and form == start.form
     :tie(labels) => progress is :stuck(:tie(tie)) and tie.rules == labels
     :winner(rule) => match rule.effect {
-      :change(change) => progress is :spelled(form) and change.apply(start.form) == form
+      :rewrite(rewrite) => progress is :spelled(form) and rewrite.apply(start.form) == form
       :same_as(redirect) =>
         progress is :borrow_from(cell) and cell == start.cell.redirected(redirect)
       :like(_) => true

@@ -22,7 +22,7 @@ fn derive_simple(blocks: Blocks, word: Word, cell: Cell) -> Derivation {
   derive(blocks, word, word, cell)
 }
 
-fn suffix(text: Str) -> Action { :change(Rewrite.plain(Change { suffix: text })) }
+fn suffix(text: Str) -> Action { :rewrite(Rewrite.plain(Change { suffix: text })) }
 
 fn turkish() -> Blocks {
   Map.of_pairs([

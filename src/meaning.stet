@@ -120,7 +120,7 @@ pub spec fn after_verdict(
     :no_match => :stuck(:missing_cell(cell))
     :tie(labels) => :stuck(:tie(Tie { stage: :block(name), cell, rules: labels }))
     :winner(rule) => match rule.effect {
-      :change(change) => :spelled(change.apply(start.form) else start.form)
+      :rewrite(rewrite) => :spelled(rewrite.apply(start.form) else start.form)
       :same_as(redirect) => :borrow_from(cell.redirected(redirect))
       :like(_) => never
     }

@@ -7,7 +7,7 @@ import ./engine { Blocks, Word }
 // There's one row for each of the word's cells, in the order that its classes give them.
 pub data Paradigm { word: Text, rows: List<Derivation> }
 
-pub fn build(blocks: Blocks, word: Word, base: Word) -> Paradigm {
+pub fn derive_table(blocks: Blocks, word: Word, base: Word) -> Paradigm {
   proved require word.has_base(base)
   proved require every _, rules in blocks { engine.ask_for_what_they_remove(rules) }
   claim never panics

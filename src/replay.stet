@@ -85,7 +85,7 @@ spec fn is_by_rule(step: Step, rules: Contest<Action>, situation: Situation) -> 
 
   rules.decide(situation) is :winner(rule)
     and step.rule == rule.label
-    and rule.effect is :change(change)
+    and rule.effect is :rewrite(rewrite)
     and step.effect is :spelled(form)
-    and change.apply(situation.form) == form
+    and rewrite.apply(situation.form) == form
 }
