@@ -3,7 +3,7 @@
 import ./cells { Cell, Grid, Redirect }
 import ./compounds { Compound }
 import ./conditions { Situation }
-import ./contest { Contest, Entry, order_is_ignored }
+import ./contest { Contest, Entry }
 import ./derivation { Derivation, Obstacle, Outcome, Stage, Step, Tie }
 import ./meaning
 import ./regions
@@ -59,35 +59,30 @@ fn follow_borrowings(
   start: Cell,
   edit steps: List<Step>,
 ) -> Outcome {
-  proved require word.has_cell(start), word.has_base(base)
+  proved require word.has_cell(start), word.has_base(base), steps.is_empty()
   proved require every _, rules in blocks { ask_for_what_they_remove(rules) }
   claim never panics
   claim result == meaning.outcome(blocks, word, base, start)
-  claim if (old steps).is_empty() {
-    replay.accounts_for(steps, blocks, word, base, start, result)
-  }
-
+  claim replay.accounts_for(steps, blocks, word, base, start, result)
   claim respects_listed_forms(word, start, result)
-  claim every name: Text { changes_by(steps, name) <= changes_by(old steps, name) + 1 }
+  claim every name: Text { changes_by(steps, name) <= 1 }
 
   var cell = start, tried = Set<Cell>()
   loop {
     decreases word.untried_count(tried.keys() + [cell])
     invariant word.has_cell(cell) and not tried.has(cell)
-    invariant if (old steps).is_empty() { replay.lead_to(steps, blocks, base, start, cell) }
+    invariant replay.lead_to(steps, blocks, base, start, cell)
     invariant meaning.end_of_borrowings(blocks, word, base, cell, tried.keys())
       == meaning.end_of_borrowings(blocks, word, base, start, [])
     invariant identical(cell, start) or not word.listed_forms.has_match(word.situation(start))
-    invariant every name: Text { changes_by(steps, name) == changes_by(old steps, name) }
+    invariant every name: Text { changes_by(steps, name) == 0 }
 
     spec done = steps
     progress = inflect_word(blocks, word, base, cell, edit steps)
     prove identical(steps, done + steps[done.size..])
-    proof if (old steps).is_empty() {
-      replay.add_cell(done, steps[done.size..], blocks, base, start, cell)
-      if steps.size > done.size {
-        replay.add_cell(done, steps[done.size..steps.size - 1], blocks, base, start, cell)
-      }
+    proof replay.add_cell(done, steps[done.size..], blocks, base, start, cell)
+    proof if steps.size > done.size {
+      replay.add_cell(done, steps[done.size..steps.size - 1], blocks, base, start, cell)
     }
 
     match progress {
@@ -393,12 +388,4 @@ spec fn obeys_verdict(rules: Contest<Action>, start: Situation, progress: Progre
       :like(_) => true
     }
   }
-}
-
-// Reordering a block changes neither its winner nor its tie, for any word, cell and form.
-pub proof fn rule_order_is_ignored(a: Contest<Action>, b: Contest<Action>, situation: Situation) {
-  require a.is_reordering_of(b)
-  claim identical(a.decide(situation), b.decide(situation))
-
-  order_is_ignored(a, b, situation)
 }

@@ -93,7 +93,7 @@ proof fn blocks_agree(
   prove every cell: Cell {
     identical(a.decide(Situation { ..start, cell }), b.decide(Situation { ..start, cell }))
   } by {
-    engine.rule_order_is_ignored(a, b, Situation { ..start, cell })
+    order_is_ignored(a, b, Situation { ..start, cell })
   }
 
   meaning.deferrals_stay_in_reach(a, start)
