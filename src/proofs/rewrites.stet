@@ -29,6 +29,7 @@ proof fn plain_spellings_agree(rewrite: Rewrite, change: Change, form: Str, give
     places.letters_join(form, kept, removed)
   }
 
+  // Both sides of what's kept are written just as they were given.
   prove written(rewrite.prefix, place.view(form)) == letters_of(change.prefix)
   prove written(rewrite.suffix, place.view(form)) == letters_of(change.suffix)
 }
