@@ -21,10 +21,7 @@ None.
 ### Winners and derivations
 - Narrowness goes by the conditions as written, and not by which words exist, so adding a word never changes another. Neither a class nor a feature outranks the other: `neuter` ties with `noun pl`, and `past` ties with `verb`, even if only verbs have a past.
 - A rule, stem or listed form that's written twice, letter for letter, counts once.
-- A request has to name one of the word's cells in full. One with a feature too few or too many is refused.
-- `like` keeps the word's own stem and form so far, and ignores a form that's listed for the other cell.
 - After a `like`, a further `like` or `same as` starts from the combination that it led to.
-- A derivation stops at its first obstacle, even if a later block would have borrowed the form.
 - A borrowed form's derivation leaves out the stem and blocks that came before the borrowing.
 - A printed table shows a control character as U+FFFD, and leaves out direction marks. Its `rows` have the exact forms.
 
@@ -32,14 +29,13 @@ None.
 - Two words or two blocks can't share a name, and a compound counts as a word. Give homonyms different names, and each a `stem:` with no values.
 - A word needs at least one cell. `class adverb:` gives one cell with no features, which is asked for by `""`. Such a bare colon is refused on a class whose parents inflect, as in `class strong is verb:`.
 - A stem or a listed form may name only feature values, and is refused if it fits none of the word's cells. Its spelling may be empty.
-- A form that a compound's base lists for a cell beats a rule that would borrow the compound's own. So listing a `past` for undertake leaves its `pp` as undertaken, even under `rule pp: same as past`.
 - A tie among a compound's own forms is its obstacle, even if its base has a form there. A tie among the base's is none where the compound lists a form.
 - A compound's name can't be empty, even in a call. Both its parts can, and it still gets its `compound` step.
 
 ### Reading
 - A `letters` line doesn't end the block or the word above it, so a set can stand beside the rules that use it.
 - A rule is refused if it has two terms about one feature or one end of the word.
-- A call's conditions are read as a line's are, so a stray `<` is refused there too. To ask for a `<`, put it in a set.
+- A set may hold the notation's own signs, so to ask for a `<`, put it in one.
 - A set's name is no part of an arrow or a slip, so `*<V-> -> *` removes a letter of the set `V-`.
 - A tab counts as the space that marks a line's first colon. Any run of blanks may part `same` from `as`, so `same  as sg *s` is refused as `same as sg *s` is.
 - In a `compound` line, a colon with a blank before it ends the name, so a name with a colon needs a call. Blanks inside the brackets are part of the base's name.

@@ -1,7 +1,12 @@
 # wordforms
-A Stet package that builds inflected word forms. You supply features, word classes, stems and ordered blocks of rules. In each block the narrowest matching rule applies. You get a form or a whole table of forms, with derivations and unresolved ties.
+This Stet package gives a word its right form for features such as number, case and tense, so that a program which generates text can write "cities'" or "mice". It knows no language by itself. You describe one in a *grammar*, which has features, classes of words, the words themselves, and ordered blocks of rules.
 
-Add it to your project with `stet add PATH/TO/THIS/FOLDER local/wordforms`, and then:
+A word passes through the blocks in order, and in each block the narrowest rule that matches applies. An irregular form that you list beats all the rules. If no matching rule is the narrowest, you're told of the tie, and never given a guess.
+
+Start with the example below, and then see [how to write a grammar](#writing-a-grammar), [what's refused](#whats-refused) and [the traps](#traps). The last sections say [what's proved](#whats-proved), [what's only tested](#whats-only-tested) and [how long things take](#time-and-memory).
+
+## Getting a form and a table
+Add the package to your project with `stet add PATH/TO/THIS/FOLDER local/wordforms`. This program then reads a small grammar of English nouns, and prints one form, the steps that led to another, and a whole table. Put it in src/main.stet, and run it with `stet run src/main.stet`.
 
 ```stet
 import local/wordforms
@@ -50,10 +55,7 @@ pl plain  mice
 pl gen    mice's
 ```
 
-demo/ declines Latin nouns, with borrowed forms and a tie. Build it with `stet build demo/main.stet -o tmp/demo`, and run tmp/demo.
-
-## Asking for forms
-A *cell* is one combination of feature values, such as `"pl gen"`, in any order.
+A *cell* is one combination of feature values, such as `"pl gen"`, in any order. A request has to name one of the word's cells in full, so one with a feature too few or too many is refused.
 
 | Call | Returns |
 |-|-|
@@ -63,10 +65,15 @@ A *cell* is one combination of feature values, such as `"pl gen"`, in any order.
 | `unresolved()` | Every derivation, of any word, that has an obstacle. A paradigm has this call too. |
 | `has_word(word)` | Whether the word has been added. |
 
-An `Obstacle` is a `:tie`, a `:circle` of rules that lead to each other, or a `:missing_cell`. That's a combination that the word lacks, where a `same as` leads, or where a `like` leads and finds no rule. A mistake in a call, such as an unknown word or cell, fails with a `Problem`. `parse` fails with a `BadLine`, which adds the line's number.
+An `Obstacle` says why a cell has no form. A derivation stops at its first one, even if a later block would have borrowed the form. There are three kinds:
+- A `:tie` names rules that match, of which none is the narrowest.
+- A `:circle` means that rules lead to each other.
+- A `:missing_cell` is a combination that the word lacks, where a `same as` leads, or where a `like` leads and finds no rule.
+
+For a larger example, demo/ declines Latin nouns, with borrowed forms and a tie. Build it with `stet build demo/main.stet -o tmp/demo`, and run tmp/demo.
 
 ## Writing a grammar
-Write it as text for `parse`, or start from `Grammar()` and make the calls, or mix the two. Define each name before you use it. Indentation doesn't matter, and a `#` at the start of a line or after a space begins a comment.
+Write a grammar as text for `parse`, or start from `Grammar()` and make the calls, or mix the two. Define each name before you use it. Indentation doesn't matter, and a `#` at the start of a line or after a space begins a comment.
 
 | Line | Call | Meaning |
 |-|-|-|
@@ -102,9 +109,12 @@ All of a rule's conditions have to hold. A rule with none matches everything.
 | `like dat` | `:like("dat")` | Does what this block would do with those values instead, even if the word has no such cell. |
 | `same as participle -person` | `:same_as("participle -person")` | Takes that cell's whole form, even a listed one. The word has to have the cell. Here or after `like`, `-person` drops a feature. |
 
-In text, a condition can't hold a colon. A change can't hold `|`, `→` or a `>` that neither closes a set nor is part of its one `->`, and can't begin with `like` or `same as` and then a blank. It can't have a `-` directly before its `->` either, so to remove a hyphen leave a blank there, as in `*- -> *x`. Slips such as `*y => ies`, `*y --> *ies` and `same as sg *s` are thus refused. If those are letters of your words, use `add_rule` with `:change`, which takes any spelling. In every other change, and in conditions, a `<` has to begin a set. A line that two colons could divide, such as `rule pl *a:: *t`, is refused. If you mean the first, put a space before it.
+## Which rule wins
+One rule is *narrower* than another if it asks for all that the other does, and more: a further condition, a subclass, fewer alternatives, or a longer ending or beginning. The winner has to be narrower than every other rule that matches. Conditions aren't counted, so `neuter pl` ties with `third pl acc`. To settle that, add a rule for `third neuter pl acc`. If no rule matches in one of the word's cells, the block does nothing. A word's stems compete in the same way, and so do its listed forms.
 
-Write `last<V>=` once for all its spellings. An alternative that itself begins that way, for any set, is refused in a line and in a call's conditions, as in `last<V>=e|last<V>=i`. In text, so is either spelling of a change inside a word, as in `last<V>=<V> -> last<V>=i`.
+A set counts as all its alternatives spelled out, so `*<V>y` ties with `*ay|*ey|*iy|*oy|*uy`. `last` terms about the same set are compared as endings are. They're compared apart from endings and from terms about other sets, so `*<Hard>` ties with `last<V>=<Front>`.
+
+Spellings are compared exactly, so use one letter case and one Unicode normal form throughout.
 
 ## Compounds
 A compound follows its *base*, the word that it's built on:
@@ -156,7 +166,7 @@ fly out (pp): flied out
   listed forms [past: flied out] gives flied out
 ```
 
-The brackets hold the exact name of a word that's already added, and isn't a compound. The letters before and after them are literal, with their inner blanks, and either part may be empty. A line needs exactly one `[` and one later `]` after its colon. It's refused if it has a second colon before the `[`, as `compound 16:9 screen: 16:9 [screen]` does. If you mean the first, put a space before it, as in `compound wide screen : 16:9 [screen]`. A call takes any name and parts.
+The brackets hold the exact name of a word that's already added, and isn't a compound. The letters before and after them are literal, with their inner blanks, and either part may be empty. A call takes any name and parts.
 
 A compound has its base's classes and cells. Stems and rules see only the base's letters, and the two parts go around the finished form, so `auf[machen]` can give aufgemacht. It follows the stems and forms that its base gets later too, and can't have a stem of its own.
 
@@ -234,7 +244,7 @@ Baum (pl): Bäume
 
 **A letter is one Unicode code point.** So `ch` is two letters, and can't be in a set. `ä` is one letter if it's precomposed, as in NFC, and two if it's `a` and a combining mark. Stems and listed forms are always literal.
 
-A rule is refused if one of its alternatives can never have what it removes from that place. If only some spellings can, it asks for just those, so the doubling rule above asks for `*<C><V><D>`. Terms about different places aren't checked against each other, so `rule *a: last<V>=e -> i` loads, and never matches. Each spelling in a `last<V>=` term has to be sure to end in a letter of V, and a rule may have one such term for each set. A change inside a word is its block's one change, so the ending above takes another block.
+What a rule removes counts as one of its conditions, so the doubling rule above asks for `*<C><V><D>`. Terms about different places aren't checked against each other, so `rule *a: last<V>=e -> i` loads, and never matches. A change inside a word is its block's one change, so the ending above takes another block.
 
 ## Taking the rules of a cell that a word lacks
 A Latin deponent verb has only active cells, and takes the passive endings:
@@ -266,12 +276,39 @@ active p3  hortatur
 
 The block's rules compete in `passive p1` as they would in any cell, with the word's own classes and its form so far. The winner may change the form, defer again or borrow. If no rule matches there, it's a missing cell, so write `rule passive: *` if you mean no change. Later blocks go on with `active p1`, and the word gains no cell.
 
-## Which rule wins
-One rule is *narrower* than another if it asks for all that the other does, and more: a further condition, a subclass, fewer alternatives, or a longer ending or beginning. The winner has to be narrower than every other rule that matches. Conditions aren't counted, so `neuter pl` ties with `third pl acc`. To settle that, add a rule for `third neuter pl acc`. If no rule matches in one of the word's cells, the block does nothing. A word's stems compete in the same way, and so do its listed forms.
+## What's refused
+A mistake in a call, such as an unknown word or cell, fails with a `Problem`. `parse` fails with a `BadLine`, which adds the line's number. The refusals below catch slips that would otherwise give you a wrong word.
 
-A set counts as all its alternatives spelled out, so `*<V>y` ties with `*ay|*ey|*iy|*oy|*uy`. `last` terms about the same set are compared as endings are. They're compared apart from endings and from terms about other sets, so `*<Hard>` ties with `last<V>=<Front>`.
+### In a change that's written as text
+- A change can't hold a `|`, as `*f|fe -> *ves` does. Write a rule for each spelling.
+- It can't hold a `→`, or a `>` that neither closes a set nor is part of its one `->`. So `*y => ies` is refused.
+- It can't have a `-` directly before its `->`, as `*y --> *ies` does. To remove a hyphen, leave a blank there, as in `*- -> *x`.
+- It can't begin with `like` or `same as` and then a blank, as `same as sg *s` does.
+- In a change inside a word, neither spelling can begin like `last<V>=` again, for any set, as in `last<V>=<V> -> last<V>=i`.
 
-Spellings are compared exactly, so use one letter case and one Unicode normal form throughout.
+If those signs are letters of your words, use `add_rule` with `:change`, which takes any spelling.
+
+### In a line's colons and brackets
+- A condition can't hold a colon, and a rule that two colons could divide, such as `rule pl *a:: *t`, is refused. If you mean the first colon, put a space before it.
+- A compound's line can't have a second colon before its `[`, as `compound 16:9 screen: 16:9 [screen]` does. If you mean the first, put a space before it, as in `compound wide screen : 16:9 [screen]`.
+- A compound's line needs exactly one `[` and one later `]` after its colon.
+
+### In a rule, whether it's a line or a call
+- A `<` has to begin a set, in the conditions and in every change but a call's `:change`.
+- Each of a rule's alternatives has to be able to have what the rule removes from that place, so `rule *x: *y -> *ies` is refused. If only some of a set's letters can, the rule asks for just those.
+- A rule may have one `last<V>=` term for each set, and each spelling in it has to be sure to end in a letter of V.
+- Write `last<V>=` once for all its spellings, as in `last<V>=e|i`. An alternative that itself begins that way, for any set, is refused, as in `last<V>=e|last<V>=i`.
+
+## Traps
+These all load without a warning, and may not do what you expect.
+
+- **A comma after an ending is a letter, and so is a no-break space.** `rule pl *x, noun: *es` asks for words that end in "x,", and so misses box. A `#` after a no-break space begins no comment.
+- **A stray colon or `#` changes a listed form.** `form: pl: oxen` lists "pl: oxen" for every cell. `form pl: #1` lists an empty form, since the rest is a comment.
+- **A capital is another letter.** The umlaut example above misses Arzt, and gives "Arzte", because its set has no A.
+- **`like` ignores the other cell's stem and listed form.** Under `rule past: *ed` and `rule pp: like past`, go has the `pp` "goed", even with `form past: went`. Use `same as` to take the whole form.
+- **A compound's own past doesn't reach a `pp` that its base lists.** The base's listed form beats a rule that borrows. If fly listed flown in the example above, fly out would have the `pp` "flown out", so you would list its `pp` too.
+- **A class with many phrases of cells is slow to load.** With 800 phrases, 20,000 words take most of a minute. Use features and `|` to give the same cells in a few phrases.
+- **A short grammar can take gigabytes,** so don't load one from a stranger. One of 44 lines took 2.2 GB to give its only form.
 
 ## What's proved
 These hold for every grammar. Reading your lines and phrases is only tested, so they hold for the grammar as it was read. Nothing is proved about how long a call takes.
@@ -294,17 +331,25 @@ These hold for every grammar. Reading your lines and phrases is only tested, so 
 src/meaning.stet says what a grammar means, and each form and obstacle is proved to be the one that it gives.
 
 ## What's only tested
-- Reading: `parse`, `add_feature`, `add_letters`, what a phrase or a spelling with sets names, which removed letter a set on the right stands for, and which definitions are accepted.
-- A derivation's `deferred` and `borrowed` steps, and that its steps stay the same when rules are reordered.
-- The order of the rows that are returned, the label of a rule or a `compound` step, and how everything is printed.
+- Reading a grammar is only tested. That covers `parse`, `add_feature`, `add_letters`, what a phrase or a spelling with sets names, which removed letter a set on the right stands for, and which definitions are accepted.
+- So are a derivation's `deferred` and `borrowed` steps, and that its steps stay the same when rules are reordered.
+- So are the order of the rows that are returned, the label of a rule or a `compound` step, and how everything is printed.
 
 Besides examples, random grammars with compounds are compared with a slow, separate model, step by step, and are shuffled to see that whole derivations stay the same. Random rules with sets are compared with a model that spells them out. Random rules and compounds, some of them mistyped, are read as text and compared with their calls, and random families of classes are checked for their cells and rules.
 
-test/large.stet tries 100,000 words, as many compounds, 10,000 rules in a block, a table of 65,536 cells, and circles as long, inside a word's cells and outside them. Each takes about a second or less when built. Every rule is tested for each form, so time grows with the number of rules. A chain of `like`s takes time and memory for each combination that it visits, and rules that are written to count can visit them all, however few cells the word has. Four million took 20 s and 10 GB. The time to load a block grows with the square of its rules, and is about 5 s for 40,000. The same goes for one word's listed forms, and for one class's phrases of cells, which are compared again for each word.
+## Time and memory
+These times are measured, and not proved. They're for a program that's made by `stet build`.
 
-The rules that match are compared afresh for each form. A set of thousands of letters adds about a microsecond to that. test/rivals.stet puts a time limit on large rules that compete, whether they're written as sets, as lists or as both. When built, 50,000 nouns between two sets of some 11,000 letters take under a second, and so does a rule with 5,000 exceptions, along with those words.
+Each of these takes about a second or less, and test/large.stet or test/rivals.stet tries it:
+- A grammar may have 100,000 words, as many compounds, or 10,000 rules in a block.
+- A table may have 65,536 cells, and a circle may be as long, inside a word's cells or outside them.
+- Large rules may compete, as two sets of some 11,000 letters do for 50,000 nouns, or as a rule with 5,000 exceptions does for those 5,000 words. test/rivals.stet puts a time limit on such rules, whether they're written as sets, as lists or as both.
 
-These are still slow:
+Every rule is tested for each form, so time grows with the number of rules. The rules that match are compared afresh each time, and a set of thousands of letters adds about a microsecond to that.
+
+These are slow:
+- **Loading a very large block** takes time that grows with the square of its rules, and is about 5 s for 40,000. The same goes for one word's listed forms, and for one class's phrases of cells, which are compared again for each word.
+- **A chain of `like`s** takes time and memory for each combination that it visits. Rules that are written to count can visit them all, however few cells the word has. Four million took 20 s and 10 GB.
 - **A long list** takes time for each of its alternatives, in each form. Where a list of 5,000 competes with another large rule, that's up to half a millisecond a form. A set in its place is quicker.
 - **A spelling with several sets** is split into pieces if the other rule's alternatives divide two or more of its sets, and have all their letters between them. With sets of 11,172 letters, a few pieces take half a millisecond a form. If a list spells it out in full, the time grows with the square of the list: `*<L><L>` against its 676 spellings takes 20 ms a form, and `*<L><L><L>` against its 17,576 takes 17 s. test/large.stet tries a pattern of 200 sets against 201 alternatives, at about 2 s.
 - **Many alternatives with sets** each take a pass through the other rule, unless one alternative there covers them. 1,000 of them against their 5,000 spellings take half a second a form.
